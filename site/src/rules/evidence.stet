@@ -1,0 +1,51 @@
+// What a pot's entries say about its present soil.
+import ./guide { Climate }
+import ./pot { Entry, Feel }
+import ./seasons { Day }
+
+// On `day`, the soil felt this way, `days_after` it had been watered.
+pub data Clue { day: Day, days_after: Day, feel: Feel, climate: Climate }
+
+pub data Check { day: Day, feel: Feel }
+
+pub data Evidence {
+  clues: List<Clue> = [],
+  watered: Day? = none,
+  checked: Check? = none,
+  // The climate in which it has been drying since it was watered. This is none once the drying can
+  // no longer be timed, because the soil has been found dry or the pot has moved.
+  drying_in: Climate? = none,
+}
+
+pub fn gather(entries: [Entry]) -> Evidence {
+  var evidence = Evidence {}
+  for entry in entries { evidence = evidence.after(entry) }
+  evidence
+}
+
+pub fn Evidence.after(take self, entry: Entry) -> Evidence {
+  match entry.event {
+    :checked(feel, false) => @after_check(entry, feel)
+    :checked(feel, true) => @after_check(entry, feel).after_watering(entry)
+    :watered => @after_watering(entry)
+    // New soil in a new container dries at its own pace.
+    :repotted(_, _) => Evidence {}
+  }
+}
+
+fn Evidence.after_check(take self, entry: Entry, feel: Feel) -> Evidence {
+  var next = self
+  (day, climate) = (entry.day, entry.climate)
+  is_timed = next.drying_in == climate
+  if is_timed and next.watered is some(watered) and watered < day {
+    next.clues.push(Clue { day, days_after: day - watered, feel, climate })
+  }
+
+  if feel == :dry or not is_timed { next.drying_in = none }
+  next.checked = Check { day, feel }
+  next
+}
+
+fn Evidence.after_watering(take self, entry: Entry) -> Evidence {
+  Evidence { ..self, watered: entry.day, drying_in: entry.climate }
+}

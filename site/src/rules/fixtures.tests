@@ -1,0 +1,20 @@
+// Values that the tests of the rules share.
+import ./guide { Climate, Container, Kind, Planting }
+import ./pot { Entry, Event, Pot }
+
+// These are January 1 and July 1, 2027. The month after each is wholly in its season.
+pub const january = 20_819
+pub const july = 21_000
+
+pub const plain = Container { size: :medium, material: :plastic }
+pub const roomy = Container { size: :large, material: :plastic }
+
+pub fn entry_on(day: Int, event: Event, climate: Climate = :ordinary) -> Entry {
+  Entry { id: day, day, climate, event }
+}
+
+// Each event has the number of days after `start` on which it happened.
+pub fn pot_with(kind: Kind, start: Int, events: [(Int, Event)], id: Int = 1) -> Pot {
+  entries = events.map(((days, event)) => entry_on(start + days, event))
+  Pot { id, name: kind.label, room_id: 0, planting: Planting { kind, container: plain }, entries }
+}

@@ -1,0 +1,68 @@
+// A pot, and the entries that have been written about it.
+import ./guide { Climate, Container, Planting }
+import ./seasons { Day }
+
+pub table Feel | label: Str {
+  wet          | "Wet"
+  damp         | "Damp"
+  dry          | "Dry"
+}
+
+pub type Event =
+  // The feel is how the soil was before any watering.
+  | checked(feel: Feel, was_watered: Bool)
+  // It was watered by someone who didn't feel the soil, such as a sitter.
+  | watered
+  | repotted(from: Container, to: Container)
+
+pub fn Event.is_watering(self) -> Bool { self is :watered | :checked(_, true) }
+
+// An entry keeps the climate that the pot stood in, so that it means the same after a move.
+pub data Entry { key id: Int, day: Day, climate: Climate, event: Event }
+
+pub data Pot {
+  key id: Int,
+  name: Text,
+  room_id: Int,
+  planting: Planting,
+  entries: List<Entry> = [],
+}
+
+pub fn Pot.last_watered(self) -> Day? {
+  @entries.last_where(entry => entry.event.is_watering())?.day
+}
+
+// An entry can't be dated before the pot's latest one.
+pub data OutOfOrder { latest: Day }
+
+pub fn Pot.record(edit self, entry: Entry) {
+  claim fails == ((old @entries).last() is some(latest) and entry.day < latest.day)
+  claim if fails { identical(self, old self) }
+
+  // Every old entry stays, even after a repotting.
+  claim if succeeds { @entries == old @entries + [entry] }
+
+  // Checking a pot without watering it leaves its last watering date alone.
+  claim if entry.event is :checked(_, false) | :repotted(_, _) {
+    @last_watered() == old @last_watered()
+  }
+
+  claim if succeeds and entry.event is :checked(_, true) | :watered { @last_watered() == entry.day }
+
+  if @entries.last() is some(latest) and entry.day < latest.day {
+    fail OutOfOrder { latest: latest.day }
+  }
+
+  if entry.event is :repotted(_, container) { @planting.container = container }
+  @entries.push(entry)
+}
+
+// Takes back an entry. If it's the latest repotting, the plant is in its former container again.
+pub fn Pot.erase(edit self, entry_id: Int) {
+  at = @entries.find_where(entry => entry.id == entry_id) else return
+  erased = @entries.remove(at)
+  was_repotted_since = @entries[at..].any(entry => entry.event is :repotted(_, _))
+  if erased.event is :repotted(former, _) and not was_repotted_since {
+    @planting.container = former
+  }
+}

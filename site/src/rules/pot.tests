@@ -1,0 +1,31 @@
+import ./fixtures { entry_on, plain, pot_with, roomy }
+
+test "only a watering changes the last watering date" {
+  var fern = pot_with(:boston_fern, 0, [])
+  fern.record(entry_on(1, :checked(:dry, false)))
+  expect fern.last_watered() is none
+  fern.record(entry_on(2, :checked(:dry, true)))
+  fern.record(entry_on(4, :checked(:wet, false)))
+  fern.record(entry_on(5, :repotted(plain, roomy)))
+  expect fern.last_watered() == 2
+  fern.record(entry_on(5, :watered))
+  expect fern.last_watered() == 5
+}
+
+test "an entry can't go before the latest one" {
+  var fern = pot_with(:boston_fern, 0, [(5, :watered)])
+  expect fern.record(entry_on(4, :watered)) fails OutOfOrder { latest: 5 }
+}
+
+test "only erasing the latest repotting brings back a container" {
+  clay = Container { size: :small, material: :terracotta }
+  var fern = pot_with(:boston_fern, 0, [])
+  fern.record(entry_on(1, :repotted(plain, roomy)))
+  fern.record(entry_on(2, :repotted(roomy, clay)))
+  fern.erase(1)
+  expect fern.planting.container == clay
+  fern.erase(1)
+  expect fern.entries.size == 1
+  fern.erase(2)
+  expect fern.planting.container == roomy
+}
