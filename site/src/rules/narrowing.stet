@@ -45,17 +45,18 @@ pub fn narrow(start: Bounds, limits: [Limit]) -> Bounds {
   bounds
 }
 
-// The far end is kept a fifth beyond the limit. So a clue that contradicts the older ones carries
-// the bounds along with it, and they can follow a plant as it grows.
+// Both ends give way to a limit, so a clue that contradicts the older ones carries the bounds along
+// with it. The far end also drifts to a fifth beyond the limit, which keeps the bounds open enough
+// to follow a plant as it grows.
 pub fn Bounds.after(self, limit: Limit) -> Bounds {
   match limit {
-    :at_least(floor) => Bounds {
-      low: raised(@low, floor),
-      high: raised(@high, min(floor * 6 / 5, max_scale)),
+    :at_least(floor) => {
+      beyond = max(floor, (@high + min(floor * 6 / 5, max_scale)) / 2)
+      Bounds { low: raised(@low, floor), high: raised(@high, beyond) }
     }
-    :at_most(ceiling) => Bounds {
-      low: lowered(@low, ceiling * 4 / 5),
-      high: lowered(@high, ceiling),
+    :at_most(ceiling) => {
+      beyond = min(ceiling, (@low + ceiling * 4 / 5) / 2)
+      Bounds { low: lowered(@low, beyond), high: lowered(@high, ceiling) }
     }
   }
 }

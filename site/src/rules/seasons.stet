@@ -11,6 +11,10 @@ pub table Season | label: Str {
   winter         | "Winter"
 }
 
+pub fn Season.opposite(self) -> Season {
+  if self == :summer { :winter } else { :summer }
+}
+
 // Years are measured in hundredths of a day, so that leap years don't shift the seasons.
 const year_length = 36_524
 
