@@ -11,10 +11,15 @@ pub data Check { day: Day, feel: Feel }
 pub data Evidence {
   clues: List<Clue> = [],
   watered: Day? = none,
+  // The latest check since it was watered.
   checked: Check? = none,
   // The climate in which it has been drying since it was watered. This is none once the drying can
   // no longer be timed, because the soil has been found dry or the pot has moved.
   drying_in: Climate? = none,
+}
+
+pub fn Evidence.latest_day(self) -> Day? {
+  if @checked is some(check) { check.day } else { @watered }
 }
 
 pub fn gather(entries: [Entry]) -> Evidence {
@@ -47,5 +52,5 @@ fn Evidence.after_check(take self, entry: Entry, feel: Feel) -> Evidence {
 }
 
 fn Evidence.after_watering(take self, entry: Entry) -> Evidence {
-  Evidence { ..self, watered: entry.day, drying_in: entry.climate }
+  Evidence { ..self, watered: entry.day, checked: none, drying_in: entry.climate }
 }

@@ -1,4 +1,5 @@
 // Values that the tests of the rules share.
+import ./estimate { Estimate, Hours }
 import ./guide { Climate, Container, Kind, Planting }
 import ./pot { Entry, Event, Pot }
 
@@ -17,4 +18,11 @@ pub fn entry_on(day: Int, event: Event, climate: Climate = :ordinary) -> Entry {
 pub fn pot_with(kind: Kind, start: Int, events: [(Int, Event)], id: Int = 1) -> Pot {
   entries = events.map(((days, event)) => entry_on(start + days, event))
   Pot { id, name: kind.label, room_id: 0, planting: Planting { kind, container: plain }, entries }
+}
+
+// This is 4 to 6 days in summer, and 10 to 14 in winter.
+pub const known = Estimate {
+  summer: Hours { least: 96, most: 144 },
+  winter: Hours { least: 240, most: 336 },
+  hemisphere: :north,
 }

@@ -1,0 +1,45 @@
+// When a pot should next be checked and watered.
+import ./estimate { Days, Estimate }
+import ./evidence { Evidence }
+import ./pot { Feel }
+
+pub type Chore = check | water
+
+// A pot is checked as soon as it could be dry, which is how its estimate narrows.
+pub fn drying_days(days: Days, chore: Chore) -> Int {
+  if chore == :check { days.least } else { days.likely }
+}
+
+// Whatever the calendar says, soil that still held water gets this long before it's due again.
+pub fn days_left(feel: Feel, drying: Int) -> Int {
+  match feel {
+    :wet => (drying + 2) / 3
+    :damp => (drying + 7) / 8
+    :dry => 0
+  }
+}
+
+pub fn is_due(chore: Chore, evidence: Evidence, estimate: Estimate, day: Int) -> Bool {
+  drying = drying_days(estimate.on_day(day), chore)
+  if evidence.checked is some(check) {
+    if check.feel == :dry { return true }
+    if day < check.day + days_left(check.feel, drying) { return false }
+  }
+
+  watered = evidence.watered else return true
+  day >= watered + drying
+}
+
+// The first day on which the chore is due. It's none if nothing is known about the soil.
+pub fn next_day(chore: Chore, evidence: Evidence, estimate: Estimate) -> Int? {
+  claim (result is none) == (evidence.latest_day() is none)
+  claim if result is some(due) and evidence.latest_day() is some(latest) {
+    latest <= due
+      and is_due(chore, evidence, estimate, due)
+      and every earlier in latest..due { not is_due(chore, evidence, estimate, earlier) }
+  }
+
+  var day: Int = try evidence.latest_day()
+  while not is_due(chore, evidence, estimate, day) { day += 1 }
+  day
+}
