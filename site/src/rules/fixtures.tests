@@ -16,8 +16,12 @@ pub fn entry_on(day: Int, event: Event, climate: Climate = :ordinary) -> Entry {
 
 // Each event has the number of days after `start` on which it happened.
 pub fn pot_with(kind: Kind, start: Int, events: [(Int, Event)], id: Int = 1) -> Pot {
-  entries = events.map(((days, event)) => entry_on(start + days, event))
-  Pot { id, name: kind.label, room_id: 0, planting: Planting { kind, container: plain }, entries }
+  var made = Pot(id, kind.label, 0, Planting { kind, container: plain })
+  for (days, event) in events {
+    made.record(entry_on(start + days, event)) catch _ { panic("the events are out of order") }
+  }
+
+  made
 }
 
 // This is 4 to 6 days in summer, and 10 to 14 in winter.

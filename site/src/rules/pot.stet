@@ -20,12 +20,20 @@ pub fn Event.is_watering(self) -> Bool { self is :watered | :checked(_, true) }
 // An entry keeps the climate that the pot stood in, so that it means the same after a move.
 pub data Entry { key id: Int, day: Day, climate: Climate, event: Event }
 
-pub data Pot {
-  key id: Int,
-  name: Text,
-  room_id: Int,
-  planting: Planting,
-  entries: List<Entry> = [],
+pub type Pot {
+  pub readonly id: Int,
+  pub name: Text,
+  pub room_id: Int,
+  pub planting: Planting,
+  pub readonly entries: List<Entry>,
+}
+  // The entries are in order of date.
+  claim every later in 0..@entries.size {
+    every earlier in 0..later { @entries[earlier].day <= @entries[later].day }
+  }
+
+pub fn Pot.new(id: Int, name: Str, room_id: Int, planting: Planting) -> Pot {
+  Pot { id, name, room_id, planting, entries: [] }
 }
 
 pub fn Pot.last_watered(self) -> Day? {

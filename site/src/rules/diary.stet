@@ -1,0 +1,89 @@
+// The whole diary, and the only ways in which it can change.
+import ./guide { Climate, Planting }
+import ./pot { Entry, Event, Pot }
+import ./seasons { Day, Hemisphere }
+
+pub data Room { key id: Int, name: Text, climate: Climate }
+
+pub type Diary {
+  pub readonly rooms: List<Room> = [],
+  pub readonly pots: List<Pot> = [],
+  pub hemisphere: Hemisphere = :north,
+  next_id: Int = 1,
+}
+  // Every pot stands in a room, so none can drop off the page.
+  claim every pot in @pots { @rooms.any(room => room.id == pot.room_id) }
+
+// The pot or the room has been removed, as may happen in another tab.
+pub data Gone {}
+
+pub fn Diary.new() -> Diary { Diary {} }
+
+pub fn Diary.pot_position(self, id: Int) -> Size? { @pots.find_where(pot => pot.id == id) }
+
+pub fn Diary.room_of(self, pot: Pot) -> read Room {
+  @rooms.first_where(room => room.id == pot.room_id) else panic("every pot stands in a room")
+}
+
+pub fn Diary.pots_in(self, room_id: Int) -> Size { @pots.count(pot => pot.room_id == room_id) }
+
+fn Diary.new_id(edit self) -> Int {
+  @next_id += 1
+  @next_id - 1
+}
+
+pub fn Diary.add_room(edit self, name: Str, climate: Climate) -> Int {
+  id = @new_id()
+  @rooms.push(Room { id, name, climate })
+  id
+}
+
+pub fn Diary.change_room(edit self, id: Int, name: Str, climate: Climate) {
+  at = @rooms.find_where(room => room.id == id) else fail Gone {}
+  @rooms[at] = Room { id, name, climate }
+}
+
+// A room that still has pots in it stays.
+pub fn Diary.remove_room(edit self, id: Int) {
+  if @pots_in(id) == 0 { @rooms.retain(room => room.id != id) }
+}
+
+pub fn Diary.add_pot(edit self, name: Str, room_id: Int, planting: Planting) -> Int {
+  if not @rooms.any(room => room.id == room_id) { fail Gone {} }
+  id = @new_id()
+  @pots.push(Pot(id, name, room_id, planting))
+  id
+}
+
+// This corrects a pot's details. Unlike a repotting, it keeps the evidence.
+pub fn Diary.describe_pot(edit self, id: Int, name: Str, planting: Planting) {
+  at = @pot_position(id) else fail Gone {}
+  @pots[at].name = name
+  @pots[at].planting = planting
+}
+
+// Puts a pot on a room's shelf, before another pot or else at the end.
+pub fn Diary.move_pot(edit self, id: Int, room_id: Int, before: Int? = none) {
+  claim @pots.size == old @pots.size
+
+  at = @pot_position(id) else fail Gone {}
+  if not @rooms.any(room => room.id == room_id) { fail Gone {} }
+  var moved = @pots.remove(at)
+  moved.room_id = room_id
+  @pots.insert(@pots.find_where(pot => pot.id == before) else @pots.size, moved)
+}
+
+pub fn Diary.remove_pot(edit self, id: Int) { @pots.retain(pot => pot.id != id) }
+
+// Returns the new entry's id.
+pub fn Diary.record(edit self, pot_id: Int, day: Day, event: Event) -> Int {
+  at = @pot_position(pot_id) else fail Gone {}
+  climate = @room_of(@pots[at]).climate
+  @pots[at].record(Entry { id: @next_id, day, climate, event })
+  @new_id()
+}
+
+pub fn Diary.erase(edit self, pot_id: Int, entry_id: Int) {
+  at = @pot_position(pot_id) else return
+  @pots[at].erase(entry_id)
+}

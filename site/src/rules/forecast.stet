@@ -1,0 +1,66 @@
+// All that the page says about each pot, worked out afresh from the diary.
+import ./diary { Diary, Room }
+import ./estimate { Estimate, Study }
+import ./pot { Pot }
+import ./schedule
+import ./seasons
+
+pub data Forecast {
+  pot: Pot,
+  room: Room,
+  study: Study,
+  estimate: Estimate,
+  // These are none until a new or repotted plant has been checked or watered.
+  next_check: Int?,
+  next_watering: Int?,
+}
+
+// The forecasts are in the same order as the pots.
+pub fn forecasts(diary: Diary) -> List<Forecast> {
+  shelf = studies(diary)
+  List.filled_by(diary.pots.size, at => forecast_for(diary, at, shelf))
+}
+
+pub fn studies(diary: Diary) -> List<Study> {
+  diary.pots.map(pot => estimate.study_of(pot, diary.hemisphere))
+}
+
+pub fn forecast_for(diary: Diary, at: Int, shelf: [Study]) -> Forecast {
+  (pot, study) = (diary.pots[at], shelf[at])
+  room = diary.room_of(pot)
+  drying = estimate.estimate_for(study, room.climate, shelf, diary.hemisphere)
+  next_check = schedule.next_day(:check, study.evidence, drying)
+  next_watering = schedule.next_day(:water, study.evidence, drying)
+  Forecast { pot, room, study, estimate: drying, next_check, next_watering }
+}
+
+// What a pot needs today, from the most urgent to the least.
+pub type Need = found_dry | likely_dry | maybe_dry | first_check | nothing
+
+pub fn Forecast.need(self, today: Int) -> Need {
+  (some(check), some(watering)) = (@next_check, @next_watering) else return :first_check
+  if @study.evidence.checked?.feel == :dry { return :found_dry }
+  if watering <= today { :likely_dry } else if check <= today { :maybe_dry } else { :nothing }
+}
+
+// Today's pots, with the most urgent first.
+pub fn todays_round(all: [Forecast], today: Int) -> List<Forecast> {
+  claim is_permutation(result, all.filter(it => it.need(today) != :nothing))
+
+  // No pot that's due for water is left off.
+  claim every it in all {
+    if it.next_watering is some(due) and due <= today { result.has(it) }
+  }
+
+  all
+    .filter(it => it.need(today) != :nothing)
+    .sorted_by(it => (Int(it.need(today)), it.next_watering else today))
+}
+
+// A rough idea of how much of its water the soil has left.
+pub fn Forecast.moisture(self, today: Int) -> seasons.Percent? {
+  due = try @next_watering
+  if due <= today { return 0 }
+  since = @study.evidence.watered else due - @estimate.on_day(due).likely
+  min(100, (due - today) * 100 / max(1, due - since))
+}

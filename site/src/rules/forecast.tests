@@ -1,0 +1,54 @@
+import ./fixtures { january, plain }
+import ./guide { Kind, Planting }
+import ./pot { Event }
+
+fn add(edit home: Diary, kind: Kind, events: [(Int, Event)]) {
+  id = home.add_pot(kind.name, home.add_room("Room", :ordinary), Planting {
+    kind,
+    container: plain,
+  })
+
+  for (days, event) in events { _ = home.record(id, january + days, event) }
+}
+
+test "today's round has the pots that may be dry, with the most urgent first" {
+  var home = Diary()
+  add(edit home, :cactus, [(0, :watered)])
+  add(edit home, :orchid, [])
+  add(edit home, :boston_fern, [(4, :watered)])
+  add(edit home, :mint, [(4, :watered)])
+  add(edit home, :basil, [(0, :watered)])
+  add(edit home, :ivy, [(10, :checked(:dry, false))])
+
+  (all, today) = (forecasts(home), january + 10)
+  expect todays_round(all, today).map(it => "{it.pot.name} {it.need(today).name}") == [
+    "ivy found_dry",
+    "basil likely_dry",
+    "mint likely_dry",
+    "boston_fern maybe_dry",
+    "orchid first_check",
+  ]
+  expect all.map(it => it.moisture(today)) == [75, none, 25, 0, 0, 0]
+}
+
+test "an owner who only does what the page asks ends up watering on the right day" {
+  truth = each(2, 3, 5, 8, 12, 16, 24)
+  var home = Diary()
+  add(edit home, :boston_fern, [(-21, :watered)])
+
+  // She's away for all but the depth of each winter, so the season never changes the truth.
+  for year in 0..3 {
+    start = january - 21 + year * 365
+    _ = home.record(home.pots[0].id, start, :watered)
+    for today in start..start + 60 {
+      if forecasts(home)[0].need(today) == :nothing { continue }
+      days = today - (home.pots[0].last_watered() else 0)
+      feel: pot.Feel = if days >= truth { :dry } else if days * 2 >= truth { :damp } else { :wet }
+      _ = home.record(home.pots[0].id, today, :checked(feel, feel == :dry))
+    }
+  }
+
+  learned = forecasts(home)[0].estimate.in_season(:winter)
+  expect learned.least <= truth <= learned.most
+  expect (learned.likely - truth).abs() <= truth / 8
+}
