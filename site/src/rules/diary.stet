@@ -75,8 +75,26 @@ pub fn Diary.move_pot(edit self, id: Int, room_id: Int, before: Int? = none) {
 
 pub fn Diary.remove_pot(edit self, id: Int) { @pots.retain(pot => pot.id != id) }
 
+// The pot at this position has one more entry, and nothing else that a forecast reads has changed.
+pub spec fn gains_entry(before: Diary, after: Diary, at: Int, entry: Entry) -> Bool {
+  0 <= at < before.pots.size
+    and after.pots.size == before.pots.size
+    and after.rooms == before.rooms
+    and after.hemisphere == before.hemisphere
+    and pot.gains_entry(before.pots[at], after.pots[at], entry)
+    and every other in 0..before.pots.size {
+      other == at or identical(after.pots[other], before.pots[other])
+    }
+}
+
 // Returns the new entry's id.
 pub fn Diary.record(edit self, pot_id: Int, day: Day, event: Event) -> Int {
+  claim if fails { identical(self, old self) }
+  claim if succeeds and old @pot_position(pot_id) is some(position) {
+    entry = Entry { id: result, day, climate: old @room_of(@pots[position]).climate, event }
+    gains_entry(old self, self, position, entry)
+  }
+
   at = @pot_position(pot_id) else fail Gone {}
   climate = @room_of(@pots[at]).climate
   @pots[at].record(Entry { id: @next_id, day, climate, event })

@@ -17,6 +17,9 @@ pub data Forecast {
 
 // The forecasts are in the same order as the pots.
 pub fn forecasts(diary: Diary) -> List<Forecast> {
+  claim result.size == diary.pots.size
+  claim every at in 0..result.size { is_forecast_of(result[at], diary, at, studies(diary)) }
+
   shelf = studies(diary)
   List.filled_by(diary.pots.size, at => forecast_for(diary, at, shelf))
 }
@@ -25,7 +28,20 @@ pub fn studies(diary: Diary) -> List<Study> {
   diary.pots.map(pot => estimate.study_of(pot, diary.hemisphere))
 }
 
-pub fn forecast_for(diary: Diary, at: Int, shelf: [Study]) -> Forecast {
+// This is as much about a forecast as the proofs need.
+pub spec fn is_forecast_of(made: Forecast, diary: Diary, at: Int, shelf: [Study]) -> Bool {
+  0 <= at < diary.pots.size
+    and at < shelf.size
+    and made.room.climate == diary.room_of(diary.pots[at]).climate
+    and estimate.estimate_for(shelf[at], made.room.climate, shelf, diary.hemisphere) returns _
+    and made.estimate
+      == estimate.estimate_for(shelf[at], made.room.climate, shelf, diary.hemisphere)
+    and schedule.is_next(made.next_watering, :water, shelf[at].evidence, made.estimate)
+}
+
+fn forecast_for(diary: Diary, at: Int, shelf: [Study]) -> Forecast {
+  claim is_forecast_of(result, diary, at, shelf)
+
   (pot, study) = (diary.pots[at], shelf[at])
   room = diary.room_of(pot)
   drying = estimate.estimate_for(study, room.climate, shelf, diary.hemisphere)

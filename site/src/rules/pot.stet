@@ -43,12 +43,21 @@ pub fn Pot.last_watered(self) -> Day? {
 // An entry can't be dated before the pot's latest one.
 pub data OutOfOrder { latest: Day }
 
+// Every old entry stays, even after a repotting, and only a repotting changes anything else.
+pub spec fn gains_entry(before: Pot, after: Pot, entry: Entry) -> Bool {
+  container = if entry.event is :repotted(_, to) { to } else { before.planting.container }
+  after.entries == before.entries + [entry]
+    and after.planting == Planting { kind: before.planting.kind, container }
+    and after.id == before.id
+    and after.room_id == before.room_id
+    and after.name == before.name
+}
+
 pub fn Pot.record(edit self, entry: Entry) {
   claim fails == ((old @entries).last() is some(latest) and entry.day < latest.day)
   claim if fails { identical(self, old self) }
 
-  // Every old entry stays, even after a repotting.
-  claim if succeeds { @entries == old @entries + [entry] }
+  claim if succeeds { gains_entry(old self, self, entry) }
 
   // Checking a pot without watering it leaves its last watering date alone.
   claim if entry.event is :checked(_, false) | :repotted(_, _) {

@@ -30,14 +30,17 @@ pub fn is_due(chore: Chore, evidence: Evidence, estimate: Estimate, day: Int) ->
   day >= watered + drying
 }
 
-// The first day on which the chore is due. It's none if nothing is known about the soil.
+// It's the first day on which the chore is due, or none if nothing is known about the soil.
+pub spec fn is_next(next: Int?, chore: Chore, evidence: Evidence, estimate: Estimate) -> Bool {
+  latest = evidence.latest_day() else return next is none
+  next is some(due)
+    and latest <= due
+    and is_due(chore, evidence, estimate, due)
+    and every earlier in latest..due { not is_due(chore, evidence, estimate, earlier) }
+}
+
 pub fn next_day(chore: Chore, evidence: Evidence, estimate: Estimate) -> Int? {
-  claim (result is none) == (evidence.latest_day() is none)
-  claim if result is some(due) and evidence.latest_day() is some(latest) {
-    latest <= due
-      and is_due(chore, evidence, estimate, due)
-      and every earlier in latest..due { not is_due(chore, evidence, estimate, earlier) }
-  }
+  claim is_next(result, chore, evidence, estimate)
 
   var day: Int = try evidence.latest_day()
   while not is_due(chore, evidence, estimate, day) { day += 1 }

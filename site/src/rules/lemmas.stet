@@ -1,0 +1,262 @@
+// The steps behind promises.stet. They follow a wet check through each stage of a forecast, and
+// show that no stage can turn it into a shorter time. None of this is ever run.
+import ./diary { Diary }
+import ./estimate { Estimate, Findings, Hours, Study }
+import ./evidence { Check, Clue, Evidence, gather }
+import ./forecast { Forecast, is_forecast_of, studies }
+import ./guide { Climate, Planting }
+import ./narrowing { Bounds, Limit, narrow }
+import ./pot { Entry, Pot }
+import ./schedule { Chore }
+import ./seasons { Day, Hemisphere, Percent, Season }
+
+// Entries and evidence
+
+pub proof fn gather_one_more(entries: [Entry]) {
+  require entries.size > 0
+
+  spec last = entries.size - 1
+  claim identical(gather(entries), gather(entries[..last]).after(entries[last]))
+}
+
+pub proof fn evidence_is_no_newer(entries: [Entry], day: Day) {
+  require every entry in entries { entry.day <= day }
+  claim is_no_newer(gather(entries), day)
+
+  if entries.size > 0 {
+    evidence_is_no_newer(entries[..entries.size - 1], day)
+    gather_one_more(entries)
+  }
+}
+
+pub spec fn is_no_newer(evidence: Evidence, day: Day) -> Bool {
+  (evidence.watered else 0) <= day and (evidence.checked?.day else 0) <= day
+}
+
+// Bounds
+
+spec fn bounds_grow(from: Bounds, to: Bounds) -> Bool {
+  from.low <= to.low and from.high <= to.high
+}
+
+proof fn a_limit_keeps_order(from: Bounds, to: Bounds, limit: Limit) {
+  require bounds_grow(from, to)
+  claim bounds_grow(from.after(limit), to.after(limit))
+}
+
+proof fn narrow_one_more(start: Bounds, limits: [Limit]) {
+  require limits.size > 0
+
+  spec last = limits.size - 1
+  claim narrow(start, limits) == narrow(start, limits[..last]).after(limits[last])
+}
+
+proof fn narrowing_keeps_order(from: Bounds, to: Bounds, limits: [Limit]) {
+  require bounds_grow(from, to)
+  claim bounds_grow(narrow(from, limits), narrow(to, limits))
+
+  if limits.size > 0 {
+    last = limits.size - 1
+    narrowing_keeps_order(from, to, limits[..last])
+    narrow_one_more(from, limits)
+    narrow_one_more(to, limits)
+    a_limit_keeps_order(narrow(from, limits[..last]), narrow(to, limits[..last]), limits[last])
+  }
+}
+
+// The second list is the first, perhaps with one more floor.
+pub spec fn gains_only_a_floor(from: [Limit], to: [Limit]) -> Bool {
+  to == from or (to.last() is some(:at_least(_)) and to[..to.size - 1] == from)
+}
+
+proof fn a_floor_only_raises(from: Bounds, to: Bounds, limits: [Limit], more: [Limit]) {
+  require bounds_grow(from, to) and gains_only_a_floor(limits, more)
+  claim bounds_grow(narrow(from, limits), narrow(to, more))
+
+  narrowing_keeps_order(from, to, limits)
+  if more != limits { narrow_one_more(to, more) }
+}
+
+// Studies
+
+pub spec fn findings_grow(from: Findings, to: Findings) -> Bool {
+  gains_only_a_floor(from.limits, to.limits)
+    and from.dryings == to.dryings
+    and from.scale <= to.scale
+}
+
+pub spec fn study_grows(from: Study, to: Study) -> Bool {
+  from.pot_id == to.pot_id
+    and from.planting == to.planting
+    and findings_grow(from.summer, to.summer)
+    and findings_grow(from.winter, to.winter)
+}
+
+pub spec fn shelf_grows(from: [Study], to: [Study]) -> Bool {
+  from.size == to.size and every at in 0..from.size { study_grows(from[at], to[at]) }
+}
+
+proof fn a_wet_clue_grows_findings(
+  clues: [Clue],
+  more: [Clue],
+  planting: Planting,
+  season: Season,
+  hemisphere: Hemisphere,
+) {
+  require more == clues or (more.last()?.feel == :wet and more[..more.size - 1] == clues)
+
+  spec from = estimate.findings_from(clues, planting, season, hemisphere)
+  spec to = estimate.findings_from(more, planting, season, hemisphere)
+  claim findings_grow(from, to)
+
+  start = Bounds.around(narrowing.as_expected)
+  a_floor_only_raises(start, start, from.limits, to.limits)
+}
+
+pub proof fn a_wet_check_grows_a_study(from: Pot, to: Pot, wet: Entry, hemisphere: Hemisphere) {
+  require wet.event is :checked(:wet, _) and to.entries == from.entries + [wet]
+  require to.id == from.id and to.planting == from.planting
+  claim study_grows(estimate.study_of(from, hemisphere), estimate.study_of(to, hemisphere))
+
+  gather_one_more(to.entries)
+  (clues, more) = (gather(from.entries).clues, gather(to.entries).clues)
+  a_wet_clue_grows_findings(clues, more, from.planting, :summer, hemisphere)
+  a_wet_clue_grows_findings(clues, more, from.planting, :winter, hemisphere)
+}
+
+// Estimates
+
+proof fn first_guess_grows(from: Study, to: Study, season: Season, shelf: [Study], grown: [Study]) {
+  require study_grows(from, to) and shelf_grows(shelf, grown)
+  claim estimate.first_guess(from, season, shelf) <= estimate.first_guess(to, season, grown)
+
+  loans_grow(from, to, season, shelf, grown)
+}
+
+proof fn loans_grow(from: Study, to: Study, season: Season, shelf: [Study], grown: [Study]) {
+  require study_grows(from, to) and shelf_grows(shelf, grown)
+  claim shelf.count(it => it.loan(from, season) is not none)
+    == grown.count(it => it.loan(to, season) is not none)
+  claim shelf.sum(it => it.loan(from, season) else 0) <= grown.sum(it => it.loan(to, season) else 0)
+
+  if shelf.size > 0 {
+    loans_grow(from, to, season, shelf[..shelf.size - 1], grown[..shelf.size - 1])
+  }
+}
+
+pub spec fn hours_grow(from: Hours, to: Hours) -> Bool {
+  from.least <= to.least and from.most <= to.most
+}
+
+pub proof fn hours_in_grows(
+  from: Study,
+  to: Study,
+  season: Season,
+  climate: Climate,
+  shelf: [Study],
+  grown: [Study],
+) {
+  require study_grows(from, to) and shelf_grows(shelf, grown)
+  claim hours_grow(
+    estimate.hours_in(from, season, climate, shelf),
+    estimate.hours_in(to, season, climate, grown),
+  )
+
+  first_guess_grows(from, to, season, shelf, grown)
+  a_floor_only_raises(
+    Bounds.around(estimate.first_guess(from, season, shelf)),
+    Bounds.around(estimate.first_guess(to, season, grown)),
+    from.findings(season).limits,
+    to.findings(season).limits,
+  )
+}
+
+pub spec fn estimate_grows(from: Estimate, to: Estimate) -> Bool {
+  hours_grow(from.summer, to.summer)
+    and hours_grow(from.winter, to.winter)
+    and from.hemisphere == to.hemisphere
+}
+
+proof fn days_grow(from: Estimate, to: Estimate, share: Percent) {
+  require estimate_grows(from, to)
+  claim 1 <= from.at_share(share).likely <= to.at_share(share).likely
+}
+
+// Dates
+
+// The later evidence has the same dates, or those that a newer wet check left.
+pub spec fn follows(evidence: Evidence, later: Evidence, wet: Entry) -> Bool {
+  is_same = later.watered == evidence.watered and later.checked == evidence.checked
+  was_left = later.watered == evidence.watered
+    and later.checked == Check { day: wet.day, feel: :wet }
+  was_watered = later.watered == wet.day and later.checked is none
+  is_same or (is_no_newer(evidence, wet.day) and (was_left or was_watered))
+}
+
+proof fn a_wet_check_follows(from: Pot, to: Pot, wet: Entry) {
+  require wet.event is :checked(:wet, _) and to.entries == from.entries + [wet]
+  claim follows(gather(from.entries), gather(to.entries), wet)
+
+  gather_one_more(to.entries)
+  evidence_is_no_newer(from.entries, wet.day)
+}
+
+proof fn watering_is_no_sooner(
+  evidence: Evidence,
+  later: Evidence,
+  wet: Entry,
+  from: Forecast,
+  to: Forecast,
+) {
+  require estimate_grows(from.estimate, to.estimate) and follows(evidence, later, wet)
+  require schedule.is_next(from.next_watering, :water, evidence, from.estimate)
+  require schedule.is_next(to.next_watering, :water, later, to.estimate)
+  claim if from.next_watering is some(due) { to.next_watering is some(day) and day >= due }
+
+  if to.next_watering is some(day) {
+    days_grow(from.estimate, to.estimate, seasons.summer_share(day, to.estimate.hemisphere))
+  }
+}
+
+// The whole diary
+
+pub proof fn a_wet_check_grows_the_shelf(before: Diary, after: Diary, felt: Size, wet: Entry) {
+  require diary.gains_entry(before, after, felt, wet) and wet.event is :checked(:wet, _)
+  claim shelf_grows(studies(before), studies(after))
+
+  a_wet_check_grows_a_study(before.pots[felt], after.pots[felt], wet, before.hemisphere)
+}
+
+pub proof fn a_wet_check_is_the_only_news(
+  before: Diary,
+  after: Diary,
+  felt: Size,
+  wet: Entry,
+  at: Size,
+) {
+  require diary.gains_entry(before, after, felt, wet) and wet.event is :checked(:wet, _)
+  require at < before.pots.size
+  claim follows(studies(before)[at].evidence, studies(after)[at].evidence, wet)
+
+  a_wet_check_follows(before.pots[felt], after.pots[felt], wet)
+}
+
+pub proof fn forecast_is_no_sooner(
+  before: Diary,
+  after: Diary,
+  at: Size,
+  wet: Entry,
+  shelf: [Study],
+  grown: [Study],
+  from: Forecast,
+  to: Forecast,
+) {
+  require is_forecast_of(from, before, at, shelf) and is_forecast_of(to, after, at, grown)
+  require after.hemisphere == before.hemisphere and to.room.climate == from.room.climate
+  require shelf_grows(shelf, grown) and follows(shelf[at].evidence, grown[at].evidence, wet)
+  claim if from.next_watering is some(due) { to.next_watering is some(day) and day >= due }
+
+  hours_in_grows(shelf[at], grown[at], :summer, from.room.climate, shelf, grown)
+  hours_in_grows(shelf[at], grown[at], :winter, from.room.climate, shelf, grown)
+  watering_is_no_sooner(shelf[at].evidence, grown[at].evidence, wet, from, to)
+}

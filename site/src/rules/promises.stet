@@ -1,0 +1,57 @@
+// The rules that compare the forecasts before and after an entry. The rule about the last watering
+// date is on Pot.record.
+import ./diary { Diary }
+import ./estimate
+import ./forecast { forecasts, studies }
+import ./lemmas
+import ./pot { Entry, Pot }
+import ./seasons { Hemisphere }
+
+// Finding the soil still wet never brings the next watering forward. That goes for the pot that was
+// felt, whether or not it was then watered, and for every other pot, which may borrow from it.
+pub proof fn wet_soil_never_brings_a_watering_forward(
+  before: Diary,
+  after: Diary,
+  felt: Size,
+  wet: Entry,
+  other: Size,
+) {
+  require diary.gains_entry(before, after, felt, wet) and wet.event is :checked(:wet, _)
+  require forecasts(before) returns _ and forecasts(after) returns _
+  require other < before.pots.size
+
+  spec from = forecasts(before)[other]
+  spec to = forecasts(after)[other]
+  claim if from.next_watering is some(due) { to.next_watering is some(day) and day >= due }
+
+  lemmas.a_wet_check_grows_the_shelf(before, after, felt, wet)
+  lemmas.a_wet_check_is_the_only_news(before, after, felt, wet, other)
+  lemmas.forecast_is_no_sooner(before, after, other, wet, studies(before), studies(after), from, to)
+}
+
+// After a repotting, all that a pot's forecast and its loans are made from is just as it would be
+// for a new pot with no entries.
+pub proof fn a_repotting_starts_afresh(pot: Pot, hemisphere: Hemisphere) {
+  require pot.entries.last()?.event is some(:repotted(_, _))
+
+  spec new_pot = Pot(pot.id, pot.name, pot.room_id, pot.planting)
+  claim estimate.study_of(pot, hemisphere) == estimate.study_of(new_pot, hemisphere)
+
+  lemmas.gather_one_more(pot.entries)
+}
+
+// No fern is drowned, and no basil is parched, however wrong its estimate may be. A pot isn't due
+// for water on the day that it's found moist or is watered, and is due on the day that it's left
+// dry.
+pub proof fn a_finger_overrules_the_estimate(home: Diary, at: Size, latest: Entry) {
+  require at < home.pots.size and home.pots[at].entries.last() == latest
+
+  spec next = forecasts(home)[at].next_watering
+  claim if latest.event is :checked(:wet | :damp, _) | :checked(_, true) | :watered {
+    next is some(day) and day > latest.day
+  }
+
+  claim if latest.event is :checked(:dry, false) { next is some(day) and day == latest.day }
+
+  lemmas.gather_one_more(home.pots[at].entries)
+}
