@@ -9,6 +9,7 @@ pub type Diary {
   pub readonly rooms: List<Room> = [],
   pub readonly pots: List<Pot> = [],
   pub hemisphere: Hemisphere = :north,
+  pub is_example: Bool = false,
   next_id: Int = 1,
 }
   // Every pot stands in a room, so none can drop off the page.
