@@ -1,0 +1,62 @@
+// The drawn shelves, one for each room. A pot can be dragged along its shelf or to another.
+import extra/sortable
+import ../art/plant { Plant }
+import ../rules/forecast { Forecast }
+import ../store
+import ../today
+import ../words
+
+pub view Shelves(on.open: Int) {
+  live rooms = store.home.rooms
+  live lists = @rooms.map(room => store.forecasts.filter(it => it.room.id == room.id))
+  live board = sortable.board(
+    @lists,
+    it => it.pot.id,
+    it => it.pot.name,
+    flow: :across,
+    on.move: store.move_pot(value.id, @rooms[value.to.list].id, value.before),
+  )
+
+  for at, room in @rooms {
+    <section class="room" data-climate={room.climate} aria-label={room.name}>
+      <header>
+        <h2>{room.name}</h2>
+        <span class="climate">{room.climate.label}</span>
+      </header>
+      <sortable.Column board={@board} index={at} label="Pots in {room.name}" class="shelf">
+        view row(forecast) {
+          <ShelfPot forecast={forecast} on.click={on.open(forecast.pot.id)}/>
+        }
+      </sortable.Column>
+      if store.home.pots_in(room.id) == 0 { <p class="bare">"Nothing on this shelf yet."</p> }
+    </section>
+  }
+}
+
+view ShelfPot(forecast: Forecast, on.click) {
+  live need = forecast.need(today.day)
+  live status = words.status(forecast, today.day)
+
+  <button
+    class="plain pot"
+    data-need={@need}
+    aria-label={forecast.pot.name}
+    aria-description={@status}
+    on.click={on.click()}
+  >
+    <span class="drawing">
+      <Plant
+        planting={forecast.pot.planting}
+        seed={forecast.pot.id}
+        is_wilting={@need is :found_dry | :likely_dry}
+      />
+    </span>
+    <span class="tag">
+      <strong>{forecast.pot.name}</strong>
+      <small>{@status}</small>
+      if forecast.moisture(today.day) is some(percent) {
+        <span class="gauge"><span style.width="{percent}%"></span></span>
+      }
+    </span>
+  </button>
+}
