@@ -20,3 +20,10 @@
 body { background: var(--desk); }
 
 .page { display: grid; grid-template-columns: minmax(0, 1fr); gap: 1.1rem; max-width: 78rem; margin: auto; padding: 1.4rem clamp(0.7rem, 3vw, 2rem) 4rem; }
+
+h2, h3 { font-family: var(--font-heading); }
+h3 { font-size: 1.2rem; }
+
+[data-feel="wet"] { --feel: var(--wet); }
+[data-feel="damp"] { --feel: var(--damp); }
+[data-feel="dry"] { --feel: var(--dry); }

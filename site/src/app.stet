@@ -1,9 +1,23 @@
 // A plant care diary that learns how long each pot takes to dry.
+import widgets/toasts
+import ./store
+import ./views/pot_sheet { PotSheet }
 import ./views/shelves { Shelves }
 
 view Page() {
+  var open_pot: Int? = none
+
   <main class="page">
     <h1>"Watering Diary"</h1>
-    <div class="stack"><Shelves/></div>
+    if store.is_unreadable {
+      <p class="alert danger" role="alert">
+        "The diary that's saved in this browser couldn't be read, so this is the example."
+      </p>
+    }
+    <div class="stack"><Shelves on.open={@open_pot = value}/></div>
   </main>
+  if store.forecasts.first_where(it => it.pot.id == @open_pot) is some(forecast) {
+    <PotSheet key={forecast.pot.id} forecast={forecast} on.close={@open_pot = none}/>
+  }
+  <toasts.ToastList/>
 }

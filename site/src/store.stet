@@ -1,9 +1,19 @@
-// The diary that the page shows.
+// The diary that's saved in the browser, and the forecasts that follow from it.
+import storage
+import ./rules/diary { Diary }
 import ./rules/example
 import ./rules/forecast
 import ./today
 
-pub var home = example.diary_until(today.day)
-pub live forecasts = forecast.forecasts(@home)
+// This is a var so that the example isn't made again at midnight.
+var first_visit = example.diary_until(today.day)
 
-pub fn move_pot(id: Int, room_id: Int, before: Int?) { @home.move_pot(id, room_id, before: before) }
+live slot = storage.slot("diary", @first_visit)
+
+pub live home = @slot.value
+pub live forecasts = forecast.forecasts(@home)
+pub live is_unreadable = @slot.is_unreadable
+
+pub fn change<R: Owned, E>(make_change: pure fn(edit Diary) -> R fails E) -> R fails E {
+  @slot.change(make_change)
+}

@@ -1,5 +1,9 @@
 // The wording that several views share.
+import locale
+import time
 import ./rules/forecast { Forecast }
+import ./rules/guide { Container }
+import ./rules/pot { Event }
 
 // A few words for the label under a pot.
 pub fn status(forecast: Forecast, today: Int) -> Text {
@@ -18,5 +22,24 @@ pub fn relative(day: Int, today: Int) -> Text {
     1 => "tomorrow"
     -1 => "yesterday"
     else => if day > today { "in {day - today} days" } else { "{today - day} days ago" }
+  }
+}
+
+// A date such as "Mon, Mar 4".
+pub fn short_date(day: Int) -> Text {
+  date = time.Date.from_day_number(day)
+  "{locale.date(date, :short_weekday)}, {locale.date(date, :month_and_day)}"
+}
+
+pub fn date_with_year(day: Int) -> Text { locale.date(time.Date.from_day_number(day)) }
+
+pub fn container(holder: Container) -> Text { "{holder.size.name} {holder.material.name} pot" }
+
+pub fn happening(event: Event) -> Text {
+  match event {
+    :checked(feel, true) => "{feel.label}, watered"
+    :checked(feel, false) => "{feel.label}, not watered"
+    :watered => "Watered"
+    :repotted(_, to) => "Repotted into a {container(to)}"
   }
 }

@@ -1,4 +1,5 @@
 // The whole diary, and the only ways in which it can change.
+import json { Json }
 import ./guide { Climate, Planting }
 import ./pot { Entry, Event, Pot }
 import ./seasons { Day, Hemisphere }
@@ -14,6 +15,8 @@ pub type Diary {
 }
   // Every pot stands in a room, so none can drop off the page.
   claim every pot in @pots { @rooms.any(room => room.id == pot.room_id) }
+
+pub Diary is Json
 
 // The pot or the room has been removed, as may happen in another tab.
 pub data Gone {}

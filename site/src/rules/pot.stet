@@ -1,4 +1,5 @@
 // A pot, and the entries that have been written about it.
+import json { Json }
 import ./guide { Climate, Container, Planting }
 import ./seasons { Day }
 
@@ -31,6 +32,8 @@ pub type Pot {
   claim every later in 0..@entries.size {
     every earlier in 0..later { @entries[earlier].day <= @entries[later].day }
   }
+
+pub Pot is Json
 
 pub fn Pot.new(id: Int, name: Str, room_id: Int, planting: Planting) -> Pot {
   Pot { id, name, room_id, planting, entries: [] }

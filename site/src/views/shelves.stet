@@ -14,8 +14,13 @@ pub view Shelves(on.open: Int) {
     it => it.pot.id,
     it => it.pot.name,
     flow: :across,
-    on.move: store.move_pot(value.id, @rooms[value.to.list].id, value.before),
+    on.move: move_pot(value),
   )
+
+  fn move_pot(move: sortable.Move<Int>) {
+    room_id = @rooms[move.to.list].id
+    store.change(home => home.move_pot(move.id, room_id, before: move.before))
+  }
 
   for at, room in @rooms {
     <section class="room" data-climate={room.climate} aria-label={room.name}>

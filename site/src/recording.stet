@@ -1,0 +1,50 @@
+// Writes entries, and offers to undo each one.
+import time
+import widgets/toasts
+import ./rules/diary
+import ./rules/pot { Event }
+import ./rules/seasons { Day }
+import ./store
+import ./today
+import ./words
+
+pub data Problem { message: Text }
+
+// The day that a date field means, as long as it isn't in the future.
+pub fn past_day(date: time.Date?) -> Day {
+  today.refresh()
+  chosen = date else fail Problem { message: "Choose a date." }
+  if chosen.day_number() > today.day { fail Problem { message: "That date hasn't come yet." } }
+  Day.of(chosen.day_number()) else fail Problem { message: "That date is too long ago." }
+}
+
+pub fn record(pot_id: Int, day: Day, events: [Event]) {
+  entry_ids = store.change(
+    home => events.map(event => home.record(pot_id, day, event))
+  ) catch error {
+    fail Problem {
+      message: match error {
+        diary.Gone(_) => "This plant has been removed."
+        pot.OutOfOrder(order) => "Its diary already goes up to {words.date_with_year(order.latest)}. Choose that day or a later one, or delete the newer entries."
+      },
+    }
+  }
+
+  offer_undo(pot_id, entry_ids, words.happening(events[0]))
+}
+
+pub action offer_undo(pot_id: Int, entry_ids: List<Int>, happening: Text) {
+  restart if running
+
+  forecast = store.forecasts.first_where(it => it.pot.id == pot_id) else return
+  var notice = "{forecast.pot.name}: {happening.lower_ascii()}."
+  if forecast.next_watering is some(due) {
+    notice.add(" Next watering {words.relative(max(due, today.day), today.day)}.")
+  }
+
+  if await toasts.show_with_button(notice, "Undo") {
+    store.change(home => {
+      for id in reverse entry_ids { home.erase(pot_id, id) }
+    })
+  }
+}

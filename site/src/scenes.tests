@@ -1,0 +1,48 @@
+// What the page tests share. They run in January, when only the winter times count.
+import json
+import test_tabs { BrowserTab, css, open_blank_tab, wait }
+import ./rules/diary { Diary }
+import ./rules/guide { Container, Kind, Planting }
+import ./rules/pot { Event }
+
+// This is Saturday, January 1, 2028.
+pub const new_year = 21_184
+
+// Adds a plant in a medium plastic pot. Its events are dated in days from the new year.
+pub fn add(edit home: Diary, name: Str, kind: Kind, events: [(Int, Event)]) {
+  planting = Planting { kind, container: Container { size: :medium, material: :plastic } }
+  id = home.add_pot(name, home.rooms[0].id, planting)
+  for (days, event) in events { _ = home.record(id, new_year + days, event) }
+}
+
+// Nothing has been learned here yet. So the fern is expected to take 8 days (from 5 to 11), the
+// basil 5 (from 3 to 7) and the cactus 40 (from 24 to 56).
+pub fn small_home() -> Diary {
+  var home = Diary()
+  _ = home.add_room("Hall", :ordinary)
+  _ = home.add_room("Bathroom", :humid)
+  add(edit home, "Fern", :boston_fern, [(-6, :watered)])
+  add(edit home, "Basil", :basil, [(-7, :watered)])
+  add(edit home, "Spike", :cactus, [(-10, :watered)])
+  home
+}
+
+pub fn open_with(home: Diary) -> BrowserTab {
+  tab = open_blank_tab()
+  wait(24h * new_year + 9h - (Clock.now() - Moment.epoch()))
+  tab.store(:local, "diary", json.encode(home))
+  tab.visit("/")
+  tab
+}
+
+pub fn open_pot(tab: BrowserTab, name: Str) { tab.click(css(".pot[aria-label='{name}']")) }
+
+pub fn check(tab: BrowserTab, name: Str, answer: Str) {
+  open_pot(tab, name)
+  tab.click(answer)
+}
+
+pub fn labels(tab: BrowserTab) -> List<Text> { tab.texts(css(".tag small")) }
+
+// The last watering, the next check and the next watering, for the pot that's open.
+pub fn dates(tab: BrowserTab) -> List<Text> { tab.texts(css(".dates dd")) }

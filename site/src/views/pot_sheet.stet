@@ -1,0 +1,48 @@
+// Everything about one pot, with the soil check at the top.
+import icons { Icon }
+import widgets/dialog
+import ../art/plant { Plant }
+import ../rules/forecast { Forecast }
+import ../today
+import ../words
+import ./check_pad { CheckPad }
+
+pub view PotSheet(forecast: Forecast, on.close) {
+  live pot = forecast.pot
+
+  <dialog.Sheet side={:right} class="pot-sheet" aria-label={@pot.name} on.close={on.close()}>
+    <div class="contents">
+      <header>
+        <div class="portrait"><Plant planting={@pot.planting} seed={@pot.id}/></div>
+        <hgroup>
+          <h2>{@pot.name}</h2>
+          <p>
+            "{@pot.planting.kind.label} · {words.container(@pot.planting.container)} · {forecast.room.name}"
+          </p>
+        </hgroup>
+        <button class="ghost icon" aria-label="Close" on.click={on.close()}>
+          <Icon name={icons.x}/>
+        </button>
+      </header>
+      <CheckPad pot_id={@pot.id} on.done={on.close()}/>
+      <dl class="dates">
+        <Fact label="Last watered" day={@pot.last_watered().map(day => Int(day))}/>
+        <Fact label="Next check" day={max(forecast.next_check else today.day, today.day)}/>
+        <Fact label="Water due" day={forecast.next_watering}/>
+      </dl>
+    </div>
+  </dialog.Sheet>
+}
+
+view Fact(label: Str, day: Int?) {
+  <div>
+    <dt>{label}</dt>
+    <dd>
+      if day is some(known) {
+        "{words.short_date(known)} " <small>{words.relative(known, today.day)}</small>
+      } else {
+        "Not known"
+      }
+    </dd>
+  </div>
+}
