@@ -27,3 +27,13 @@ h3 { font-size: 1.2rem; }
 [data-feel="wet"] { --feel: var(--wet); }
 [data-feel="damp"] { --feel: var(--damp); }
 [data-feel="dry"] { --feel: var(--dry); }
+
+.panel { display: grid; grid-template-columns: minmax(0, 1fr); align-content: start; gap: 1rem; padding: 1.2rem; border-radius: 1rem; background: var(--paper); box-shadow: 0 0 0 1px #8882, 0 2px 8px #0000000a; }
+.thumbnail { display: block; flex: none; width: 2.7rem; }
+
+/* This is a narrow column and then a wide one, which are stacked in a small window. */
+.with-sidebar { display: grid; grid-template-columns: minmax(0, 1fr); align-items: start; gap: 1.1rem; }
+
+@media (min-width: 58rem) {
+  .with-sidebar { grid-template-columns: 21.5rem minmax(0, 1fr); }
+}

@@ -2,19 +2,27 @@
 import widgets/toasts
 import ./store
 import ./views/pot_sheet { PotSheet }
+import ./views/round { Round }
 import ./views/shelves { Shelves }
 
 view Page() {
   var open_pot: Int? = none
 
   <main class="page">
-    <h1>"Watering Diary"</h1>
+    <header class="masthead">
+      <hgroup>
+        <h1>"Watering Diary"</h1><p>"Feel the soil and tap the pot. It learns the rest."</p>
+      </hgroup>
+    </header>
     if store.is_unreadable {
       <p class="alert danger" role="alert">
         "The diary that's saved in this browser couldn't be read, so this is the example."
       </p>
     }
-    <div class="stack"><Shelves on.open={@open_pot = value}/></div>
+    <div class="with-sidebar">
+      <Round on.open={@open_pot = value}/>
+      <div class="stack"><Shelves on.open={@open_pot = value}/></div>
+    </div>
   </main>
   if store.forecasts.first_where(it => it.pot.id == @open_pot) is some(forecast) {
     <PotSheet key={forecast.pot.id} forecast={forecast} on.close={@open_pot = none}/>

@@ -80,3 +80,14 @@ pub fn Forecast.moisture(self, today: Int) -> seasons.Percent? {
   since = @study.evidence.watered else due - @estimate.on_day(due).likely
   min(100, (due - today) * 100 / max(1, due - since))
 }
+
+// The days in the week after today that have a check, each with its pots' names.
+pub fn coming_up(all: [Forecast], today: seasons.Day) -> List<(Int, List<Text>)> {
+  var days = List<(Int, List<Text>)>()
+  for day in today + 1..=today + 7 {
+    names = all.filter(it => it.next_check == day).map(it => it.pot.name)
+    if not names.is_empty() { days.push((day, names)) }
+  }
+
+  days
+}

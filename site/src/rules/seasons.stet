@@ -41,3 +41,13 @@ pub fn blend(summer: u32, winter: u32, share: Percent) -> Int {
 
   (Int(summer) * share + Int(winter) * (100 - share)) / 100
 }
+
+pub type Quarter = spring | summer | autumn | winter
+
+// This is only for describing the day. Estimates go by `summer_share`.
+pub fn quarter_of(day: Day, hemisphere: Hemisphere) -> Quarter {
+  share = summer_share(day, hemisphere)
+  if share >= 88 { return :summer }
+  if share <= 12 { return :winter }
+  if summer_share(day + 7, hemisphere) > share { :spring } else { :autumn }
+}

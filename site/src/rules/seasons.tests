@@ -20,3 +20,8 @@ test "the season never jumps from one day to the next" (day: Day, hemisphere: He
 }
 
 expect blend(100, 200, 25) == 175
+
+expect [10, 100, 190, 280].map(day => quarter_of(day, :north))
+  == [:winter, :spring, :summer, :autumn]
+
+expect quarter_of(100, :south) == :autumn

@@ -1,0 +1,25 @@
+import test_tabs { css, wait }
+import ./scenes { open_with, small_home }
+
+with test_tabs
+
+test "today's list has the most urgent pot first, and empties as they're checked" {
+  tab = open_with(small_home())
+  expect tab.texts(css(".count")) == ["2 pots to check today"]
+  expect tab.texts(css(".due strong")) == ["Basil", "Fern"]
+  expect tab.texts(css(".due small")) == ["Watered 7 days ago", "Watered 6 days ago"]
+  expect tab.texts(css(".due .need")) == ["Likely dry", "Could be dry"]
+
+  tab.click("Check Basil")
+  tab.click("Dry, watered it")
+  expect tab.texts(css(".count")) == ["1 pot to check today"]
+  tab.click("Check Fern")
+  tab.click("Damp, left it")
+  expect tab.is_visible("No pots to check today.")
+
+  // The fern now takes at least 6 days, and damp soil gets an eighth of that, rounded up.
+  expect tab.texts(css(".later li")) == ["Sun, Jan 2 Fern", "Tue, Jan 4 Basil"]
+
+  wait(48h)
+  expect tab.texts(css(".round h2")) == ["Mon, Jan 3"] and tab.texts(css(".due strong")) == ["Fern"]
+}
