@@ -37,3 +37,7 @@ h3 { font-size: 1.2rem; }
 @media (min-width: 58rem) {
   .with-sidebar { grid-template-columns: 21.5rem minmax(0, 1fr); }
 }
+
+.thumbnail.tiny { width: 1.8rem; }
+.field-pair { display: grid; grid-template-columns: repeat(2, minmax(0, 1fr)); gap: 0.7rem; }
+.with-preview { display: grid; grid-template-columns: minmax(0, 1fr) 6.5rem; align-items: end; gap: 1.2rem; }

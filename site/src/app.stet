@@ -1,5 +1,7 @@
 // A plant care diary that learns how long each pot takes to dry.
+import widgets/dialog
 import widgets/toasts
+import widgets/tooltips
 import ./store
 import ./views/pot_sheet { PotSheet }
 import ./views/round { Round }
@@ -27,5 +29,7 @@ view Page() {
   if store.forecasts.first_where(it => it.pot.id == @open_pot) is some(forecast) {
     <PotSheet key={forecast.pot.id} forecast={forecast} on.close={@open_pot = none}/>
   }
+  <dialog.ConfirmDialog/>
   <toasts.ToastList/>
+  <tooltips.Tooltips/>
 }

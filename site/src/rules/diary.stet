@@ -31,6 +31,8 @@ pub fn Diary.room_of(self, pot: Pot) -> read Room {
 
 pub fn Diary.pots_in(self, room_id: Int) -> Size { @pots.count(pot => pot.room_id == room_id) }
 
+fn Diary.has_room(self, id: Int) -> Bool { @rooms.any(room => room.id == id) }
+
 fn Diary.new_id(edit self) -> Int {
   @next_id += 1
   @next_id - 1
@@ -53,16 +55,18 @@ pub fn Diary.remove_room(edit self, id: Int) {
 }
 
 pub fn Diary.add_pot(edit self, name: Str, room_id: Int, planting: Planting) -> Int {
-  if not @rooms.any(room => room.id == room_id) { fail Gone {} }
+  if not @has_room(room_id) { fail Gone {} }
   id = @new_id()
   @pots.push(Pot(id, name, room_id, planting))
   id
 }
 
 // This corrects a pot's details. Unlike a repotting, it keeps the evidence.
-pub fn Diary.describe_pot(edit self, id: Int, name: Str, planting: Planting) {
+pub fn Diary.describe_pot(edit self, id: Int, name: Str, room_id: Int, planting: Planting) {
   at = @pot_position(id) else fail Gone {}
+  if not @has_room(room_id) { fail Gone {} }
   @pots[at].name = name
+  @pots[at].room_id = room_id
   @pots[at].planting = planting
 }
 
@@ -71,7 +75,7 @@ pub fn Diary.move_pot(edit self, id: Int, room_id: Int, before: Int? = none) {
   claim @pots.size == old @pots.size
 
   at = @pot_position(id) else fail Gone {}
-  if not @rooms.any(room => room.id == room_id) { fail Gone {} }
+  if not @has_room(room_id) { fail Gone {} }
   var moved = @pots.remove(at)
   moved.room_id = room_id
   @pots.insert(@pots.find_where(pot => pot.id == before) else @pots.size, moved)

@@ -6,6 +6,7 @@ import ../rules/forecast { Forecast }
 import ../today
 import ../words
 import ./check_pad { CheckPad }
+import ./pot_actions { PotActions }
 
 pub view PotSheet(forecast: Forecast, on.close) {
   live pot = forecast.pot
@@ -30,6 +31,7 @@ pub view PotSheet(forecast: Forecast, on.close) {
         <Fact label="Next check" day={max(forecast.next_check else today.day, today.day)}/>
         <Fact label="Water due" day={forecast.next_watering}/>
       </dl>
+      <PotActions pot={@pot}/>
     </div>
   </dialog.Sheet>
 }

@@ -26,9 +26,11 @@
     repeating-linear-gradient(transparent 0 38px, var(--grout) 0 40px);
 }
 
-header { display: flex; align-items: center; gap: 0.7rem; padding: 0.7rem 0.8rem 0 1.2rem; }
+header { display: flex; align-items: center; gap: 0.2rem; padding: 0.7rem 0.8rem 0 1.2rem; }
 h2 { margin: 0; font-size: 1.15rem; overflow-wrap: anywhere; }
-.climate { margin-inline-end: auto; font-size: 0.85rem; opacity: 0.8; }
+.title { display: flex; flex: 1; flex-wrap: wrap; align-items: baseline; gap: 0 0.7rem; }
+.add-room { width: 100%; min-height: 3rem; border: 1.5px dashed #8886; border-radius: 1rem; }
+.climate { font-size: 0.85rem; opacity: 0.8; }
 .bare { position: absolute; inset: 45% 0 auto; text-align: center; opacity: 0.8; pointer-events: none; }
 
 /* The planks are a background, so a new one appears under each row that the pots wrap onto. */

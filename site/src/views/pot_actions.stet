@@ -1,0 +1,36 @@
+// The less common things to do with a pot.
+import icons { Icon }
+import widgets/dialog
+import ../recording
+import ../rules/pot { Pot }
+import ../store
+import ./plant_form { PlantForm }
+
+pub view PotActions(pot: Pot) {
+  var is_editing = false
+
+  <div class="row">
+    <button on.click={@is_editing = true}><Icon name={icons.pencil}/>"Edit or move"</button>
+    <button class="ghost end" on.click={remove(pot.id, pot.name)}>
+      <Icon name={icons.trash}/>"Remove"
+    </button>
+  </div>
+  if @is_editing {
+    <PlantForm first_room_id={pot.room_id} existing={pot} on.close={@is_editing = false}/>
+  }
+}
+
+action remove(id: Int, name: Text) {
+  skip if running
+
+  detail = "All of its entries go with it. This can't be undone."
+  if await dialog.confirm(
+    "Remove {name}?",
+    detail: detail,
+    accept: "Remove it",
+    is_destructive: true,
+  ) {
+    recording.offer_undo.stop()
+    store.change(home => home.remove_pot(id))
+  }
+}
