@@ -24,6 +24,8 @@ body { background: var(--desk); }
 h2, h3 { font-family: var(--font-heading); }
 h3 { font-size: 1.2rem; }
 
+[data-season="summer"] { --season: var(--summer); }
+[data-season="winter"] { --season: var(--winter); }
 [data-feel="wet"] { --feel: var(--wet); }
 [data-feel="damp"] { --feel: var(--damp); }
 [data-feel="dry"] { --feel: var(--dry); }

@@ -46,3 +46,14 @@ pub fn labels(tab: BrowserTab) -> List<Text> { tab.texts(css(".tag small")) }
 
 // The last watering, the next check and the next watering, for the pot that's open.
 pub fn dates(tab: BrowserTab) -> List<Text> { tab.texts(css(".dates dd")) }
+
+// This adds an older fern, which has been timed once. Damp after 6 days lifted its low end from
+// 60% of the guide's time to 78.3%. Dry after 7 cut its high end from 140% to 105%, and eased the
+// low end to 75.5%. So it takes 6 to 8 days in winter, and lends a middle of 90.2%.
+pub fn learned_home() -> Diary {
+  var home = small_home()
+  add(edit home, "Granny", :boston_fern, [
+    (-9, :watered), (-3, :checked(:damp, false)), (-2, :checked(:dry, true)),
+  ])
+  home
+}

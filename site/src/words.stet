@@ -1,6 +1,8 @@
 // The wording that several views share.
 import locale
 import time
+import ./rules/estimate { Days }
+import ./rules/seasons { Season }
 import ./rules/forecast { Forecast }
 import ./rules/guide { Container }
 import ./rules/pot { Event }
@@ -42,4 +44,35 @@ pub fn happening(event: Event) -> Text {
     :watered => "Watered"
     :repotted(_, to) => "Repotted into a {container(to)}"
   }
+}
+
+pub fn span(days: Days) -> Text {
+  if days.least == days.most {
+    days.most.with_noun("day", "days")
+  } else {
+    "{days.least}–{days.most} days"
+  }
+}
+
+// Where a season's estimate comes from.
+pub fn sources(forecast: Forecast, season: Season, all: [Forecast]) -> Text {
+  checks = forecast.study.findings(season).limits.size
+  own = if checks == 0 {
+    "No timed checks yet."
+  } else {
+    "From {checks.with_noun("timed check", "timed checks")}."
+  }
+
+  lenders = forecast.lenders(season, all).map(pot => if pot.id == forecast.pot.id {
+    "its own {season.opposite().name}"
+  } else {
+    pot.name
+  })
+
+  if lenders.size > 3 {
+    return "{own} Borrowing from {lenders[..2].join(", ")} and {lenders.size - 2} more."
+  }
+
+  if not lenders.is_empty() { return "{own} Borrowing from {locale.list(lenders)}." }
+  if checks == 0 { "{own} This is a rule of thumb." } else { own }
 }

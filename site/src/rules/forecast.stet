@@ -91,3 +91,9 @@ pub fn coming_up(all: [Forecast], today: seasons.Day) -> List<(Int, List<Text>)>
 
   days
 }
+
+// The pots that this one's estimate for a season still borrows from.
+pub fn Forecast.lenders(self, season: seasons.Season, all: [Forecast]) -> List<Pot> {
+  if @study.findings(season).dryings >= estimate.enough_dryings { return [] }
+  all.filter(other => other.study.loan(@study, season) is not none).map(other => other.pot)
+}

@@ -6,6 +6,7 @@ import ../rules/forecast { Forecast }
 import ../today
 import ../words
 import ./check_pad { CheckPad }
+import ./learning { Learning }
 import ./pot_actions { PotActions }
 
 pub view PotSheet(forecast: Forecast, on.close) {
@@ -31,6 +32,7 @@ pub view PotSheet(forecast: Forecast, on.close) {
         <Fact label="Next check" day={max(forecast.next_check else today.day, today.day)}/>
         <Fact label="Water due" day={forecast.next_watering}/>
       </dl>
+      <Learning forecast={forecast}/>
       <PotActions pot={@pot}/>
     </div>
   </dialog.Sheet>

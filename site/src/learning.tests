@@ -1,0 +1,38 @@
+import test_tabs { css }
+import ./scenes { learned_home, open_pot, open_with }
+
+with test_tabs
+
+test "each season has its range, and says where that comes from" {
+  tab = open_with(learned_home())
+  open_pot(tab, "Granny")
+  expect tab.texts(css(".season strong")) == ["2–5 days", "6–8 days"]
+  expect tab.texts(css(".season small"))
+    == ["No timed checks yet. Borrowing from its own winter.", "From 2 timed checks."]
+
+  // Three parts of 90.2% to one of the guide make 92.6%, which takes 4.8–11.2 days to 4.4–10.4.
+  tab.click("Close")
+  open_pot(tab, "Fern")
+  expect tab.texts(css(".season strong")) == ["2–6 days", "4–10 days"]
+  expect tab.texts(css(".season small")) == [
+    "No timed checks yet. This is a rule of thumb.",
+    "No timed checks yet. Borrowing from Granny.",
+  ]
+}
+
+test "the chart puts each check at its date and its days after watering" {
+  tab = open_with(learned_home())
+  open_pot(tab, "Granny")
+  expect tab.texts(css(".tick")) == ["0", "3", "6", "9", "12"]
+
+  // Today is at x = 345, and each day of drying is 112 / 12 above y = 130.
+  expect tab.count(css(".clue")) == 2
+  expect tab.attribute(css(".clue:has([data-feel=damp])"), "transform") == "translate(342 74.0)"
+  expect tab.attribute(css(".clue:has([data-feel=dry])"), "transform") == "translate(343 64.7)"
+
+  // The band is from 144 to 201 hours today, and from 53 to 124 in July.
+  corners = tab.attribute(css("polygon.band"), "points") else ""
+  for corner in ["345,74.0", "345,51.8", "170,109.4", "170,81.8"] {
+    expect corners.contains(corner)
+  }
+}
