@@ -5,16 +5,20 @@ import ../recording
 import ../rules/pot { Pot }
 import ../store
 import ./plant_form { PlantForm }
+import ./repot_form { RepotForm }
 
 pub view PotActions(pot: Pot) {
+  var is_repotting = false
   var is_editing = false
 
   <div class="row">
+    <button on.click={@is_repotting = true}><Icon name={icons.shovel}/>"Repot"</button>
     <button on.click={@is_editing = true}><Icon name={icons.pencil}/>"Edit or move"</button>
     <button class="ghost end" on.click={remove(pot.id, pot.name)}>
       <Icon name={icons.trash}/>"Remove"
     </button>
   </div>
+  if @is_repotting { <RepotForm pot={pot} on.close={@is_repotting = false}/> }
   if @is_editing {
     <PlantForm first_room_id={pot.room_id} existing={pot} on.close={@is_editing = false}/>
   }

@@ -6,6 +6,7 @@ import ../rules/forecast { Forecast }
 import ../today
 import ../words
 import ./check_pad { CheckPad }
+import ./history { History }
 import ./learning { Learning }
 import ./pot_actions { PotActions }
 
@@ -34,6 +35,7 @@ pub view PotSheet(forecast: Forecast, on.close) {
       </dl>
       <Learning forecast={forecast}/>
       <PotActions pot={@pot}/>
+      <History pot={@pot}/>
     </div>
   </dialog.Sheet>
 }

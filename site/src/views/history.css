@@ -1,0 +1,3 @@
+.history { outline: none; }
+.date { white-space: nowrap; }
+.what { color: var(--feel, inherit); font-weight: 500; }
