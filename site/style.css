@@ -17,12 +17,12 @@
   --winter: light-dark(#5a7fbd, #8eaee6);
 }
 
-body { background: var(--desk); }
+html, body { background: var(--desk); }
 
 .page { display: grid; grid-template-columns: minmax(0, 1fr); gap: 1.1rem; max-width: 78rem; margin: auto; padding: 1.4rem clamp(0.7rem, 3vw, 2rem) 4rem; }
 
 h2, h3 { font-family: var(--font-heading); }
-h3 { font-size: 1.2rem; }
+h3 { margin: 0; font-size: 1.2rem; }
 
 [data-season="summer"] { --season: var(--summer); }
 [data-season="winter"] { --season: var(--winter); }
@@ -43,3 +43,5 @@ h3 { font-size: 1.2rem; }
 .thumbnail.tiny { width: 1.8rem; }
 .field-pair { display: grid; grid-template-columns: repeat(2, minmax(0, 1fr)); gap: 0.7rem; }
 .with-preview { display: grid; grid-template-columns: minmax(0, 1fr) 6.5rem; align-items: end; gap: 1.2rem; }
+
+.page :is(tr, th), .pot-sheet :is(tr, th) { --row-background: var(--paper); background-color: var(--paper); }
