@@ -2,6 +2,7 @@
 import ./estimate { Days, Estimate }
 import ./evidence { Evidence }
 import ./pot { Feel }
+import ./seasons { Day }
 
 pub type Chore = check | water
 
@@ -45,4 +46,11 @@ pub fn next_day(chore: Chore, evidence: Evidence, estimate: Estimate) -> Int? {
   var day: Int = try evidence.latest_day()
   while not is_due(chore, evidence, estimate, day) { day += 1 }
   day
+}
+
+// The day by which the pot would be dry again, if it were watered on this one.
+pub fn dry_again(watered: Day, estimate: Estimate) -> Int {
+  claim result > watered
+
+  next_day(:water, Evidence { watered }, estimate) else panic("a watered pot has a next watering")
 }

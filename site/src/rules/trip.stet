@@ -1,0 +1,73 @@
+// Which pots need a sitter during a trip, and on which days.
+import ./forecast { Forecast }
+import ./pot { Pot }
+import ./schedule
+import ./seasons { Day }
+
+// A forecast for longer than this would be no use to a sitter.
+pub const max_days = 120
+
+// The owner can water on the day that she leaves, and on the day that she returns.
+pub data Trip { leaves: Day, returns: Day } where leaves < returns <= leaves + max_days
+
+pub data Care { pot: Pot, room_name: Text, water_first: Bool, visits: List<Int> }
+
+pub fn care_for(forecast: Forecast, trip: Trip, today: Day) -> Care {
+  spec runs_dry = if result.water_first {
+    schedule.dry_again(trip.leaves, forecast.estimate)
+  } else {
+    forecast.next_watering else today
+  }
+
+  spec first_chance = max(today, trip.leaves + 1)
+
+  // A pot gets a sitter just if it's expected to be dry on a day of the trip that's still to come.
+  claim result.visits.is_empty() == (max(runs_dry, first_chance) >= trip.returns)
+
+  // The sitter only comes while the owner is away, and never before the pot is expected to be dry.
+  claim every day in result.visits { first_chance <= day < trip.returns and runs_dry <= day }
+
+  // A pot that will last the trip isn't watered early for it.
+  claim if forecast.next_watering is some(day) and day >= trip.returns { not result.water_first }
+
+  due = forecast.next_watering else today
+  water_first =
+    due < trip.returns and today <= trip.leaves and not is_still_wet(forecast, trip.leaves)
+  dry = if water_first { schedule.dry_again(trip.leaves, forecast.estimate) } else { due }
+  var visits = List<Int>(), next = max(dry, max(today, trip.leaves + 1))
+  while next < trip.returns {
+    visits.push(next)
+    next = schedule.dry_again(next, forecast.estimate)
+  }
+
+  Care { pot: forecast.pot, room_name: forecast.room.name, water_first, visits }
+}
+
+// Watering wet soil for the sake of a trip is how ferns are drowned.
+fn is_still_wet(forecast: Forecast, day: Day) -> Bool {
+  (evidence, drying) = (forecast.study.evidence, forecast.estimate.on_day(day).likely)
+  if evidence.checked is some(check) {
+    if check.feel != :wet { return false }
+    if day < check.day + schedule.days_left(:wet, drying) { return true }
+  }
+
+  evidence.watered is some(watered) and (day - watered) * 2 < drying
+}
+
+pub data Visit { key day: Int, pots: List<Text> }
+
+// The days on which the sitter has to come, each with its pots and where they stand.
+pub fn visits_for(plan: [Care], trip: Trip) -> List<Visit> {
+  var visits = List<Visit>()
+  for day in trip.leaves..trip.returns {
+    pots = plan.filter_map(care => if care.visits.has(day) {
+      some("{care.pot.name} ({care.room_name})")
+    } else {
+      none
+    })
+
+    if not pots.is_empty() { visits.push(Visit { day, pots }) }
+  }
+
+  visits
+}

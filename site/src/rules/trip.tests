@@ -1,0 +1,45 @@
+import ./diary { Diary }
+import ./fixtures { january, plain }
+import ./guide { Planting }
+import ./pot { Event }
+
+// The care for a fern that's expected to take 8 days. All days are counted from January 1.
+fn fern_care(events: [(Int, Event)], today: Int, leaves: Int, returns: Int) -> (Bool, List<Int>) {
+  var home = Diary()
+  id = home.add_pot("Fern", home.add_room("Hall", :ordinary), Planting {
+    kind: :boston_fern,
+    container: plain,
+  })
+
+  for (days, event) in events { _ = home.record(id, january + days, event) }
+  trip = Trip { leaves: january + leaves, returns: january + returns }
+  care = care_for(forecast.forecasts(home)[0], trip, january + today)
+  (care.water_first, care.visits.map(day => day - january))
+}
+
+test "a pot that's due on the day of return needs nothing" {
+  expect fern_care([(0, :watered)], 1, 5, 8) == (false, [])
+}
+
+test "watering before leaving saves a sitter, for as long as that lasts" {
+  expect fern_care([(0, :watered)], 1, 5, 9) == (true, [])
+  expect fern_care([(0, :watered)], 1, 5, 13) == (true, [])
+  expect fern_care([(0, :watered)], 1, 5, 14) == (true, [13])
+  expect fern_care([(0, :watered)], 1, 5, 30) == (true, [13, 21, 29])
+}
+
+test "soil that's still wet is left to the sitter" {
+  expect fern_care([(0, :watered)], 1, 3, 10) == (false, [8])
+  expect fern_care([(0, :watered)], 1, 4, 10) == (true, [])
+  expect fern_care([(0, :checked(:wet, false))], 0, 2, 6) == (false, [3])
+}
+
+test "a pot that has never been checked is taken to be dry" {
+  expect fern_care([], 0, 0, 10) == (true, [8])
+}
+
+test "once the trip has begun, it's too late to water first" {
+  expect fern_care([(0, :watered)], 6, 5, 12) == (false, [8])
+  expect fern_care([(0, :watered)], 10, 5, 20) == (false, [10, 18])
+  expect fern_care([(0, :watered)], 25, 5, 20) == (false, [])
+}
