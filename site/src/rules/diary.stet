@@ -14,6 +14,7 @@ pub type Diary {
   next_id: Int = 1,
 }
   // Every pot stands in a room, so none can drop off the page.
+  // allow(slow-guard): a home has only a few rooms.
   claim every pot in @pots { @rooms.any(room => room.id == pot.room_id) }
 
 pub Diary is Json

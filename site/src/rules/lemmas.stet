@@ -20,7 +20,8 @@ pub proof fn gather_one_more(entries: [Entry]) {
 }
 
 pub proof fn evidence_is_no_newer(entries: [Entry], day: Day) {
-  require every entry in entries { entry.day <= day }
+  require every at in 1..entries.size { entries[at - 1].day <= entries[at].day }
+  require (entries.last()?.day else 0) <= day
   claim is_no_newer(gather(entries), day)
 
   if entries.size > 0 {

@@ -29,9 +29,7 @@ pub type Pot {
   pub readonly entries: List<Entry>,
 }
   // The entries are in order of date.
-  claim every later in 0..@entries.size {
-    every earlier in 0..later { @entries[earlier].day <= @entries[later].day }
-  }
+  claim every at in 1..@entries.size { @entries[at - 1].day <= @entries[at].day }
 
 pub Pot is Json
 

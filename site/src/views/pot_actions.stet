@@ -20,7 +20,7 @@ pub view PotActions(pot: Pot) {
   </div>
   if @is_repotting { <RepotForm pot={pot} on.close={@is_repotting = false}/> }
   if @is_editing {
-    <PlantForm first_room_id={pot.room_id} existing={pot} on.close={@is_editing = false}/>
+    <PlantForm first_room_id={pot.room_id} existing={copy pot} on.close={@is_editing = false}/>
   }
 }
 
