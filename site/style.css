@@ -45,3 +45,4 @@ h3 { margin: 0; font-size: 1.2rem; }
 .with-preview { display: grid; grid-template-columns: minmax(0, 1fr) 6.5rem; align-items: end; gap: 1.2rem; }
 
 .page :is(tr, th), .pot-sheet :is(tr, th) { --row-background: var(--paper); background-color: var(--paper); }
+.pot-link { display: flex; align-items: center; justify-content: start; gap: 0.6rem; overflow-wrap: anywhere; text-align: start; }

@@ -6,10 +6,17 @@ import ./seasons { Day, Hemisphere }
 
 pub data Room { key id: Int, name: Text, climate: Climate }
 
+// A forecast for longer than this would be no use to a sitter.
+pub const max_trip_days = 120
+
+// The owner can water on the day that she leaves, and on the day that she returns.
+pub data Trip { leaves: Day, returns: Day } where leaves < returns <= leaves + max_trip_days
+
 pub type Diary {
   pub readonly rooms: List<Room> = [],
   pub readonly pots: List<Pot> = [],
   pub hemisphere: Hemisphere = :north,
+  pub trip: Trip? = none,
   pub is_example: Bool = false,
   next_id: Int = 1,
 }

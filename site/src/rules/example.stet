@@ -1,6 +1,6 @@
 // The shelf that a first visit shows. Its entries come from a make-believe owner, who has checked
 // each pot about when it was due.
-import ./diary { Diary }
+import ./diary { Diary, Trip }
 import ./guide { Climate, Container, Kind, Material, Planting, PotSize }
 import ./seasons { Day }
 
@@ -32,6 +32,7 @@ table Resident | label: Str | kind: Kind | spot: Spot | size: PotSize | material
 pub fn diary_until(today: Day) -> Diary {
   var home = Diary()
   home.is_example = true
+  home.trip = Trip { leaves: today + 2, returns: today + 11 }
   rooms = Spot.all.map(spot => home.add_room(spot.label, spot.climate))
   for resident in Resident.all {
     move_in(edit home, resident, rooms[Int(resident.spot)], today) catch _ {

@@ -1,14 +1,9 @@
 // Which pots need a sitter during a trip, and on which days.
+import ./diary { Trip }
 import ./forecast { Forecast }
 import ./pot { Pot }
 import ./schedule
 import ./seasons { Day }
-
-// A forecast for longer than this would be no use to a sitter.
-pub const max_days = 120
-
-// The owner can water on the day that she leaves, and on the day that she returns.
-pub data Trip { leaves: Day, returns: Day } where leaves < returns <= leaves + max_days
 
 pub data Care { pot: Pot, room_name: Text, water_first: Bool, visits: List<Int> }
 

@@ -41,7 +41,11 @@ pub view CheckPad(pot_id: Int, on.done) {
         <div class="feel" data-feel={feel}>
           <strong><FeelIcon feel={feel}/>{feel.label}</strong>
           <small>{hint(feel)}</small>
-          <button class.usual={feel != :dry} aria-label="{feel.label}, left it" on.click={record(:checked(feel, false))}>
+          <button
+            class.usual={feel != :dry}
+            aria-label="{feel.label}, left it"
+            on.click={record(:checked(feel, false))}
+          >
             "Left it"
           </button>
           <button

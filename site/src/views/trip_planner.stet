@@ -1,0 +1,95 @@
+// The dates of a trip, and the plan for it.
+import time
+import ../recording { Problem }
+import ../rules/diary { Trip, max_trip_days }
+import ../rules/seasons { Day }
+import ../rules/trip
+import ../store
+import ../today
+import ./sitter_note { SitterNote }
+import ./trip_plan { TripPlan }
+
+pub view TripPlanner(on.open: Int) {
+  live upcoming: Trip? = if store.home.trip is some(saved) and saved.returns > today.day {
+    saved
+  } else {
+    none
+  }
+
+  live plan = if @upcoming is some(dates) {
+    store.forecasts.map(it => trip.care_for(it, dates, today.day))
+  } else {
+    []
+  }
+
+  <div class="with-sidebar">
+    <div class="stack">
+      <TripForm key={@upcoming} saved={@upcoming}/>
+      if @upcoming is some(dates) { <SitterNote plan={@plan} dates={dates}/> }
+    </div>
+    if @upcoming is some(dates) and not @plan.is_empty() {
+      <TripPlan plan={@plan} dates={dates} on.open={on.open(value)}/>
+    } else {
+      <p class="panel muted">
+        if store.forecasts.is_empty() {
+          "There are no plants to look after yet."
+        } else {
+          "Give your dates, to see which pots will last and which need a sitter."
+        }
+      </p>
+    }
+  </div>
+}
+
+view TripForm(saved: Trip?) {
+  var leaves: time.Date? = time.Date.from_day_number(saved?.leaves else today.day + 1)
+  var returns: time.Date? = time.Date.from_day_number(saved?.returns else today.day + 8)
+  var problem: Text? = none
+
+  fn save() {
+    @problem = none
+    dates = trip_between(@leaves, @returns, today.day) catch refusal {
+      @problem = refusal.message
+      return
+    }
+
+    store.change(home => home.trip = dates)
+    Window.focus("plan-trip")
+  }
+
+  <form class="panel" on.submit={save()} on.input={@problem = none}>
+    <h2>"Going away?"</h2>
+    <div class="field-pair">
+      <label>"Leaving" <input type="date" value={edit @leaves}/></label>
+      <label>"Back" <input type="date" value={edit @returns}/></label>
+    </div>
+    if @problem is some(message) { <p class="alert danger" role="alert">{message}</p> }
+    <div class="row">
+      <button id="plan-trip" class="primary">"Plan the trip"</button>
+      if saved is not none {
+        <button type="button" class="ghost" on.click={store.change(home => home.trip = none)}>
+          "Forget it"
+        </button>
+      }
+    </div>
+  </form>
+}
+
+fn trip_between(first: time.Date?, last: time.Date?, now: Day) -> Trip {
+  (leaves, returns) = (day_of(first), day_of(last))
+  if returns <= leaves {
+    fail Problem { message: "Choose a day back that's after the day you leave." }
+  }
+
+  if returns <= now { fail Problem { message: "That trip is already over." } }
+  if returns - leaves > max_trip_days {
+    fail Problem { message: "A trip can be up to {max_trip_days} days long." }
+  }
+
+  Trip { leaves, returns }
+}
+
+fn day_of(date: time.Date?) -> Day {
+  chosen = date else fail Problem { message: "Choose both dates." }
+  Day.of(chosen.day_number()) else fail Problem { message: "Check the year." }
+}
