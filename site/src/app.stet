@@ -4,6 +4,7 @@ import widgets/tabs
 import widgets/toasts
 import widgets/tooltips
 import ./store
+import ./views/drying_times { DryingTimes }
 import ./views/pot_sheet { PotSheet }
 import ./views/round { Round }
 import ./views/shelves { Shelves }
@@ -11,6 +12,7 @@ import ./views/trip_planner { TripPlanner }
 
 table Screen | label: Str {
   shelves    | "Shelves"
+  times      | "Drying times"
   trip       | "Trip"
 }
 
@@ -45,6 +47,7 @@ view Page() {
           <Round on.open={@open_pot = value}/>
           <div class="stack"><Shelves on.open={@open_pot = value}/></div>
         </div>
+        :times => <DryingTimes on.open={@open_pot = value}/>
         :trip => <TripPlanner on.open={@open_pot = value}/>
       }
     </tabs.Panel>

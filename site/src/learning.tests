@@ -36,3 +36,18 @@ test "the chart puts each check at its date and its days after watering" {
     expect corners.contains(corner)
   }
 }
+
+test "the table has every pot's times, with the quickest first" {
+  tab = open_with(learned_home())
+  tab.click("Drying times")
+  expect tab.texts(css("tbody strong")) == ["Basil", "Fern", "Granny", "Spike"]
+  expect tab.texts(css(".now")) == ["About 5 days", "About 7 days", "About 7 days", "About 40 days"]
+  expect tab.texts(css("[data-season=summer] b"))
+    == ["2–4 days", "2–6 days", "2–5 days", "11–25 days"]
+  expect tab.texts(css("[data-season=winter] b"))
+    == ["3–7 days", "4–10 days", "6–8 days", "24–56 days"]
+
+  // The cactus's winter bar skips 23 of the 56 slots, and fills 33.
+  bar = tab.attribute(css("tr:last-child [data-season=winter] .track span"), "style") else ""
+  expect bar.contains("margin-left: 41%") and bar.contains("width: 58%")
+}

@@ -100,6 +100,8 @@ pub fn Estimate.in_season(self, season: Season) -> Days {
   @at_share(if season == :summer { 100 } else { 0 })
 }
 
+pub fn Estimate.longest(self) -> Int { max(@in_season(:summer).most, @in_season(:winter).most) }
+
 pub fn Estimate.on_day(self, day: Int) -> Days { @at_share(seasons.summer_share(day, @hemisphere)) }
 
 pub fn Estimate.at_share(self, share: seasons.Percent) -> Days {

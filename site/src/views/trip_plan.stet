@@ -1,8 +1,8 @@
 // Each pot's needs during a trip, along a line from leaving to coming back.
-import ../art/plant { Plant }
 import ../rules/diary { Trip }
 import ../rules/trip { Care }
 import ../words
+import ./pot_link { PotLink }
 
 pub view TripPlan(plan: [Care], dates: Trip, on.open: Int) {
   live sat = plan.filter(care => not care.visits.is_empty())
@@ -25,7 +25,7 @@ pub view TripPlan(plan: [Care], dates: Trip, on.open: Int) {
       </hgroup>
       for care in @sat key care.pot.id {
         <div class="sat">
-          <PotButton care={care} on.click={on.open(care.pot.id)}/>
+          <PotLink pot={care.pot} on.click={on.open(care.pot.id)}/>
           <Timeline care={care} dates={dates}/>
         </div>
       }
@@ -45,18 +45,11 @@ view Group(title: Str, plan: [Care], on.open: Int) {
       <h3>{title}</h3>
       <div class="group">
         for care in plan key care.pot.id {
-          <PotButton care={care} on.click={on.open(care.pot.id)}/>
+          <PotLink pot={care.pot} on.click={on.open(care.pot.id)}/>
         }
       </div>
     </section>
   }
-}
-
-view PotButton(care: Care, on.click) {
-  <button class="plain pot-link" on.click={on.click()}>
-    <span class="thumbnail"><Plant planting={care.pot.planting} seed={care.pot.id}/></span>
-    <strong>{care.pot.name}</strong>
-  </button>
 }
 
 view Timeline(care: Care, dates: Trip) {

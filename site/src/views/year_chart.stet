@@ -21,9 +21,8 @@ fn Axes.y(self, hours: Int) -> F64 { F64(bottom) - F64(hours * height) / F64(@mo
 
 pub view YearChart(estimate: Estimate, clues: [Clue], today: Int) {
   first_day = today - days_back
-  longest = max(estimate.in_season(:summer).most, estimate.in_season(:winter).most)
   recent = clues.filter(clue => first_day <= clue.day <= today)
-  highest = max(longest, recent.map(clue => Int(clue.days_after)).max() else 0)
+  highest = max(estimate.longest(), recent.map(clue => Int(clue.days_after)).max() else 0)
   axes = Axes { first_day, most_days: (highest + 1).ceil_div(4) * 4 }
 
   <figure>
