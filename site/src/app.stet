@@ -1,14 +1,20 @@
 // A plant care diary that learns how long each pot takes to dry.
+import icons { Icon }
 import widgets/dialog
 import widgets/tabs
 import widgets/toasts
 import widgets/tooltips
+import ./backups
 import ./store
 import ./views/drying_times { DryingTimes }
 import ./views/pot_sheet { PotSheet }
 import ./views/round { Round }
+import ./views/settings { Settings }
 import ./views/shelves { Shelves }
 import ./views/trip_planner { TripPlanner }
+
+// Neither a backup nor a fresh start replaces the diary without a yes.
+claim before backups.replace_diary(_) { dialog.confirm returned true }
 
 table Screen | label: Str {
   shelves    | "Shelves"
@@ -21,27 +27,9 @@ view Page() {
   var open_pot: Int? = none
 
   <main class="page">
-    <header class="masthead">
-      <hgroup>
-        <h1>"Watering Diary"</h1><p>"Feel the soil and tap the pot. It learns the rest."</p>
-      </hgroup>
-      <tabs.Tabs
-        id="screens"
-        class="screens"
-        aria-label="Screens"
-        items={Screen.all}
-        selected={@screen}
-        on.select={@screen = value}
-      >
-        view label(one) { {one.label} }
-      </tabs.Tabs>
-    </header>
-    if store.is_unreadable {
-      <p class="alert danger" role="alert">
-        "The diary that's saved in this browser couldn't be read, so this is the example."
-      </p>
-    }
-    <tabs.Panel id="screens">
+    <Masthead screen={edit @screen}/>
+    <Banner/>
+    <tabs.Panel id="screens" class="screen">
       match @screen {
         :shelves => <div class="with-sidebar">
           <Round on.open={@open_pot = value}/>
@@ -58,4 +46,50 @@ view Page() {
   <dialog.ConfirmDialog/>
   <toasts.ToastList/>
   <tooltips.Tooltips/>
+}
+
+view Masthead(edit screen: Screen) {
+  var shows_settings = false
+
+  <header class="masthead">
+    <hgroup>
+      <h1>"Watering Diary"</h1><p>"Feel the soil and tap the pot. It learns the rest."</p>
+    </hgroup>
+    <tabs.Tabs
+      id="screens"
+      class="screens"
+      aria-label="Screens"
+      items={Screen.all}
+      selected={@screen}
+      on.select={@screen = value}
+    >
+      view label(one) { {one.label} }
+    </tabs.Tabs>
+    <button
+      class="ghost icon"
+      aria-label="Help and settings"
+      data-tip="Help and settings"
+      on.click={@shows_settings = true}
+    >
+      <Icon name={icons.settings}/>
+    </button>
+  </header>
+  if @shows_settings { <Settings on.close={@shows_settings = false}/> }
+}
+
+view Banner() {
+  if store.is_unreadable {
+    <p class="alert danger" role="alert">
+      "The diary that's saved in this browser couldn't be read. You can restore a backup in the settings."
+    </p>
+  }
+  if store.home.is_example {
+    <div class="example">
+      <p>"These are example plants, with a year of checks behind them. Tap one to try it."</p>
+      <button class="ghost small" on.click={store.change(home => home.is_example = false)}>
+        "Keep them"
+      </button>
+      <button class="primary small" on.click={backups.start_afresh()}>"Start my own"</button>
+    </div>
+  }
 }

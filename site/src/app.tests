@@ -1,9 +1,92 @@
-import test_tabs { css, open_tab }
+import json
+import test_tabs { BrowserTab, css, open_tab }
+import ./scenes { check, labels, learned_home, open_pot, open_with, small_home }
 
 with test_tabs
 
-test "a first visit shows the example shelf" {
+fn restore(tab: BrowserTab, name: Str, text: Str) {
+  tab.add_file(name, "application/json", text.bytes)
+  tab.type(css("input[type=file]"), name)
+}
+
+test "a first visit shows the example, until someone starts their own" {
   tab = open_tab("/")
   expect tab.texts(css(".room h2")) == ["Kitchen window", "Living room", "Bathroom"]
+  tab.click("Start my own")
+  tab.click("Cancel")
   expect tab.count(css(".pot")) == 13
+
+  check(tab, "Basil", "Dry, watered it")
+  expect tab.is_visible("Undo")
+  tab.click("Start my own")
+  tab.click("Empty it")
+  expect not tab.is_visible("Undo")
+  tab.reload()
+  expect tab.is_visible("Add a plant to a shelf to begin.") and not tab.is_visible("Start my own")
+  tab.click("Drying times")
+  expect tab.is_visible("There are no plants yet.")
+  tab.click("Trip")
+  expect tab.is_visible("There are no plants to look after yet.")
+}
+
+test "the example's banner can go without its plants" {
+  tab = open_tab("/")
+  tab.click("Keep them")
+  tab.reload()
+  expect tab.count(css(".pot")) == 13 and not tab.is_visible("Start my own")
+}
+
+test "in the south, January goes by the summer times" {
+  tab = open_with(small_home())
+  tab.click("Help and settings")
+  tab.type("Where you live", "South, with summer in January")
+  tab.click("Close")
+  expect labels(tab) == ["Likely dry", "Likely dry", "Water in 8 days"]
+  expect tab.is_visible("It's summer, when soil dries quickest.")
+}
+
+test "a backup brings back the whole diary" {
+  tab = open_with(learned_home())
+  tab.click("Help and settings")
+  tab.click("Download a backup")
+  backup = tab.downloads()[0]
+  expect backup.name == "watering-diary-2028-01-01.json"
+  tab.click("Start over")
+  tab.click("Empty it")
+  expect tab.count(css(".pot")) == 0
+  restore(tab, backup.name, backup.text())
+  tab.click("Restore it")
+  expect tab.stored(:local, "diary") == json.encode(learned_home())
+}
+
+test "a file that isn't a sound backup changes nothing" {
+  good = json.encode(learned_home())
+  bad = [
+    Text("hello"),
+    `{}`,
+    good.replace(`"id":2,`, `"id":1,`),
+    good.replace("21181", "21100"),
+  ][each(0..4)]
+  tab = open_with(small_home())
+  tab.click("Help and settings")
+  restore(tab, "other.json", bad)
+  expect tab.is_visible("That file isn't a backup of this diary, so nothing was changed.")
+  expect tab.count(css(".pot")) == 3
+}
+
+test "every screen fits a phone" {
+  tab = open_tab("/")
+  tab.resize(360, 740)
+  for screen in ["Trip", "Drying times", "Shelves"] {
+    tab.click(screen)
+    expect not tab.overflows_horizontally(css("html"))
+  }
+
+  open_pot(tab, "Basil")
+  expect not tab.overflows_horizontally(css(".pot-sheet"))
+}
+
+test "random use never panics" {
+  set_time_limit(120s)
+  open_with(learned_home()).run_random_steps(80)
 }

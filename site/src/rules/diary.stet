@@ -12,13 +12,14 @@ pub const max_trip_days = 120
 // The owner can water on the day that she leaves, and on the day that she returns.
 pub data Trip { leaves: Day, returns: Day } where leaves < returns <= leaves + max_trip_days
 
+// The lists have no defaults, so that some other JSON file can't pass for an empty diary.
 pub type Diary {
-  pub readonly rooms: List<Room> = [],
-  pub readonly pots: List<Pot> = [],
+  pub readonly rooms: List<Room>,
+  pub readonly pots: List<Pot>,
   pub hemisphere: Hemisphere = :north,
   pub trip: Trip? = none,
   pub is_example: Bool = false,
-  next_id: Int = 1,
+  next_id: Int,
 }
   // Every pot stands in a room, so none can drop off the page.
   // allow(slow-guard): a home has only a few rooms.
@@ -29,7 +30,7 @@ pub Diary is Json
 // The pot or the room has been removed, as may happen in another tab.
 pub data Gone {}
 
-pub fn Diary.new() -> Diary { Diary {} }
+pub fn Diary.new() -> Diary { Diary { rooms: [], pots: [], next_id: 1 } }
 
 pub fn Diary.pot_position(self, id: Int) -> Size? { @pots.find_where(pot => pot.id == id) }
 
@@ -120,4 +121,12 @@ pub fn Diary.record(edit self, pot_id: Int, day: Day, event: Event) -> Int {
 pub fn Diary.erase(edit self, pot_id: Int, entry_id: Int) {
   at = @pot_position(pot_id) else return
   @pots[at].erase(entry_id)
+}
+
+// Whether every id is used once, and won't be given out again. A file that was edited may fail
+// this.
+pub fn Diary.has_sound_ids(self) -> Bool {
+  entry_ids = @pots.flat_map(pot => pot.entries.map(entry => entry.id))
+  ids = @rooms.map(room => room.id) + @pots.map(pot => pot.id) + entry_ids
+  Set.of(ids).size == ids.size and ids.all(id => id < @next_id)
 }
