@@ -107,7 +107,14 @@ pub fn Estimate.on_day(self, day: Int) -> Days { @at_share(seasons.summer_share(
 pub fn Estimate.at_share(self, share: seasons.Percent) -> Days {
   least = seasons.blend(@summer.least, @winter.least, share)
   most = seasons.blend(@summer.most, @winter.most, share)
-  Days { least: whole_days(least), likely: whole_days((least + most) / 2), most: whole_days(most) }
+
+  // The least is rounded a little early. Otherwise a pot that's always dry after two days would
+  // never be tried after one.
+  Days {
+    least: whole_days(least - 4),
+    likely: whole_days((least + most) / 2),
+    most: whole_days(most),
+  }
 }
 
 // The diary is kept by the day, so nothing dries in less than one.

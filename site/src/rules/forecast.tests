@@ -32,7 +32,7 @@ test "today's round has the pots that may be dry, with the most urgent first" {
 }
 
 test "an owner who only does what the page asks ends up watering on the right day" {
-  truth = each(2, 3, 5, 8, 12, 16, 24)
+  truth = each(1, 2, 3, 5, 8, 12, 16, 24)
   var home = Diary()
   add(edit home, :boston_fern, [(-21, :watered)])
 
