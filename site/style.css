@@ -19,9 +19,18 @@
 
 html, body { background: var(--desk); }
 
-.page { display: grid; grid-template-columns: minmax(0, 1fr); gap: 1.1rem; max-width: 78rem; margin: auto; padding: 1.4rem clamp(0.7rem, 3vw, 2rem) 4rem; }
+.page {
+  display: grid;
+  grid-template-columns: minmax(0, 1fr);
+  gap: 1.1rem;
+  max-width: 78rem;
+  margin: auto;
+  padding: 1.4rem clamp(0.7rem, 3vw, 2rem) 4rem;
+}
 
 h2, h3 { font-family: var(--font-heading); }
+h2, p { margin: 0; }
+h2 { font-size: 1.3rem; }
 h3 { margin: 0; font-size: 1.2rem; }
 
 [data-season="summer"] { --season: var(--summer); }
@@ -30,11 +39,26 @@ h3 { margin: 0; font-size: 1.2rem; }
 [data-feel="damp"] { --feel: var(--damp); }
 [data-feel="dry"] { --feel: var(--dry); }
 
-.panel { display: grid; grid-template-columns: minmax(0, 1fr); align-content: start; gap: 1rem; padding: 1.2rem; border-radius: 1rem; background: var(--paper); box-shadow: 0 0 0 1px #8882, 0 2px 8px #0000000a; }
+.panel {
+  display: grid;
+  grid-template-columns: minmax(0, 1fr);
+  align-content: start;
+  gap: 1rem;
+  padding: 1.2rem;
+  border-radius: 1rem;
+  background: var(--paper);
+  box-shadow: 0 0 0 1px #8882, 0 2px 8px #0000000a;
+}
+
 .thumbnail { display: block; flex: none; width: 2.7rem; }
 
 /* This is a narrow column and then a wide one, which are stacked in a small window. */
-.with-sidebar { display: grid; grid-template-columns: minmax(0, 1fr); align-items: start; gap: 1.1rem; }
+.with-sidebar {
+  display: grid;
+  grid-template-columns: minmax(0, 1fr);
+  align-items: start;
+  gap: 1.1rem;
+}
 
 @media (min-width: 58rem) {
   .with-sidebar { grid-template-columns: 21.5rem minmax(0, 1fr); }
@@ -42,7 +66,24 @@ h3 { margin: 0; font-size: 1.2rem; }
 
 .thumbnail.tiny { width: 1.8rem; }
 .field-pair { display: grid; grid-template-columns: repeat(2, minmax(0, 1fr)); gap: 0.7rem; }
-.with-preview { display: grid; grid-template-columns: minmax(0, 1fr) 6.5rem; align-items: end; gap: 1.2rem; }
 
-.page :is(tr, th), .pot-sheet :is(tr, th) { --row-background: var(--paper); background-color: var(--paper); }
-.pot-link { display: flex; align-items: center; justify-content: start; gap: 0.6rem; overflow-wrap: anywhere; text-align: start; }
+.with-preview {
+  display: grid;
+  grid-template-columns: minmax(0, 1fr) 6.5rem;
+  align-items: center;
+  gap: 1.2rem;
+}
+
+.page :is(tr, th), .pot-sheet :is(tr, th) {
+  --row-background: var(--paper);
+  background-color: var(--paper);
+}
+
+.pot-link {
+  display: flex;
+  align-items: center;
+  justify-content: start;
+  gap: 0.6rem;
+  overflow-wrap: anywhere;
+  text-align: start;
+}

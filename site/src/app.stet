@@ -1,5 +1,6 @@
 // A plant care diary that learns how long each pot takes to dry.
 import icons { Icon }
+import site
 import widgets/dialog
 import widgets/tabs
 import widgets/toasts
@@ -12,6 +13,9 @@ import ./views/round { Round }
 import ./views/settings { Settings }
 import ./views/shelves { Shelves }
 import ./views/trip_planner { TripPlanner }
+
+// This lets the page be served from any folder.
+const config = site.Config { base: "./" }
 
 // Neither a backup nor a fresh start replaces the diary without a yes.
 claim before backups.replace_diary(_) { dialog.confirm returned true }

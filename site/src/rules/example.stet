@@ -14,7 +14,7 @@ table Spot    | label: Str       | climate: Climate {
 // been in the diary, and `dried` is the percent of the way to dry that it is today.
 table Resident | label: Str | kind: Kind | spot: Spot | size: PotSize | material: Material
     | pace: Int | age: Int | dried: Int {
-  basil        | "Basil"       | :basil           | :kitchen     | :medium | :terracotta | 75  | 220 | 100
+  basil        | "Basil"       | :basil           | :kitchen     | :large  | :terracotta | 90  | 220 | 100
   rosemary     | "Rosemary"    | :rosemary        | :kitchen     | :small  | :glazed     | 90  | 90  | 30
   geranium     | "Geranium"    | :geranium        | :kitchen     | :medium | :terracotta | 110 | 300 | 45
   aloe         | "Vera"        | :aloe            | :kitchen     | :medium | :glazed     | 85  | 380 | 60

@@ -12,9 +12,13 @@ pub view PotActions(pot: Pot) {
   var is_editing = false
 
   <div class="row">
-    <button on.click={@is_repotting = true}><Icon name={icons.shovel}/>"Repot"</button>
-    <button on.click={@is_editing = true}><Icon name={icons.pencil}/>"Edit or move"</button>
-    <button class="ghost end" on.click={remove(pot.id, pot.name)}>
+    <button class="small" on.click={@is_repotting = true}>
+      <Icon name={icons.shovel}/>"Repot"
+    </button>
+    <button class="small" on.click={@is_editing = true}>
+      <Icon name={icons.pencil}/>"Edit or move"
+    </button>
+    <button class="ghost small end" on.click={remove(pot.id, pot.name)}>
       <Icon name={icons.trash}/>"Remove"
     </button>
   </div>

@@ -32,14 +32,12 @@ pub view RepotForm(pot: Pot, on.close) {
     on.close={on.close()}
   >
     <div class="with-preview">
-      <div class="stack">
-        <p>
-          "New soil dries at its own pace, so the estimate starts afresh. The old entries stay in the diary."
-        </p>
-        <ContainerFields container={edit @container}/>
-      </div>
+      <p>
+        "New soil dries at its own pace, so the estimate starts afresh. The old entries stay in the diary."
+      </p>
       <Plant planting={Planting { kind: pot.planting.kind, container: @container }} seed={pot.id}/>
     </div>
+    <ContainerFields container={edit @container}/>
     <label>"Repotted on" <input type="date" value={edit @date}/></label>
     <label><input type="checkbox" checked={edit @was_watered}/>"I watered it afterward"</label>
   </FormDialog>

@@ -31,7 +31,14 @@ h2 { margin: 0; font-size: 1.15rem; overflow-wrap: anywhere; }
 .title { display: flex; flex: 1; flex-wrap: wrap; align-items: baseline; gap: 0 0.7rem; }
 .add-room { width: 100%; min-height: 3rem; border: 1.5px dashed #8886; border-radius: 1rem; }
 .climate { font-size: 0.85rem; opacity: 0.8; }
-.bare { position: absolute; inset: 45% 0 auto; text-align: center; opacity: 0.8; pointer-events: none; }
+
+.bare {
+  position: absolute;
+  inset: 45% 0 auto;
+  text-align: center;
+  opacity: 0.8;
+  pointer-events: none;
+}
 
 /* The planks are a background, so a new one appears under each row that the pots wrap onto. */
 .shelf {
@@ -51,10 +58,25 @@ h2 { margin: 0; font-size: 1.15rem; overflow-wrap: anywhere; }
   ) 0 0 / 100% var(--row-height);
 }
 
-.shelf :global(.sortable-row) { position: relative; display: block; padding: 0; border: 0; background: none; box-shadow: none; }
+.shelf :global(.sortable-row) {
+  position: relative;
+  display: block;
+  padding: 0;
+  border: 0;
+  background: none;
+  box-shadow: none;
+}
 
 /* A pointer can drag the whole pot, so the handle only shows for the keyboard or a hover. */
-.shelf :global(.sortable-handle) { position: absolute; top: 0.3rem; left: 0; z-index: 1; opacity: 0; pointer-events: none; }
+.shelf :global(.sortable-handle) {
+  position: absolute;
+  top: 0.3rem;
+  left: 0;
+  z-index: 1;
+  opacity: 0;
+  pointer-events: none;
+}
+
 .shelf :global(.sortable-handle:focus-visible) { opacity: 1; }
 
 @media (hover: hover) {
@@ -62,9 +84,25 @@ h2 { margin: 0; font-size: 1.15rem; overflow-wrap: anywhere; }
   .shelf :global(.sortable-row:hover .sortable-handle) { opacity: 1; }
 }
 
-.pot { display: flex; flex-direction: column; align-items: center; justify-content: start; gap: 0; width: 100%; padding: 0; }
+.pot {
+  display: flex;
+  flex-direction: column;
+  align-items: center;
+  justify-content: start;
+  gap: 0;
+  width: 100%;
+  padding: 0;
+}
+
 .pot:hover { background: none; }
-.drawing { height: var(--plant-height); aspect-ratio: 13 / 15; transform-origin: bottom; transition: scale 0.2s; }
+
+.drawing {
+  height: var(--plant-height);
+  aspect-ratio: 13 / 15;
+  transform-origin: bottom;
+  transition: scale 0.2s;
+}
+
 .pot:hover .drawing { scale: 1.05; }
 
 .tag {

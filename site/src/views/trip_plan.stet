@@ -29,6 +29,11 @@ pub view TripPlan(plan: [Care], dates: Trip, on.open: Int) {
           <Timeline care={care} dates={dates}/>
         </div>
       }
+      if not @sat.is_empty() {
+        <p class="muted">
+          "When you're back, record the sitter's last watering of each pot before you check it. Tap the pot, and then “It was another day”."
+        </p>
+      }
     </section>
     <Group
       title="Will last if you water them as you leave"

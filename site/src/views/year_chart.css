@@ -8,7 +8,15 @@ line { stroke: #8883; stroke-width: 0.7; }
 circle.mark { stroke: var(--feel); }
 .mark[data-feel="damp"] { fill: var(--paper); }
 
-figcaption { display: flex; flex-wrap: wrap; justify-content: center; gap: 0.2rem 1rem; color: var(--muted-foreground); font-size: 0.8rem; }
+figcaption {
+  display: flex;
+  flex-wrap: wrap;
+  justify-content: center;
+  gap: 0.2rem 1rem;
+  color: var(--muted-foreground);
+  font-size: 0.8rem;
+}
+
 figcaption span { display: flex; align-items: center; gap: 0.3rem; }
 figcaption svg { width: 0.8rem; }
 

@@ -61,7 +61,7 @@ pub view YearChart(estimate: Estimate, clues: [Clue], today: Int) {
 }
 
 view Grid(axes: Axes) {
-  <text x="0" y="9">"Days after watering"</text>
+  <text x={left} y="10">"Days after watering"</text>
   for quarter in 0..=4 {
     days = axes.most_days * quarter / 4
     y = axes.y(days * 24)
