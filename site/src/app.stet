@@ -87,6 +87,11 @@ view Banner() {
       "The diary that's saved in this browser couldn't be read. You can restore a backup in the settings."
     </p>
   }
+  if store.has_save_failed {
+    <p class="alert danger" role="alert">
+      "This browser couldn't save your latest changes. Download a backup in the settings before you leave."
+    </p>
+  }
   if store.home.is_example {
     <div class="example">
       <p>"These are example plants, with a year of checks behind them. Tap one to try it."</p>

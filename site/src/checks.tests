@@ -86,3 +86,21 @@ test "the page says so if the saved diary can't be read" {
   tab.reload()
   expect tab.has_text(role(:alert), "couldn't be read")
 }
+
+test "an entry is dated by the reader's own calendar" {
+  tab = open_with(small_home(), zone: "Pacific/Honolulu")
+  check(tab, "Spike", "Dry, watered it")
+  open_pot(tab, "Spike")
+  expect dates(tab)[0] == "Fri, Dec 31 today"
+}
+
+test "the page keeps saying so when it can't save" {
+  tab = open_with(small_home())
+  tab.set_storage_full(true)
+  check(tab, "Basil", "Dry, watered it")
+  wait(1m)
+  expect tab.has_text(css("main .alert"), "couldn't save")
+
+  // The entry is still on the page, so a backup would have it.
+  expect labels(tab)[1] == "Water in 5 days"
+}

@@ -1,5 +1,6 @@
 import test_tabs { css }
-import ./scenes { dates, learned_home, open_pot, open_with }
+import ./rules/pot { Event }
+import ./scenes { add, dates, learned_home, open_pot, open_with }
 
 with test_tabs
 
@@ -50,4 +51,17 @@ test "deleting a mistaken watering brings back the one before it" {
   tab.click("Delete it")
   expect tab.texts(css(".what")) == grannys_entries[1..]
     and dates(tab)[0] == "Thu, Dec 23 9 days ago"
+}
+
+test "a long diary is in pages, and the last page can be emptied" {
+  var home = learned_home()
+  add(edit home, "Ivy", :ivy, List.filled_by(11, i => (i - 11, Event.watered)))
+  tab = open_with(home)
+  open_pot(tab, "Ivy")
+  expect tab.count(css(".what")) == 10
+  tab.click(css(".history nav button", text: "2"))
+  expect tab.texts(css(".history .date")) == ["Dec 21, 2027"]
+  tab.click("Delete Dec 21, 2027: Watered")
+  tab.click("Delete it")
+  expect tab.count(css(".what")) == 10
 }

@@ -27,8 +27,9 @@ pub fn small_home() -> Diary {
   home
 }
 
-pub fn open_with(home: Diary) -> BrowserTab {
+pub fn open_with(home: Diary, zone: Str = "UTC") -> BrowserTab {
   tab = open_blank_tab()
+  tab.set_time_zone(zone)
   wait(24h * new_year + 9h - (Clock.now() - Moment.epoch()))
   tab.store(:local, "diary", json.encode(home))
   tab.visit("/")

@@ -13,6 +13,7 @@ live slot = storage.slot("diary", @first_visit)
 pub live home = @slot.value
 pub live forecasts = forecast.forecasts(@home)
 pub live is_unreadable = @slot.is_unreadable
+pub live has_save_failed = @slot.has_failed
 
 pub fn change<R: Owned, E>(make_change: pure fn(edit Diary) -> R fails E) -> R fails E {
   @slot.change(make_change)

@@ -106,6 +106,9 @@ pub spec fn gains_entry(before: Diary, after: Diary, at: Int, entry: Entry) -> B
 
 // Returns the new entry's id.
 pub fn Diary.record(edit self, pot_id: Int, day: Day, event: Event) -> Int {
+  claim succeeds
+    == (old @pot_position(pot_id) is some(found)
+      and ((old @pots)[found].entries.last()?.day else 0) <= day)
   claim if fails { identical(self, old self) }
   claim if succeeds and old @pot_position(pot_id) is some(position) {
     entry = Entry { id: result, day, climate: old @room_of(@pots[position]).climate, event }

@@ -25,6 +25,13 @@ pub fn care_for(forecast: Forecast, trip: Trip, today: Day) -> Care {
   // A pot that will last the trip isn't watered early for it.
   claim if forecast.next_watering is some(day) and day >= trip.returns { not result.water_first }
 
+  // Nor is one that's found wet on the day of leaving.
+  claim if forecast.study.evidence.checked is some(check)
+      and check.feel == :wet
+      and check.day == trip.leaves {
+    not result.water_first
+  }
+
   due = forecast.next_watering else today
   water_first =
     due < trip.returns and today <= trip.leaves and not is_still_wet(forecast, trip.leaves)
