@@ -61,6 +61,8 @@ proof fn narrowing_keeps_order(from: Bounds, to: Bounds, limits: [Limit]) {
     narrowing_keeps_order(from, to, limits[..last])
     narrow_one_more(from, limits)
     narrow_one_more(to, limits)
+
+    // This is the heart of the proof: no clue can make longer bounds end up below shorter ones.
     a_limit_keeps_order(narrow(from, limits[..last]), narrow(to, limits[..last]), limits[last])
   }
 }
@@ -119,7 +121,6 @@ pub proof fn a_wet_check_grows_a_study(from: Pot, to: Pot, wet: Entry, hemispher
   require to.id == from.id and to.planting == from.planting
   claim study_grows(estimate.study_of(from, hemisphere), estimate.study_of(to, hemisphere))
 
-  gather_one_more(to.entries)
   (clues, more) = (gather(from.entries).clues, gather(to.entries).clues)
   a_wet_clue_grows_findings(clues, more, from.planting, :summer, hemisphere)
   a_wet_clue_grows_findings(clues, more, from.planting, :winter, hemisphere)

@@ -40,9 +40,8 @@ pub proof fn a_repotting_starts_afresh(pot: Pot, hemisphere: Hemisphere) {
   lemmas.gather_one_more(pot.entries)
 }
 
-// No fern is drowned, and no basil is parched, however wrong its estimate may be. A pot isn't due
-// for water on the day that it's found moist or is watered, and is due on the day that it's left
-// dry.
+// However wrong its estimate may be, a pot isn't due for water on a day when it was last found
+// moist or watered, and is due on the day that it's left dry.
 pub proof fn a_finger_overrules_the_estimate(home: Diary, at: Size, latest: Entry) {
   require at < home.pots.size and home.pots[at].entries.last() == latest
 
