@@ -1,5 +1,5 @@
 import test_tabs { css }
-import ./scenes { learned_home, open_pot, open_with }
+import ./scenes { learned_home, open_pot, open_with, small_home }
 
 with test_tabs
 
@@ -50,4 +50,23 @@ test "the table has every pot's times, with the quickest first" {
   // The cactus's winter bar skips 23 of the 56 slots, and fills 33.
   bar = tab.attribute(css("tr:last-child [data-season=winter] .track span"), "style") else ""
   expect bar.contains("margin-left: 41%") and bar.contains("width: 58%")
+}
+
+test "this week's time follows the season" {
+  var home = small_home()
+  home.hemisphere = :south
+  tab = open_with(home)
+  tab.click("Drying times")
+  expect tab.texts(css(".now")) == ["About 3 days", "About 4 days", "About 18 days"]
+}
+
+test "a pot that moves keeps what it has learned, scaled for the new room" {
+  var home = learned_home()
+  home.move_pot(home.pots[3].id, home.rooms[1].id)
+  tab = open_with(home)
+  open_pot(tab, "Granny")
+
+  // This is 75.5% to 105% of the guide's 10 days.
+  expect tab.texts(css(".season strong"))[1] == "7–11 days" and tab.count(css(".clue")) == 0
+  expect tab.is_visible("Checks from a different kind of room still count, but aren't drawn.")
 }
