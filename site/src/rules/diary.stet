@@ -35,6 +35,8 @@ pub fn Diary.new() -> Diary { Diary { rooms: [], pots: [], next_id: 1 } }
 pub fn Diary.pot_position(self, id: Int) -> Size? { @pots.find_where(pot => pot.id == id) }
 
 pub fn Diary.room_of(self, pot: Pot) -> read Room {
+  claim result.id == pot.room_id and @rooms.has(result)
+
   @rooms.first_where(room => room.id == pot.room_id) else panic("every pot stands in a room")
 }
 

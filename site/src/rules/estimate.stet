@@ -64,11 +64,9 @@ pub fn first_guess(study: Study, season: Season, shelf: [Study]) -> Scale {
 }
 
 // The least and the most hours that a pot is thought to take to dry.
-pub data Hours { least: u32, most: u32 }
+pub data Hours { least: u32, most: u32 } where least <= most
 
 pub fn hours_in(study: Study, season: Season, climate: Climate, shelf: [Study]) -> Hours {
-  claim result.least <= result.most
-
   start = Bounds.around(first_guess(study, season, shelf))
   bounds = narrowing.narrow(start, study.findings(season).limits)
   expected = study.planting.hours_in(season, climate)

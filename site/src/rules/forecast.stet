@@ -28,14 +28,17 @@ pub fn studies(diary: Diary) -> List<Study> {
   diary.pots.map(pot => estimate.study_of(pot, diary.hemisphere))
 }
 
-// This is as much about a forecast as the proofs need.
+// Every field of the forecast comes from the pot at this position.
 pub spec fn is_forecast_of(made: Forecast, diary: Diary, at: Int, shelf: [Study]) -> Bool {
   0 <= at < diary.pots.size
     and at < shelf.size
-    and made.room.climate == diary.room_of(diary.pots[at]).climate
+    and made.pot == diary.pots[at]
+    and made.room == diary.room_of(diary.pots[at])
+    and made.study == shelf[at]
     and estimate.estimate_for(shelf[at], made.room.climate, shelf, diary.hemisphere) returns _
     and made.estimate
       == estimate.estimate_for(shelf[at], made.room.climate, shelf, diary.hemisphere)
+    and schedule.is_next(made.next_check, :check, shelf[at].evidence, made.estimate)
     and schedule.is_next(made.next_watering, :water, shelf[at].evidence, made.estimate)
 }
 
@@ -66,6 +69,18 @@ pub fn todays_round(all: [Forecast], today: Int) -> List<Forecast> {
   // No pot that's due for water is left off.
   claim every it in all {
     if it.next_watering is some(due) and due <= today { result.has(it) }
+  }
+
+  // Nor is one that's due for a check, or has yet to have its first.
+  claim every it in all {
+    if (it.next_check else today) <= today { result.has(it) }
+  }
+
+  // A pot whose dates are both still to come is only there if it was left dry.
+  claim every it in result {
+    (it.next_check else today) <= today
+      or (it.next_watering else today) <= today
+      or it.study.evidence.checked?.feel == :dry
   }
 
   all

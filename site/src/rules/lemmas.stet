@@ -34,6 +34,20 @@ pub spec fn is_no_newer(evidence: Evidence, day: Day) -> Bool {
   (evidence.watered else 0) <= day and (evidence.checked?.day else 0) <= day
 }
 
+pub proof fn evidence_ends_with_the_latest(entries: [Entry], evidence: Evidence) {
+  require gather(entries) returns _ and evidence == gather(entries)
+  claim if entries.last()?.event is none | some(:repotted(_, _)) { evidence.latest_day() is none }
+  claim if entries.last() is some(latest) and latest.event is :checked(feel, false) {
+    evidence.checked == Check { day: latest.day, feel }
+  }
+
+  claim if entries.last() is some(latest) and latest.event is :checked(_, true) | :watered {
+    evidence.watered == latest.day and evidence.checked is none
+  }
+
+  if entries.size > 0 { gather_one_more(entries) }
+}
+
 // Bounds
 
 spec fn bounds_grow(from: Bounds, to: Bounds) -> Bool {
@@ -220,7 +234,27 @@ proof fn watering_is_no_sooner(
   }
 }
 
+pub spec fn has_its_dates(made: Forecast) -> Bool {
+  schedule.is_next(made.next_check, :check, made.study.evidence, made.estimate)
+    and schedule.is_next(made.next_watering, :water, made.study.evidence, made.estimate)
+}
+
+pub proof fn dates_are_in_order(made: Forecast) {
+  require has_its_dates(made)
+  claim if made.next_watering is some(due) { made.next_check is some(day) and day <= due }
+  claim if made.study.evidence.latest_day() is some(latest)
+      and made.study.evidence.checked?.feel != :dry {
+    made.next_check is some(day) and day > latest
+  }
+}
+
 // The whole diary
+
+pub proof fn a_forecast_reads_its_pot(home: Diary, at: Size, made: Forecast) {
+  require studies(home) returns _ and is_forecast_of(made, home, at, studies(home))
+  claim gather(home.pots[at].entries) returns _
+  claim made.study.evidence == gather(home.pots[at].entries) and has_its_dates(made)
+}
 
 pub proof fn a_wet_check_grows_the_shelf(before: Diary, after: Diary, felt: Size, wet: Entry) {
   require diary.gains_entry(before, after, felt, wet) and wet.event is :checked(:wet, _)

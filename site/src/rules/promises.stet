@@ -1,11 +1,12 @@
 // The rules that compare the forecasts before and after an entry. The rule about the last watering
 // date is on Pot.record.
-import ./diary { Diary }
+import ./diary { Diary, Trip }
 import ./estimate
 import ./forecast { forecasts, studies }
 import ./lemmas
 import ./pot { Entry, Pot }
-import ./seasons { Hemisphere }
+import ./seasons { Day, Hemisphere }
+import ./trip
 
 // Finding the soil still wet never brings the next watering forward. That goes for the pot that was
 // felt, whether or not it was then watered, and for every other pot, which may borrow from it.
@@ -53,4 +54,45 @@ pub proof fn a_finger_overrules_the_estimate(home: Diary, at: Size, latest: Entr
   claim if latest.event is :checked(:dry, false) { next is some(day) and day == latest.day }
 
   lemmas.gather_one_more(home.pots[at].entries)
+}
+
+// A pot is up for a check by the day that it's due for water, but not again on a day when it was
+// last found moist or watered.
+pub proof fn a_check_comes_before_a_watering(home: Diary, at: Size) {
+  require at < home.pots.size and forecasts(home) returns _
+
+  spec made = forecasts(home)[at]
+  claim if made.next_watering is some(due) { made.next_check is some(day) and day <= due }
+  claim if home.pots[at].entries.last() is some(latest)
+      and latest.event is :checked(:wet | :damp, _) | :checked(_, true) | :watered {
+    made.next_check is some(day) and day > latest.day
+  }
+
+  // Only a pot that's new or has just been repotted has no dates.
+  spec is_unknown = home.pots[at].entries.last()?.event is none | some(:repotted(_, _))
+  claim (made.next_check is none) == is_unknown and (made.next_watering is none) == is_unknown
+
+  lemmas.a_forecast_reads_its_pot(home, at, made)
+  lemmas.evidence_ends_with_the_latest(home.pots[at].entries, made.study.evidence)
+  lemmas.dates_are_in_order(made)
+}
+
+// The owner isn't told to water a pot as she leaves, if its latest entry is of that day and says
+// that it was wet or was watered.
+pub proof fn a_wet_pot_is_not_watered_for_a_trip(
+  home: Diary,
+  at: Size,
+  latest: Entry,
+  dates: Trip,
+  today: Day,
+) {
+  require at < home.pots.size and home.pots[at].entries.last() == latest
+  require forecasts(home) returns _ and latest.day == dates.leaves
+  require latest.event is :checked(:wet, _) | :checked(_, true) | :watered
+
+  spec made = forecasts(home)[at]
+  claim not trip.care_for(made, dates, today).water_first
+
+  lemmas.a_forecast_reads_its_pot(home, at, made)
+  lemmas.evidence_ends_with_the_latest(home.pots[at].entries, made.study.evidence)
 }

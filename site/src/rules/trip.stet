@@ -32,6 +32,12 @@ pub fn care_for(forecast: Forecast, trip: Trip, today: Day) -> Care {
     not result.water_first
   }
 
+  // Nor is one watered twice on that day, unless it has been found to need it in between.
+  claim if forecast.study.evidence.watered == trip.leaves
+      and forecast.study.evidence.checked is none {
+    not result.water_first
+  }
+
   due = forecast.next_watering else today
   water_first =
     due < trip.returns and today <= trip.leaves and not is_still_wet(forecast, trip.leaves)
