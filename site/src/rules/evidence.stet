@@ -23,8 +23,16 @@ pub fn Evidence.latest_day(self) -> Day? {
 }
 
 pub fn gather(entries: [Entry]) -> Evidence {
+  claim never panics
+  claim result.clues.size <= entries.size
+
   var evidence = Evidence {}
-  for entry in entries { evidence = evidence.after(entry) }
+  for at, entry in entries {
+    invariant evidence.clues.size <= at
+
+    evidence = evidence.after(entry)
+  }
+
   evidence
 }
 

@@ -1,4 +1,4 @@
-import ./fixtures { january, plain }
+import ./fixtures { january, plain, roomy }
 import ./guide { Kind, Planting }
 import ./pot { Event }
 
@@ -51,4 +51,21 @@ test "an owner who only does what the page asks ends up watering on the right da
   learned = forecasts(home)[0].estimate.in_season(:winter)
   expect learned.least <= truth <= learned.most
   expect (learned.likely - truth).abs() <= truth / 8
+}
+
+test "a fern that's repotted and watered in learns and lends from its new soil alone" {
+  old_days = each(2, 20)
+  var home = Diary()
+  add(edit home, :boston_fern, [
+    (-old_days, :watered),
+    (0, :checked(:dry, false)),
+    (0, :repotted(roomy, plain)),
+    (0, :watered),
+    (4, :checked(:dry, true)),
+  ])
+  add(edit home, :boston_fern, [(4, :watered)])
+
+  // Dry in half of the guide's 8 days takes 60%–140% to 53%–80%. The other fern borrows three parts
+  // of that middle to one of the guide, which makes 75%.
+  expect forecasts(home).map(it => it.next_watering) == [january + 4 + 5, january + 4 + 6]
 }

@@ -10,6 +10,9 @@ import ./pot { Entry, Pot }
 import ./schedule { Chore }
 import ./seasons { Day, Hemisphere, Percent, Season }
 
+// No List holds more than this, though a slice in a proof may.
+pub const max_list_size = 1 << 48
+
 // Entries and evidence
 
 pub proof fn gather_one_more(entries: [Entry]) {

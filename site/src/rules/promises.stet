@@ -3,6 +3,7 @@
 import ./diary { Diary, Trip }
 import ./estimate
 import ./forecast { forecasts, studies }
+import ./independence
 import ./lemmas
 import ./pot { Entry, Pot }
 import ./seasons { Day, Hemisphere }
@@ -39,6 +40,63 @@ pub proof fn a_repotting_starts_afresh(pot: Pot, hemisphere: Hemisphere) {
   claim estimate.study_of(pot, hemisphere) == estimate.study_of(new_pot, hemisphere)
 
   lemmas.gather_one_more(pot.entries)
+}
+
+// Whatever has been recorded since a repotting, the entries up to it count for nothing. Every pot's
+// evidence, ranges and dates are just what they would be if those had never been written.
+pub proof fn old_soil_never_counts_again(
+  home: Diary,
+  trimmed: Diary,
+  repotted: Size,
+  repotting: Size,
+  other: Size,
+) {
+  require differs_only_in_entries(home, trimmed, repotted)
+  require home.pots[repotted].entries.get(repotting)?.event is some(:repotted(_, _))
+  require trimmed.pots[repotted].entries == home.pots[repotted].entries[repotting + 1..]
+  require forecasts(home) returns _ and forecasts(trimmed) returns _
+  require other < home.pots.size
+
+  spec from = forecasts(home)[other]
+  spec to = forecasts(trimmed)[other]
+  claim from.study == to.study and from.estimate == to.estimate
+  claim from.next_check == to.next_check and from.next_watering == to.next_watering
+
+  independence.old_soil_leaves_the_shelf_alone(home, trimmed, repotted, repotting)
+  independence.forecast_is_the_same(home, trimmed, other, studies(home), studies(trimmed), from, to)
+}
+
+pub spec fn differs_only_in_entries(home: Diary, changed: Diary, at: Size) -> Bool {
+  at < home.pots.size
+    and changed.pots.size == home.pots.size
+    and changed.rooms == home.rooms
+    and changed.hemisphere == home.hemisphere
+    and changed.pots[at].id == home.pots[at].id
+    and changed.pots[at].room_id == home.pots[at].room_id
+    and changed.pots[at].planting == home.pots[at].planting
+    and every other in 0..home.pots.size {
+      other == at or identical(changed.pots[other], home.pots[other])
+    }
+}
+
+// No entry of any kind changes the forecast for a plant of another family.
+pub proof fn an_entry_leaves_other_families_alone(
+  before: Diary,
+  after: Diary,
+  felt: Size,
+  entry: Entry,
+  other: Size,
+) {
+  require diary.gains_entry(before, after, felt, entry) and other < before.pots.size
+  require before.pots[other].planting.kind.family != before.pots[felt].planting.kind.family
+  require forecasts(before) returns _ and forecasts(after) returns _
+
+  spec from = forecasts(before)[other]
+  spec to = forecasts(after)[other]
+  claim from == to
+
+  independence.an_entry_changes_one_study(before, after, felt, entry, other)
+  independence.forecast_is_the_same(before, after, other, studies(before), studies(after), from, to)
 }
 
 // However wrong its estimate may be, a pot isn't due for water on a day when it was last found

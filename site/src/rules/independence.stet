@@ -1,0 +1,125 @@
+// The steps behind the promises that old soil and other families make no difference to a forecast.
+// None of this is ever run.
+import ./diary { Diary }
+import ./estimate { Estimate, Study }
+import ./evidence { Evidence, gather }
+import ./forecast { Forecast, is_forecast_of, studies }
+import ./guide { Climate }
+import ./lemmas { gather_one_more }
+import ./pot { Entry, Pot }
+import ./promises
+import ./seasons { Hemisphere, Season }
+
+// Each study is the same on both shelves, unless it's of another family than the borrower's.
+pub spec fn has_same_relatives(borrower: Study, shelf: [Study], changed: [Study]) -> Bool {
+  family = borrower.planting.kind.family
+  shelf.size == changed.size and every at in 0..shelf.size {
+    shelf[at] == changed[at]
+      or (shelf[at].planting.kind.family != family and changed[at].planting.kind.family != family)
+  }
+}
+
+// Old soil
+
+proof fn gather_forgets_old_soil(entries: [Entry], repotting: Size) {
+  require entries.get(repotting)?.event is some(:repotted(_, _))
+  require entries.size <= lemmas.max_list_size
+  claim gather(entries) == gather(entries[repotting + 1..])
+
+  gather_one_more(entries)
+  if repotting + 1 < entries.size {
+    (earlier, since) = (entries[..entries.size - 1], entries[repotting + 1..])
+    gather_one_more(since)
+    prove since[..since.size - 1] == earlier[repotting + 1..]
+    gather_forgets_old_soil(earlier, repotting)
+  }
+}
+
+proof fn a_study_forgets_old_soil(pot: Pot, trimmed: Pot, repotting: Size, hemisphere: Hemisphere) {
+  require pot.entries.get(repotting)?.event is some(:repotted(_, _))
+  require trimmed.entries == pot.entries[repotting + 1..]
+  require trimmed.id == pot.id and trimmed.planting == pot.planting
+  claim estimate.study_of(pot, hemisphere) == estimate.study_of(trimmed, hemisphere)
+
+  gather_forgets_old_soil(pot.entries, repotting)
+}
+
+pub proof fn old_soil_leaves_the_shelf_alone(
+  home: Diary,
+  trimmed: Diary,
+  at: Size,
+  repotting: Size,
+) {
+  require promises.differs_only_in_entries(home, trimmed, at)
+  require home.pots[at].entries.get(repotting)?.event is some(:repotted(_, _))
+  require trimmed.pots[at].entries == home.pots[at].entries[repotting + 1..]
+  require studies(home) returns _ and studies(trimmed) returns _
+  claim studies(home) == studies(trimmed)
+
+  a_study_forgets_old_soil(home.pots[at], trimmed.pots[at], repotting, home.hemisphere)
+}
+
+// Other families
+
+pub proof fn an_entry_changes_one_study(
+  before: Diary,
+  after: Diary,
+  felt: Size,
+  entry: Entry,
+  other: Size,
+) {
+  require diary.gains_entry(before, after, felt, entry) and other < before.pots.size
+  require before.pots[other].planting.kind.family != before.pots[felt].planting.kind.family
+  require studies(before) returns _ and studies(after) returns _
+  claim studies(before)[other] == studies(after)[other]
+  claim has_same_relatives(studies(before)[other], studies(before), studies(after))
+}
+
+proof fn loans_are_the_same(study: Study, season: Season, shelf: [Study], changed: [Study]) {
+  require has_same_relatives(study, shelf, changed)
+  claim shelf.count(it => it.loan(study, season) is not none)
+    == changed.count(it => it.loan(study, season) is not none)
+  claim shelf.sum(it => it.loan(study, season) else 0)
+    == changed.sum(it => it.loan(study, season) else 0)
+
+  if shelf.size > 0 {
+    loans_are_the_same(study, season, shelf[..shelf.size - 1], changed[..shelf.size - 1])
+  }
+}
+
+// From studies to a forecast
+
+proof fn hours_are_the_same(
+  study: Study,
+  season: Season,
+  climate: Climate,
+  shelf: [Study],
+  changed: [Study],
+) {
+  require has_same_relatives(study, shelf, changed)
+  claim estimate.hours_in(study, season, climate, shelf)
+    == estimate.hours_in(study, season, climate, changed)
+
+  loans_are_the_same(study, season, shelf, changed)
+  prove estimate.first_guess(study, season, shelf) == estimate.first_guess(study, season, changed)
+}
+
+pub proof fn forecast_is_the_same(
+  before: Diary,
+  after: Diary,
+  at: Size,
+  shelf: [Study],
+  changed: [Study],
+  from: Forecast,
+  to: Forecast,
+) {
+  require is_forecast_of(from, before, at, shelf) and is_forecast_of(to, after, at, changed)
+  require after.hemisphere == before.hemisphere and to.room.climate == from.room.climate
+  require shelf[at] == changed[at] and has_same_relatives(shelf[at], shelf, changed)
+  claim from.study == to.study and from.estimate == to.estimate
+  claim from.next_check == to.next_check and from.next_watering == to.next_watering
+
+  hours_are_the_same(shelf[at], :summer, from.room.climate, shelf, changed)
+  hours_are_the_same(shelf[at], :winter, from.room.climate, shelf, changed)
+  prove from.estimate == to.estimate
+}
