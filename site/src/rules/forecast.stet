@@ -5,15 +5,19 @@ import ./pot { Pot }
 import ./schedule
 import ./seasons
 
-pub data Forecast {
-  pot: Pot,
-  room: Room,
-  study: Study,
-  estimate: Estimate,
+pub type Forecast {
+  pub readonly pot: Pot,
+  pub readonly room: Room,
+  pub readonly study: Study,
+  pub readonly estimate: Estimate,
   // These are none until a new or repotted plant has been checked or watered.
-  next_check: Int?,
-  next_watering: Int?,
+  pub readonly next_check: Int?,
+  pub readonly next_watering: Int?,
 }
+  // Unless it was left dry, a pot isn't due for water until after its latest check or watering.
+  claim if @study.evidence.latest_day() is some(latest) and @study.evidence.checked?.feel != :dry {
+    @next_watering is some(due) and due > latest
+  }
 
 // The forecasts are in the same order as the pots.
 pub fn forecasts(diary: Diary) -> List<Forecast> {

@@ -154,3 +154,20 @@ pub proof fn a_wet_pot_is_not_watered_for_a_trip(
   lemmas.a_forecast_reads_its_pot(home, at, made)
   lemmas.evidence_ends_with_the_latest(home.pots[at].entries, made.study.evidence)
 }
+
+// A pot that's due for water by the day that the owner leaves is watered before she goes. So is one
+// that wouldn't last the trip and was last found damp or dry.
+pub proof fn a_thirsty_pot_is_watered_for_a_trip(home: Diary, at: Size, dates: Trip, today: Day) {
+  require at < home.pots.size and forecasts(home) returns _ and today <= dates.leaves
+
+  spec made = forecasts(home)[at]
+  spec due = made.next_watering else today
+  claim if due <= dates.leaves { trip.care_for(made, dates, today).water_first }
+  claim if due < dates.returns
+      and home.pots[at].entries.last()?.event is some(:checked(:damp | :dry, false)) {
+    trip.care_for(made, dates, today).water_first
+  }
+
+  lemmas.a_forecast_reads_its_pot(home, at, made)
+  lemmas.evidence_ends_with_the_latest(home.pots[at].entries, made.study.evidence)
+}

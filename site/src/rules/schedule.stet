@@ -51,6 +51,8 @@ pub fn next_day(chore: Chore, evidence: Evidence, estimate: Estimate) -> Int? {
 // The day by which the pot would be dry again, if it were watered on this one.
 pub fn dry_again(watered: Day, estimate: Estimate) -> Int {
   claim result > watered
+  claim result - watered >= estimate.on_day(result).likely
+  claim every day in watered..result { day - watered < estimate.on_day(day).likely }
 
   next_day(:water, Evidence { watered }, estimate) else panic("a watered pot has a next watering")
 }

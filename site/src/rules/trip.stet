@@ -22,6 +22,34 @@ pub fn care_for(forecast: Forecast, trip: Trip, today: Day) -> Care {
   // The sitter only comes while the owner is away, and never before the pot is expected to be dry.
   claim every day in result.visits { first_chance <= day < trip.returns and runs_dry <= day }
 
+  // The sitter comes on the first day that the pot is expected to be dry, or as soon after as there
+  // is, and then each time that it's dry again. The last visit lasts until the owner is back.
+  claim if result.visits.first() is some(first) { first == max(runs_dry, first_chance) }
+  claim every at in 1..result.visits.size {
+    result.visits[at] == schedule.dry_again(result.visits[at - 1], forecast.estimate)
+  }
+
+  claim if result.visits.last() is some(last) {
+    schedule.dry_again(last, forecast.estimate) >= trip.returns
+  }
+
+  // So on no day away has it been left for as long as it's expected to take to dry.
+  claim every day in max(runs_dry, first_chance)..trip.returns {
+    any visit in result.visits { 0 <= day - visit < forecast.estimate.on_day(day).likely }
+  }
+
+  // A pot is watered on leaving just if it wouldn't last, there's still time, and it isn't wet.
+  spec would_last = (forecast.next_watering else today) >= trip.returns
+  spec can_water = today <= trip.leaves and not is_still_wet(forecast, trip.leaves)
+  claim result.water_first == (can_water and not would_last)
+
+  // So no sitter is sent where that watering would have done.
+  claim if can_water and schedule.dry_again(trip.leaves, forecast.estimate) >= trip.returns {
+    result.visits.is_empty()
+  }
+
+  claim result.pot == forecast.pot and result.room_name == forecast.room.name
+
   // A pot that will last the trip isn't watered early for it.
   claim if forecast.next_watering is some(day) and day >= trip.returns { not result.water_first }
 
@@ -53,6 +81,20 @@ pub fn care_for(forecast: Forecast, trip: Trip, today: Day) -> Care {
 
 // Watering wet soil for the sake of a trip is how ferns are drowned.
 fn is_still_wet(forecast: Forecast, day: Day) -> Bool {
+  spec is_due = forecast.next_watering is some(watering) and watering <= day
+  spec likely = forecast.estimate.on_day(day).likely
+  claim if is_due or forecast.study.evidence.checked?.feel is some(:damp | :dry) { not result }
+
+  // Soil counts as wet for no more than half of its drying time after a watering, or a third of it
+  // after a check.
+  claim if result {
+    (forecast.study.evidence.watered is some(since) and (day - since) * 2 < likely)
+      or (forecast.study.evidence.checked is some(felt) and (day - felt.day) * 3 < likely)
+  }
+
+  // In autumn a drying time can grow faster than the days pass, but dry soil doesn't turn wet.
+  if forecast.next_watering is some(due) and due <= day { return false }
+
   (evidence, drying) = (forecast.study.evidence, forecast.estimate.on_day(day).likely)
   if evidence.checked is some(check) {
     if check.feel != :wet { return false }

@@ -1,5 +1,5 @@
 import ./diary { Diary }
-import ./fixtures { january, plain }
+import ./fixtures { january, july, plain, roomy }
 import ./guide { Planting }
 import ./pot { Event }
 
@@ -42,4 +42,22 @@ test "once the trip has begun, it's too late to water first" {
   expect fern_care([(0, :watered)], 6, 5, 12) == (false, [8])
   expect fern_care([(0, :watered)], 10, 5, 20) == (false, [10, 18])
   expect fern_care([(0, :watered)], 25, 5, 20) == (false, [])
+}
+
+test "an overdue pot is watered on leaving, however much slower the season has become" {
+  var home = Diary()
+  id = home.add_pot("Spike", home.add_room("Porch", :shady), Planting {
+    kind: :cactus,
+    container: roomy,
+  })
+
+  // It's found wet all winter, and dry within days in summer.
+  _ = home.record(id, january - 200, :watered)
+  for day in january..january + 12 { _ = home.record(id, day, :checked(:wet, false)) }
+  for round in 0..6 { _ = home.record(id, july + round * 4, :checked(:dry, true)) }
+
+  (cactus, leaves) = (forecast.forecasts(home)[0], july + 150)
+  expect cactus.need(leaves) == :likely_dry
+  care = care_for(cactus, Trip { leaves, returns: leaves + 7 }, leaves)
+  expect care.water_first and care.visits == []
 }
