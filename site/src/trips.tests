@@ -1,5 +1,5 @@
 import test_tabs { BrowserTab, css, role, wait }
-import ./scenes { open_with, small_home }
+import ./scenes { add, check, open_with, small_home }
 
 with test_tabs
 
@@ -38,6 +38,27 @@ test "the sitter's note has each visit, and can be copied" {
   expect tab.texts(css(".note li")) == visits
   tab.click("Copy the note")
   expect (tab.copied() else "").lines()[2..5] == visits.map(line => line[..])
+}
+
+test "pots that share a day share a line of the note, each with its own room" {
+  var home = small_home()
+  add(edit home, "Pesto", :basil, [(-7, :watered)])
+  home.move_pot(home.pots[3].id, home.add_room("Kitchen", :ordinary))
+  tab = open_with(home)
+  plan(tab, "2028-01-02", "2028-01-08")
+  expect tab.texts(css(".note li")) == ["Fri, Jan 7: Basil (Hall), Pesto (Kitchen)"]
+}
+
+test "a pot that's found wet on leaving is left to the sitter, and the plan follows the date" {
+  tab = open_with(small_home())
+  check(tab, "Fern", "Wet, left it")
+  plan(tab, "2028-01-01", "2028-01-06")
+  expect group(tab, "Need a sitter") == ["Fern"] and group(tab, "Will last") == ["Basil"]
+  expect tab.texts(css(".sat small")) == ["Sitter: Tue, Jan 4"]
+
+  // She has gone without recording a watering of the basil.
+  wait(48h)
+  expect tab.texts(css(".note li")) == ["Mon, Jan 3: Basil (Hall)", "Tue, Jan 4: Fern (Hall)"]
 }
 
 test "dates that make no trip are explained" {

@@ -104,20 +104,38 @@ fn is_still_wet(forecast: Forecast, day: Day) -> Bool {
   evidence.watered is some(watered) and (day - watered) * 2 < drying
 }
 
+// How the sitter's note names a pot.
+fn Care.label(self) -> Text { "{@pot.name} ({@room_name})" }
+
 pub data Visit { key day: Int, pots: List<Text> }
 
 // The days on which the sitter has to come, each with its pots and where they stand.
 pub fn visits_for(plan: [Care], trip: Trip) -> List<Visit> {
+  // Every visit that the plan has during the trip is in the note.
+  claim every care in plan {
+    every day in care.visits {
+      if trip.leaves <= day < trip.returns { is_in_note(result, day, care.label()) }
+    }
+  }
+
+  // A day names just the pots that the plan has for it, once each, and no day is without one.
+  claim every visit in result {
+    not visit.pots.is_empty()
+      and visit.pots == plan.filter(care => care.visits.has(visit.day)).map(care => care.label())
+  }
+
+  // The days are in order, and none comes twice.
+  claim every at in 1..result.size { result[at - 1].day < result[at].day }
+
   var visits = List<Visit>()
   for day in trip.leaves..trip.returns {
-    pots = plan.filter_map(care => if care.visits.has(day) {
-      some("{care.pot.name} ({care.room_name})")
-    } else {
-      none
-    })
-
+    pots = plan.filter_map(care => if care.visits.has(day) { some(care.label()) } else { none })
     if not pots.is_empty() { visits.push(Visit { day, pots }) }
   }
 
   visits
+}
+
+pub spec fn is_in_note(note: [Visit], day: Int, label: Str) -> Bool {
+  any visit in note { visit.day == day and visit.pots.has(label) }
 }
