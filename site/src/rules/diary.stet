@@ -24,15 +24,49 @@ pub type Diary {
   // Every pot stands in a room, so none can drop off the page.
   // allow(slow-guard): a home has only a few rooms.
   claim every pot in @pots { @rooms.any(room => room.id == pot.room_id) }
+  // Only deleting an entry or removing its pot can lose it, or change it.
+  claim every pub method except [erase, remove_pot] { keeps_entries(old @pots, @pots) }
+  // No two pots come to share an id, so a tap can't land on the wrong one.
+  claim every pub method {
+    if have_own_ids(old @pots, old @next_id) { have_own_ids(@pots, @next_id) }
+  }
 
 pub Diary is Json
+
+spec fn keeps_entries(before: [Pot], after: [Pot]) -> Bool {
+  every was in before {
+    any now in after { now.id == was.id and was.entries.is_prefix_of(now.entries) }
+  }
+}
+
+spec fn have_own_ids(pots: [Pot], next_id: Int) -> Bool {
+  every at in 0..pots.size {
+    pots[at].id < next_id and every earlier in 0..at { pots[earlier].id != pots[at].id }
+  }
+}
+
+// Nothing in the diary differs, except perhaps the pot at this position.
+spec fn Diary.differs_only_at(self, before: Diary, at: Int) -> Bool {
+  @has_same_settings(before)
+    and @rooms == before.rooms
+    and @pots.size == before.pots.size
+    and every other in 0..@pots.size { other == at or identical(@pots[other], before.pots[other]) }
+}
+
+spec fn Diary.has_same_settings(self, before: Diary) -> Bool {
+  @hemisphere == before.hemisphere and @trip == before.trip and @is_example == before.is_example
+}
 
 // The pot or the room has been removed, as may happen in another tab.
 pub data Gone {}
 
 pub fn Diary.new() -> Diary { Diary { rooms: [], pots: [], next_id: 1 } }
 
-pub fn Diary.pot_position(self, id: Int) -> Size? { @pots.find_where(pot => pot.id == id) }
+pub fn Diary.pot_position(self, id: Int) -> Size? {
+  claim if result is some(at) { @pots.get(at)?.id == id } else { @pots.all(pot => pot.id != id) }
+
+  @pots.find_where(pot => pot.id == id)
+}
 
 pub fn Diary.room_of(self, pot: Pot) -> read Room {
   claim result.id == pot.room_id and @rooms.has(result)
@@ -74,6 +108,17 @@ pub fn Diary.add_pot(edit self, name: Str, room_id: Int, planting: Planting) -> 
 
 // This corrects a pot's details. Unlike a repotting, it keeps the evidence.
 pub fn Diary.describe_pot(edit self, id: Int, name: Str, room_id: Int, planting: Planting) {
+  claim succeeds == (old @pot_position(id) is not none and @rooms.any(room => room.id == room_id))
+  claim if fails { identical(self, old self) }
+  claim if succeeds and old @pot_position(id) is some(position) {
+    @differs_only_at(old self, position)
+      and @pots[position].entries == (old @pots)[position].entries
+      and @pots[position].id == id
+      and @pots[position].name == name
+      and @pots[position].room_id == room_id
+      and @pots[position].planting == planting
+  }
+
   at = @pot_position(id) else fail Gone {}
   if not @has_room(room_id) { fail Gone {} }
   @pots[at].name = name
@@ -84,6 +129,19 @@ pub fn Diary.describe_pot(edit self, id: Int, name: Str, room_id: Int, planting:
 // Puts a pot on a room's shelf, before another pot or else at the end.
 pub fn Diary.move_pot(edit self, id: Int, room_id: Int, before: Int? = none) {
   claim @pots.size == old @pots.size
+  claim succeeds == (old @pot_position(id) is not none and @rooms.any(room => room.id == room_id))
+  claim if fails { identical(self, old self) }
+  claim @rooms == old @rooms and @has_same_settings(old self)
+
+  // Only its room changes, and the other pots stay as they were and in their order.
+  claim if succeeds and old @pot_position(id) is some(from) {
+    any to in 0..@pots.size {
+      is_moved((old @pots)[from], @pots[to], room_id)
+        and @pots[..to] + @pots[to + 1..] == (old @pots)[..from] + (old @pots)[from + 1..]
+        and @pots[..to].all(pot => pot.id != before)
+        and (to + 1 == @pots.size or @pots[to + 1].id == before)
+    }
+  }
 
   at = @pot_position(id) else fail Gone {}
   if not @has_room(room_id) { fail Gone {} }
@@ -92,7 +150,20 @@ pub fn Diary.move_pot(edit self, id: Int, room_id: Int, before: Int? = none) {
   @pots.insert(@pots.find_where(pot => pot.id == before) else @pots.size, moved)
 }
 
-pub fn Diary.remove_pot(edit self, id: Int) { @pots.retain(pot => pot.id != id) }
+spec fn is_moved(before: Pot, after: Pot, room_id: Int) -> Bool {
+  after.room_id == room_id
+    and after.id == before.id
+    and after.name == before.name
+    and after.planting == before.planting
+    and after.entries == before.entries
+}
+
+pub fn Diary.remove_pot(edit self, id: Int) {
+  claim identical(self, Diary { ..old self, pots: @pots })
+  claim @pots == (old @pots).filter(pot => pot.id != id)
+
+  @pots.retain(pot => pot.id != id)
+}
 
 // The pot at this position has one more entry, and nothing else that a forecast reads has changed.
 pub spec fn gains_entry(before: Diary, after: Diary, at: Int, entry: Entry) -> Bool {
