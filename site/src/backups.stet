@@ -59,7 +59,7 @@ pub action start_afresh() {
 }
 
 pub fn replace_diary(next: Diary) {
-  // The ids that an Undo holds would mean other entries in another diary.
+  // An Undo that's on offer belongs to the diary that's going.
   recording.offer_undo.stop()
   store.change(home => home = copy next)
 }

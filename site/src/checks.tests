@@ -1,5 +1,6 @@
+import json
 import test_tabs { css, open_tab, role, wait }
-import ./scenes { check, dates, labels, open_pot, open_with, small_home }
+import ./scenes { check, dates, labels, new_year, open_pot, open_with, small_home }
 
 with test_tabs
 
@@ -42,6 +43,17 @@ test "undo takes back its own entry, and not another tab's" {
   for one in [tab, other] {
     expect labels(one) == ["Could be dry", "Water in 5 days", "Water in 30 days"]
   }
+}
+
+test "undo spares an entry that has the same id in a diary that another tab has restored" {
+  tab = open_with(small_home())
+  check(tab, "Fern", "Wet, left it")
+  var restored = small_home()
+  _ = restored.record(restored.pots[0].id, new_year - 1, :watered)
+  tab.store(:local, "diary", json.encode(restored))
+  tab.click("Undo")
+  open_pot(tab, "Fern")
+  expect tab.texts(css(".history .date")) == ["Dec 31, 2027", "Dec 26, 2027"]
 }
 
 test "a forgotten entry can be dated between the latest one and today" {

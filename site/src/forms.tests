@@ -1,3 +1,4 @@
+import json
 import test_tabs { css, open_tab, role }
 import ./scenes { dates, labels, open_pot, open_with, small_home }
 
@@ -54,6 +55,15 @@ test "a plant is only removed after a yes, and then closes in every tab" {
   tab.click("Remove it")
   expect labels(other) == ["Likely dry", "Water in 30 days"]
     and not other.is_visible(css(".pot-sheet"))
+}
+
+test "a removal spares a plant that has the same id in a diary that another tab has restored" {
+  tab = open_with(small_home())
+  open_pot(tab, "Fern")
+  tab.click("Remove")
+  tab.store(:local, "diary", json.encode(small_home()).replace(`"Fern"`, `"Heirloom"`))
+  tab.click("Remove it")
+  expect tab.texts(css(".tag strong")) == ["Heirloom", "Basil", "Spike"]
 }
 
 test "a room needs a name, and can be removed only while it's empty" {

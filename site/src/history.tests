@@ -1,6 +1,7 @@
+import json
 import test_tabs { css }
 import ./rules/pot { Event }
-import ./scenes { add, dates, learned_home, open_pot, open_with }
+import ./scenes { add, dates, learned_home, open_pot, open_with, small_home }
 
 with test_tabs
 
@@ -51,6 +52,17 @@ test "deleting a mistaken watering brings back the one before it" {
   tab.click("Delete it")
   expect tab.texts(css(".what")) == grannys_entries[1..]
     and dates(tab)[0] == "Thu, Dec 23 9 days ago"
+}
+
+test "a deletion spares an entry that has the same id in a diary that another tab has restored" {
+  tab = open_with(learned_home())
+  open_pot(tab, "Granny")
+  tab.click("Delete Dec 23, 2027: Watered")
+  var restored = small_home()
+  add(edit restored, "Granny", :boston_fern, [(-1, :watered)])
+  tab.store(:local, "diary", json.encode(restored))
+  tab.click("Delete it")
+  expect tab.texts(css(".history .date")) == ["Dec 31, 2027"]
 }
 
 test "a long diary is in pages, and the last page can be emptied" {

@@ -2,7 +2,7 @@
 import time
 import widgets/toasts
 import ./rules/diary
-import ./rules/pot { Event }
+import ./rules/pot { Entry, Event }
 import ./rules/seasons { Day }
 import ./store
 import ./today
@@ -19,9 +19,7 @@ pub fn past_day(date: time.Date?) -> Day {
 }
 
 pub fn record(pot_id: Int, day: Day, events: [Event]) {
-  entry_ids = store.change(
-    home => events.map(event => home.record(pot_id, day, event))
-  ) catch error {
+  written = store.change(home => events.map(event => home.record(pot_id, day, event))) catch error {
     fail Problem {
       message: match error {
         diary.Gone(_) => "This plant has been removed."
@@ -30,10 +28,10 @@ pub fn record(pot_id: Int, day: Day, events: [Event]) {
     }
   }
 
-  offer_undo(pot_id, entry_ids, words.happening(events[0]))
+  offer_undo(pot_id, written, words.happening(events[0]))
 }
 
-pub action offer_undo(pot_id: Int, entry_ids: List<Int>, happening: Text) {
+pub action offer_undo(pot_id: Int, written: List<Entry>, happening: Text) {
   restart if running
 
   forecast = store.forecasts.first_where(it => it.pot.id == pot_id) else return
@@ -44,7 +42,7 @@ pub action offer_undo(pot_id: Int, entry_ids: List<Int>, happening: Text) {
 
   if await toasts.show_with_button(notice, "Undo") {
     store.change(home => {
-      for id in reverse entry_ids { home.erase(pot_id, id) }
+      for entry in reverse written { home.erase(pot_id, entry) }
     })
   }
 }

@@ -177,26 +177,33 @@ pub spec fn gains_entry(before: Diary, after: Diary, at: Int, entry: Entry) -> B
     }
 }
 
-// Returns the new entry's id.
-pub fn Diary.record(edit self, pot_id: Int, day: Day, event: Event) -> Int {
+pub fn Diary.record(edit self, pot_id: Int, day: Day, event: Event) -> Entry {
   claim succeeds
     == (old @pot_position(pot_id) is some(found)
       and ((old @pots)[found].entries.last()?.day else 0) <= day)
   claim if fails { identical(self, old self) }
   claim if succeeds and old @pot_position(pot_id) is some(position) {
-    entry = Entry { id: result, day, climate: old @room_of(@pots[position]).climate, event }
-    gains_entry(old self, self, position, entry)
+    result == Entry { id: result.id, day, climate: old @room_of(@pots[position]).climate, event }
+      and gains_entry(old self, self, position, result)
   }
 
   at = @pot_position(pot_id) else fail Gone {}
-  climate = @room_of(@pots[at]).climate
-  @pots[at].record(Entry { id: @next_id, day, climate, event })
-  @new_id()
+  entry = Entry { id: @next_id, day, climate: @room_of(@pots[at]).climate, event }
+  @pots[at].record(entry)
+  @next_id += 1
+  entry
 }
 
-pub fn Diary.erase(edit self, pot_id: Int, entry_id: Int) {
+pub fn Diary.erase(edit self, pot_id: Int, entry: Entry) {
+  claim if old @pot_position(pot_id) is some(position) {
+    @differs_only_at(old self, position)
+      and pot.loses_entry((old @pots)[position], @pots[position], entry)
+  } else {
+    identical(self, old self)
+  }
+
   at = @pot_position(pot_id) else return
-  @pots[at].erase(entry_id)
+  @pots[at].erase(entry)
 }
 
 // Whether every id is used once, and won't be given out again. A file that was edited may fail

@@ -47,8 +47,11 @@ pub data OutOfOrder { latest: Day }
 // Every old entry stays, even after a repotting, and only a repotting changes anything else.
 pub spec fn gains_entry(before: Pot, after: Pot, entry: Entry) -> Bool {
   container = if entry.event is :repotted(_, to) { to } else { before.planting.container }
-  after.entries == before.entries + [entry]
-    and after.planting == Planting { kind: before.planting.kind, container }
+  after.entries == before.entries + [entry] and is_same_plant(before, after, container)
+}
+
+pub spec fn is_same_plant(before: Pot, after: Pot, container: Container) -> Bool {
+  after.planting == Planting { kind: before.planting.kind, container }
     and after.id == before.id
     and after.room_id == before.room_id
     and after.name == before.name
@@ -75,12 +78,28 @@ pub fn Pot.record(edit self, entry: Entry) {
   @entries.push(entry)
 }
 
-// Takes back an entry. If it's the latest repotting, the plant is in its former container again.
-pub fn Pot.erase(edit self, entry_id: Int) {
-  at = @entries.find_where(entry => entry.id == entry_id) else return
-  erased = @entries.remove(at)
-  was_repotted_since = @entries[at..].any(entry => entry.event is :repotted(_, _))
-  if erased.event is :repotted(former, _) and not was_repotted_since {
-    @planting.container = former
+// Every other entry stays. If the lost one is the latest repotting, the plant is in its former
+// container again, and otherwise nothing else changes.
+pub spec fn loses_entry(before: Pot, after: Pot, entry: Entry) -> Bool {
+  at = before.entries.find_last_where(it => it == entry) else return identical(after, before)
+  is_latest = before.entries.find_last_where(it => it.event is :repotted(_, _)) == at
+  container = if is_latest and entry.event is :repotted(from, _) {
+    from
+  } else {
+    before.planting.container
   }
+
+  after.entries == before.entries[..at] + before.entries[at + 1..]
+    and is_same_plant(before, after, container)
+}
+
+// Takes back an entry, if it's still there. The id alone wouldn't do to find it, since another tab
+// may have restored a backup in which that means some other entry.
+pub fn Pot.erase(edit self, entry: Entry) {
+  claim loses_entry(old self, self, entry)
+
+  at = @entries.find_last_where(it => it == entry) else return
+  @entries.remove(at)
+  was_repotted_since = @entries[at..].any(later => later.event is :repotted(_, _))
+  if entry.event is :repotted(former, _) and not was_repotted_since { @planting.container = former }
 }

@@ -22,10 +22,11 @@ test "only erasing the latest repotting brings back a container" {
   var fern = pot_with(:boston_fern, 0, [])
   fern.record(entry_on(1, :repotted(plain, roomy)))
   fern.record(entry_on(2, :repotted(roomy, clay)))
-  fern.erase(1)
+  (first, second) = (fern.entries[0], fern.entries[1])
+  fern.erase(first)
   expect fern.planting.container == clay
-  fern.erase(1)
+  fern.erase(first)
   expect fern.entries.size == 1
-  fern.erase(2)
+  fern.erase(second)
   expect fern.planting.container == roomy
 }

@@ -57,7 +57,7 @@ pub view History(pot: Pot) {
           else => <button
             class="ghost small icon"
             aria-label="Delete {line.date}: {line.what}"
-            on.click={erase(pot.id, line)}
+            on.click={erase(copy pot, line)}
           >
             <Icon name={icons.trash}/>
           </button>
@@ -74,9 +74,10 @@ pub view History(pot: Pot) {
   </section>
 }
 
-action erase(pot_id: Int, line: Line) {
+action erase(pot: Pot, line: Line) {
   skip if running
 
+  entry = pot.entries.first_where(it => it.id == line.id) else return
   if await dialog.confirm(
     "Delete this entry?",
     detail: "{line.date}: {line.what}.",
@@ -84,6 +85,6 @@ action erase(pot_id: Int, line: Line) {
     is_destructive: true,
   ) {
     recording.offer_undo.stop()
-    store.change(home => home.erase(pot_id, line.id))
+    store.change(home => home.erase(pot.id, entry))
   }
 }

@@ -39,6 +39,10 @@ action remove(id: Int, name: Text) {
     is_destructive: true,
   ) {
     recording.offer_undo.stop()
-    store.change(home => home.remove_pot(id))
+
+    // Another tab may have replaced the diary meanwhile, and given this id to another plant.
+    store.change(home => if home.pots.any(it => it.id == id and it.name == name) {
+      home.remove_pot(id)
+    })
   }
 }
