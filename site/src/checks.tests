@@ -45,6 +45,16 @@ test "undo takes back its own entry, and not another tab's" {
   }
 }
 
+test "undo keeps what another tab has since recorded about the same pot" {
+  tab = open_with(small_home())
+  other = open_tab("/")
+  check(tab, "Fern", "Dry, watered it")
+  check(other, "Fern", "Damp, left it")
+  tab.click("Undo")
+  open_pot(other, "Fern")
+  expect other.texts(css(".what")) == ["Damp, not watered", "Watered"]
+}
+
 test "undo spares an entry that has the same id in a diary that another tab has restored" {
   tab = open_with(small_home())
   check(tab, "Fern", "Wet, left it")

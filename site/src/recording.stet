@@ -19,7 +19,7 @@ pub fn past_day(date: time.Date?) -> Day {
 }
 
 pub fn record(pot_id: Int, day: Day, events: [Event]) {
-  written = store.change(home => events.map(event => home.record(pot_id, day, event))) catch error {
+  written = store.change(home => home.record_all(pot_id, day, events)) catch error {
     fail Problem {
       message: match error {
         diary.Gone(_) => "This plant has been removed."
@@ -41,8 +41,6 @@ pub action offer_undo(pot_id: Int, written: List<Entry>, happening: Text) {
   }
 
   if await toasts.show_with_button(notice, "Undo") {
-    store.change(home => {
-      for entry in reverse written { home.erase(pot_id, entry) }
-    })
+    store.change(home => home.undo(pot_id, written))
   }
 }

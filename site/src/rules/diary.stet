@@ -24,8 +24,8 @@ pub type Diary {
   // Every pot stands in a room, so none can drop off the page.
   // allow(slow-guard): a home has only a few rooms.
   claim every pot in @pots { @rooms.any(room => room.id == pot.room_id) }
-  // Only deleting an entry or removing its pot can lose it, or change it.
-  claim every pub method except [erase, remove_pot] { keeps_entries(old @pots, @pots) }
+  // Only deleting or undoing an entry, or removing its pot, can lose or change it.
+  claim every pub method except [erase, undo, remove_pot] { keeps_entries(old @pots, @pots) }
   // No two pots come to share an id, so a tap can't land on the wrong one.
   claim every pub method {
     if have_own_ids(old @pots, old @next_id) { have_own_ids(@pots, @next_id) }
@@ -165,22 +165,20 @@ pub fn Diary.remove_pot(edit self, id: Int) {
   @pots.retain(pot => pot.id != id)
 }
 
-// The pot at this position has one more entry, and nothing else that a forecast reads has changed.
+// The pot at this position has one more entry, and nothing else has changed.
 pub spec fn gains_entry(before: Diary, after: Diary, at: Int, entry: Entry) -> Bool {
   0 <= at < before.pots.size
-    and after.pots.size == before.pots.size
-    and after.rooms == before.rooms
-    and after.hemisphere == before.hemisphere
+    and after.differs_only_at(before, at)
     and pot.gains_entry(before.pots[at], after.pots[at], entry)
-    and every other in 0..before.pots.size {
-      other == at or identical(after.pots[other], before.pots[other])
-    }
+}
+
+// The pot is still there, and has no entry after this day.
+pub spec fn Diary.accepts(self, pot_id: Int, day: Day) -> Bool {
+  @pot_position(pot_id) is some(at) and (@pots[at].entries.last()?.day else 0) <= day
 }
 
 pub fn Diary.record(edit self, pot_id: Int, day: Day, event: Event) -> Entry {
-  claim succeeds
-    == (old @pot_position(pot_id) is some(found)
-      and ((old @pots)[found].entries.last()?.day else 0) <= day)
+  claim succeeds == old @accepts(pot_id, day)
   claim if fails { identical(self, old self) }
   claim if succeeds and old @pot_position(pot_id) is some(position) {
     result == Entry { id: result.id, day, climate: old @room_of(@pots[position]).climate, event }
@@ -204,6 +202,42 @@ pub fn Diary.erase(edit self, pot_id: Int, entry: Entry) {
 
   at = @pot_position(pot_id) else return
   @pots[at].erase(entry)
+}
+
+// Records what one press of a button says, such as a repotting and the watering after it.
+pub fn Diary.record_all(edit self, pot_id: Int, day: Day, events: [Event]) -> List<Entry> {
+  claim succeeds == (events.is_empty() or old @accepts(pot_id, day))
+  claim if fails { identical(self, old self) }
+  claim if succeeds {
+    result.map(it => it.event) == events and result.all(it => it.day == day)
+  }
+
+  claim if succeeds and old @pot_position(pot_id) is some(position) {
+    gains_entries(old self, self, position, result)
+  }
+
+  var written = List<Entry>()
+  for event in events { written.push(@record(pot_id, day, event)) }
+  written
+}
+
+spec fn gains_entries(before: Diary, after: Diary, at: Int, written: [Entry]) -> Bool {
+  0 <= at < before.pots.size
+    and after.differs_only_at(before, at)
+    and pot.gains_entries(before.pots[at], after.pots[at], written)
+}
+
+// Takes back what record_all returned.
+pub fn Diary.undo(edit self, pot_id: Int, written: [Entry]) {
+  claim if old @pot_position(pot_id) is some(position) {
+    @differs_only_at(old self, position)
+      and pot.loses_entries((old @pots)[position], @pots[position], written)
+  } else {
+    identical(self, old self)
+  }
+
+  at = @pot_position(pot_id) else return
+  @pots[at].undo(written)
 }
 
 // Whether every id is used once, and won't be given out again. A file that was edited may fail

@@ -103,3 +103,55 @@ pub fn Pot.erase(edit self, entry: Entry) {
   was_repotted_since = @entries[at..].any(later => later.event is :repotted(_, _))
   if entry.event is :repotted(former, _) and not was_repotted_since { @planting.container = former }
 }
+
+pub spec fn gains_entries(before: Pot, after: Pot, written: [Entry]) -> Bool {
+  repotting = written.last_where(it => it.event is :repotted(_, _))?.event
+  container = if repotting is some(:repotted(_, to)) { to } else { before.planting.container }
+  after.entries == before.entries + written and is_same_plant(before, after, container)
+}
+
+// The written entries go, and any others stay in their order, even those that were recorded since.
+pub spec fn loses_entries(before: Pot, after: Pot, written: [Entry]) -> Bool {
+  entries_besides(after, written) == entries_besides(before, written)
+    and are_gone(before, after, written)
+    and is_same_plant(before, after, after.planting.container)
+    and if ends_with(before, written) { is_rolled_back(before, after, written) }
+}
+
+spec fn entries_besides(pot: Pot, written: [Entry]) -> [Entry] {
+  pot.entries.filter(it => not written.has(it))
+}
+
+spec fn are_gone(before: Pot, after: Pot, written: [Entry]) -> Bool {
+  every entry in written {
+    copies_in(after, entry) <= max(0, copies_in(before, entry) - 1)
+  }
+}
+
+spec fn copies_in(pot: Pot, entry: Entry) -> Int { pot.entries.count(it => it == entry) }
+
+spec fn ends_with(pot: Pot, written: [Entry]) -> Bool {
+  written.size <= pot.entries.size and pot.entries[pot.entries.size - written.size..] == written
+}
+
+// The last entries are gone, and the plant is in the container that it had before them.
+spec fn is_rolled_back(before: Pot, after: Pot, written: [Entry]) -> Bool {
+  repotting = written.first_where(it => it.event is :repotted(_, _))?.event
+  container = if repotting is some(:repotted(from, _)) { from } else { before.planting.container }
+  after.entries + written == before.entries and after.planting.container == container
+}
+
+// Takes back entries that were recorded together.
+pub fn Pot.undo(edit self, written: [Entry]) {
+  claim loses_entries(old self, self, written)
+
+  for at, entry in reverse written {
+    invariant entries_besides(self, written) == entries_besides(old self, written)
+    invariant is_same_plant(old self, self, @planting.container)
+    invariant every other in written { copies_in(self, other) <= copies_in(old self, other) }
+    invariant are_gone(old self, self, written[at..])
+    invariant if ends_with(old self, written) { is_rolled_back(old self, self, written[at..]) }
+
+    @erase(entry)
+  }
+}

@@ -5,7 +5,7 @@ import ./estimate
 import ./forecast { forecasts, studies }
 import ./independence
 import ./lemmas
-import ./pot { Entry, Pot }
+import ./pot { Entry, Event, Pot }
 import ./seasons { Day, Hemisphere }
 import ./trip
 
@@ -170,4 +170,19 @@ pub proof fn a_thirsty_pot_is_watered_for_a_trip(home: Diary, at: Size, dates: T
 
   lemmas.a_forecast_reads_its_pot(home, at, made)
   lemmas.evidence_ends_with_the_latest(home.pots[at].entries, made.study.evidence)
+}
+
+// Undo puts every pot back as it was. For a repotting, that's provided that it names the container
+// that the plant was in. A claim can't edit a diary, so this is a function, but nothing calls it.
+pub fn undo_restores_the_pots(home: Diary, pot_id: Int, day: Day, events: [Event]) -> Bool {
+  proved require home.pot_position(pot_id) is some(at) and every event in events {
+    if event is :repotted(from, _) { from == home.pots[at].planting.container }
+  }
+
+  claim if succeeds { result }
+
+  var changed = copy home
+  written = changed.record_all(pot_id, day, events)
+  changed.undo(pot_id, written)
+  changed.pots == home.pots
 }
