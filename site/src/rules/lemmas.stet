@@ -53,23 +53,23 @@ pub proof fn evidence_ends_with_the_latest(entries: [Entry], evidence: Evidence)
 
 // Bounds
 
-spec fn bounds_grow(from: Bounds, to: Bounds) -> Bool {
+pub spec fn bounds_grow(from: Bounds, to: Bounds) -> Bool {
   from.low <= to.low and from.high <= to.high
 }
 
-proof fn a_limit_keeps_order(from: Bounds, to: Bounds, limit: Limit) {
+pub proof fn a_limit_keeps_order(from: Bounds, to: Bounds, limit: Limit) {
   require bounds_grow(from, to)
   claim bounds_grow(from.after(limit), to.after(limit))
 }
 
-proof fn narrow_one_more(start: Bounds, limits: [Limit]) {
+pub proof fn narrow_one_more(start: Bounds, limits: [Limit]) {
   require limits.size > 0
 
   spec last = limits.size - 1
   claim narrow(start, limits) == narrow(start, limits[..last]).after(limits[last])
 }
 
-proof fn narrowing_keeps_order(from: Bounds, to: Bounds, limits: [Limit]) {
+pub proof fn narrowing_keeps_order(from: Bounds, to: Bounds, limits: [Limit]) {
   require bounds_grow(from, to)
   claim bounds_grow(narrow(from, limits), narrow(to, limits))
 
@@ -116,14 +116,15 @@ pub spec fn shelf_grows(from: [Study], to: [Study]) -> Bool {
   from.size == to.size and every at in 0..from.size { study_grows(from[at], to[at]) }
 }
 
-proof fn a_wet_clue_grows_findings(
+proof fn a_moist_clue_grows_findings(
   clues: [Clue],
   more: [Clue],
   planting: Planting,
   season: Season,
   hemisphere: Hemisphere,
 ) {
-  require more == clues or (more.last()?.feel == :wet and more[..more.size - 1] == clues)
+  require more == clues
+    or (more.last()?.feel is some(:wet | :damp) and more[..more.size - 1] == clues)
 
   spec from = estimate.findings_from(clues, planting, season, hemisphere)
   spec to = estimate.findings_from(more, planting, season, hemisphere)
@@ -133,19 +134,25 @@ proof fn a_wet_clue_grows_findings(
   a_floor_only_raises(start, start, from.limits, to.limits)
 }
 
-pub proof fn a_wet_check_grows_a_study(from: Pot, to: Pot, wet: Entry, hemisphere: Hemisphere) {
-  require wet.event is :checked(:wet, _) and to.entries == from.entries + [wet]
+pub proof fn a_moist_check_grows_a_study(from: Pot, to: Pot, check: Entry, hemisphere: Hemisphere) {
+  require check.event is :checked(:wet | :damp, _) and to.entries == from.entries + [check]
   require to.id == from.id and to.planting == from.planting
   claim study_grows(estimate.study_of(from, hemisphere), estimate.study_of(to, hemisphere))
 
   (clues, more) = (gather(from.entries).clues, gather(to.entries).clues)
-  a_wet_clue_grows_findings(clues, more, from.planting, :summer, hemisphere)
-  a_wet_clue_grows_findings(clues, more, from.planting, :winter, hemisphere)
+  a_moist_clue_grows_findings(clues, more, from.planting, :summer, hemisphere)
+  a_moist_clue_grows_findings(clues, more, from.planting, :winter, hemisphere)
 }
 
 // Estimates
 
-proof fn first_guess_grows(from: Study, to: Study, season: Season, shelf: [Study], grown: [Study]) {
+pub proof fn first_guess_grows(
+  from: Study,
+  to: Study,
+  season: Season,
+  shelf: [Study],
+  grown: [Study],
+) {
   require study_grows(from, to) and shelf_grows(shelf, grown)
   claim estimate.first_guess(from, season, shelf) <= estimate.first_guess(to, season, grown)
 
@@ -259,11 +266,11 @@ pub proof fn a_forecast_reads_its_pot(home: Diary, at: Size, made: Forecast) {
   claim made.study.evidence == gather(home.pots[at].entries) and has_its_dates(made)
 }
 
-pub proof fn a_wet_check_grows_the_shelf(before: Diary, after: Diary, felt: Size, wet: Entry) {
-  require diary.gains_entry(before, after, felt, wet) and wet.event is :checked(:wet, _)
+pub proof fn a_moist_check_grows_the_shelf(before: Diary, after: Diary, felt: Size, check: Entry) {
+  require diary.gains_entry(before, after, felt, check) and check.event is :checked(:wet | :damp, _)
   claim shelf_grows(studies(before), studies(after))
 
-  a_wet_check_grows_a_study(before.pots[felt], after.pots[felt], wet, before.hemisphere)
+  a_moist_check_grows_a_study(before.pots[felt], after.pots[felt], check, before.hemisphere)
 }
 
 pub proof fn a_wet_check_is_the_only_news(
@@ -278,6 +285,24 @@ pub proof fn a_wet_check_is_the_only_news(
   claim follows(studies(before)[at].evidence, studies(after)[at].evidence, wet)
 
   a_wet_check_follows(before.pots[felt], after.pots[felt], wet)
+}
+
+pub proof fn forecast_is_no_shorter(
+  before: Diary,
+  after: Diary,
+  at: Size,
+  shelf: [Study],
+  grown: [Study],
+  from: Forecast,
+  to: Forecast,
+) {
+  require is_forecast_of(from, before, at, shelf) and is_forecast_of(to, after, at, grown)
+  require after.hemisphere == before.hemisphere and to.room.climate == from.room.climate
+  require shelf_grows(shelf, grown)
+  claim estimate_grows(from.estimate, to.estimate)
+
+  hours_in_grows(shelf[at], grown[at], :summer, from.room.climate, shelf, grown)
+  hours_in_grows(shelf[at], grown[at], :winter, from.room.climate, shelf, grown)
 }
 
 pub proof fn forecast_is_no_sooner(
@@ -295,7 +320,6 @@ pub proof fn forecast_is_no_sooner(
   require shelf_grows(shelf, grown) and follows(shelf[at].evidence, grown[at].evidence, wet)
   claim if from.next_watering is some(due) { to.next_watering is some(day) and day >= due }
 
-  hours_in_grows(shelf[at], grown[at], :summer, from.room.climate, shelf, grown)
-  hours_in_grows(shelf[at], grown[at], :winter, from.room.climate, shelf, grown)
+  forecast_is_no_shorter(before, after, at, shelf, grown, from, to)
   watering_is_no_sooner(shelf[at].evidence, grown[at].evidence, wet, from, to)
 }

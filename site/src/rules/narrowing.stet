@@ -49,6 +49,15 @@ pub fn narrow(start: Bounds, limits: [Limit]) -> Bounds {
 // with it. The far end also drifts to a fifth beyond the limit, which keeps the bounds open enough
 // to follow a plant as it grows.
 pub fn Bounds.after(self, limit: Limit) -> Bounds {
+  claim if limit is :at_least(_) {
+    result.low >= @low and result.high >= @high
+  } else {
+    result.low <= @low and result.high <= @high
+  }
+
+  // One wrong tap can't ruin the bounds.
+  claim @low / 2 <= result.low <= @low * 3 / 2 + 1 and @high / 2 <= result.high <= @high * 3 / 2 + 1
+
   match limit {
     :at_least(floor) => {
       beyond = max(floor, (@high + min(floor * 6 / 5, max_scale)) / 2)

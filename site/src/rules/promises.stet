@@ -26,9 +26,29 @@ pub proof fn wet_soil_never_brings_a_watering_forward(
   spec to = forecasts(after)[other]
   claim if from.next_watering is some(due) { to.next_watering is some(day) and day >= due }
 
-  lemmas.a_wet_check_grows_the_shelf(before, after, felt, wet)
+  lemmas.a_moist_check_grows_the_shelf(before, after, felt, wet)
   lemmas.a_wet_check_is_the_only_news(before, after, felt, wet, other)
   lemmas.forecast_is_no_sooner(before, after, other, wet, studies(before), studies(after), from, to)
+}
+
+// Wet or damp soil never shortens either end of any pot's range, in either season.
+pub proof fn moist_soil_never_shortens_a_range(
+  before: Diary,
+  after: Diary,
+  felt: Size,
+  check: Entry,
+  other: Size,
+) {
+  require diary.gains_entry(before, after, felt, check) and check.event is :checked(:wet | :damp, _)
+  require forecasts(before) returns _ and forecasts(after) returns _
+  require other < before.pots.size
+
+  spec from = forecasts(before)[other]
+  spec to = forecasts(after)[other]
+  claim lemmas.estimate_grows(from.estimate, to.estimate)
+
+  lemmas.a_moist_check_grows_the_shelf(before, after, felt, check)
+  lemmas.forecast_is_no_shorter(before, after, other, studies(before), studies(after), from, to)
 }
 
 // After a repotting, all that a pot's forecast and its loans are made from is just as it would be
