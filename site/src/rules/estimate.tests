@@ -69,3 +69,18 @@ test "a repotted plant is estimated like a new one in its container" {
   fern.record(entry_on(january + 20, :repotted(plain, roomy)))
   expect days_in(:winter, [fern]) == Days { least: 6, likely: 11, most: 15 }
 }
+
+// This is the exception that timed_checks.stet allows, and the open question in README.md.
+test "a third drying ends the borrowing, even where that lengthens the range" {
+  quick = timed(:boston_fern, january, 2, 6, id: 2)
+  var fern = pot_with(:boston_fern, january - 20, [
+    (0, :watered), (12, :checked(:dry, true)), (24, :checked(:dry, true)),
+  ])
+
+  // Those two came too late to narrow anything. One part of 25% to one of the guide makes 62.5%.
+  expect days_in(:winter, [fern, quick]) == Days { least: 3, likely: 5, most: 7 }
+
+  // Dry after 5 of the guide's 8 days takes 60%–140% to 57%–88%.
+  fern.record(entry_on(january + 9, :checked(:dry, true)))
+  expect days_in(:winter, [fern, quick]) == Days { least: 4, likely: 6, most: 7 }
+}

@@ -53,11 +53,11 @@ pub proof fn evidence_ends_with_the_latest(entries: [Entry], evidence: Evidence)
 
 // Bounds
 
-pub spec fn bounds_grow(from: Bounds, to: Bounds) -> Bool {
+spec fn bounds_grow(from: Bounds, to: Bounds) -> Bool {
   from.low <= to.low and from.high <= to.high
 }
 
-pub proof fn a_limit_keeps_order(from: Bounds, to: Bounds, limit: Limit) {
+proof fn a_limit_keeps_order(from: Bounds, to: Bounds, limit: Limit) {
   require bounds_grow(from, to)
   claim bounds_grow(from.after(limit), to.after(limit))
 }

@@ -31,7 +31,7 @@ pub fn limit_from(clue: Clue, planting: Planting, hemisphere: Hemisphere) -> Lim
 }
 
 // Damp soil has at least a day to go, and wet soil is at most two thirds of the way there.
-fn implied_days(feel: Feel, days_after: Day) -> Int {
+pub fn implied_days(feel: Feel, days_after: Day) -> Int {
   match feel {
     :dry => days_after
     :damp => days_after + 1
