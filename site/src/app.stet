@@ -6,6 +6,7 @@ import widgets/tabs
 import widgets/toasts
 import widgets/tooltips
 import ./backups
+import ./rules/diary
 import ./store
 import ./views/drying_times { DryingTimes }
 import ./views/pot_sheet { PotSheet }
@@ -19,6 +20,11 @@ const config = site.Config { base: "./" }
 
 // Neither a backup nor a fresh start replaces the diary without a yes.
 claim before backups.replace_diary(_) { dialog.confirm returned true }
+
+// Nor is a plant removed or an entry deleted without one, or undone unless Undo was pressed.
+claim before diary.Diary.remove_pot(_, _) { dialog.confirm returned true }
+claim before diary.Diary.erase(_, _, _) { dialog.confirm returned true }
+claim before diary.Diary.undo(_, _, _) { toasts.show_with_button returned true }
 
 table Screen | label: Str {
   shelves    | "Shelves"

@@ -51,6 +51,26 @@ pub proof fn evidence_ends_with_the_latest(entries: [Entry], evidence: Evidence)
   if entries.size > 0 { gather_one_more(entries) }
 }
 
+pub proof fn a_check_keeps_the_watering(from: Pot, to: Pot, check: Entry) {
+  require check.event is :checked(_, false) and to.entries == from.entries + [check]
+  claim to.last_watered() == from.last_watered()
+  claim gather(to.entries).watered == gather(from.entries).watered
+
+  gather_one_more(to.entries)
+}
+
+pub proof fn evidence_has_the_last_watering(entries: [Entry]) {
+  require entries.size <= max_list_size
+  claim if gather(entries).watered is some(day) {
+    entries.last_where(it => it.event.is_watering())?.day == day
+  }
+
+  if entries.size > 0 {
+    evidence_has_the_last_watering(entries[..entries.size - 1])
+    gather_one_more(entries)
+  }
+}
+
 // Bounds
 
 spec fn bounds_grow(from: Bounds, to: Bounds) -> Bool {

@@ -38,6 +38,11 @@ pub fn Pot.new(id: Int, name: Str, room_id: Int, planting: Planting) -> Pot {
 }
 
 pub fn Pot.last_watered(self) -> Day? {
+  // It's the latest date of any watering.
+  spec waterings = @entries.filter(it => it.event is :watered | :checked(_, true))
+  claim result == waterings.last()?.day
+  claim every it in waterings { result is some(latest) and it.day <= latest }
+
   @entries.last_where(entry => entry.event.is_watering())?.day
 }
 

@@ -1,5 +1,5 @@
-// The rules that compare the forecasts before and after an entry. The rule about the last watering
-// date is on Pot.record.
+// The rules that run all the way from a diary's entries to its forecasts. One more is in
+// timed_checks.stet.
 import ./diary { Diary, Trip }
 import ./estimate
 import ./forecast { forecasts, studies }
@@ -49,6 +49,40 @@ pub proof fn moist_soil_never_shortens_a_range(
 
   lemmas.a_moist_check_grows_the_shelf(before, after, felt, check)
   lemmas.forecast_is_no_shorter(before, after, other, studies(before), studies(after), from, to)
+}
+
+// Checking a pot without watering it leaves every pot's last watering date alone. That goes for the
+// date that's shown, and for the one that its forecast counts from.
+pub proof fn a_check_is_not_a_watering(
+  before: Diary,
+  after: Diary,
+  felt: Size,
+  check: Entry,
+  other: Size,
+) {
+  require diary.gains_entry(before, after, felt, check) and check.event is :checked(_, false)
+  require forecasts(before) returns _ and forecasts(after) returns _
+  require other < before.pots.size
+
+  spec from = forecasts(before)[other]
+  spec to = forecasts(after)[other]
+  claim to.pot.last_watered() == from.pot.last_watered()
+  claim to.study.evidence.watered == from.study.evidence.watered
+
+  lemmas.a_forecast_reads_its_pot(before, other, from)
+  lemmas.a_forecast_reads_its_pot(after, other, to)
+  lemmas.a_check_keeps_the_watering(before.pots[felt], after.pots[felt], check)
+}
+
+// If a forecast counts from a watering, that's the one that's shown as the last.
+pub proof fn a_forecast_counts_from_the_last_watering(home: Diary, at: Size) {
+  require at < home.pots.size and forecasts(home) returns _
+
+  spec made = forecasts(home)[at]
+  claim if made.study.evidence.watered is some(day) { home.pots[at].last_watered() == day }
+
+  lemmas.a_forecast_reads_its_pot(home, at, made)
+  lemmas.evidence_has_the_last_watering(home.pots[at].entries)
 }
 
 // After a repotting, all that a pot's forecast and its loans are made from is just as it would be
