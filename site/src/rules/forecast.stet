@@ -21,6 +21,10 @@ pub type Forecast {
 
 // The forecasts are in the same order as the pots.
 pub fn forecasts(diary: Diary) -> List<Forecast> {
+  // Every screen needs these, so a diary that had none would lock its owner out.
+  claim never panics
+  claim terminates
+
   claim result.size == diary.pots.size
   claim every at in 0..result.size { is_forecast_of(result[at], diary, at, studies(diary)) }
 

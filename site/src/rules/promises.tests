@@ -4,7 +4,7 @@ import ./pot { Event }
 
 data Step { is_aloe: Bool, days_later: u8, event: Event, climate: Climate? }
 
-// The proofs say nothing about a forecast that panics or never ends, so this runs real ones.
+// The proofs don't say how long a forecast takes, so this runs real ones.
 test "any history has a forecast, which a wet check never brings forward" (
   steps: List<Step>,
   container: Container,

@@ -8,6 +8,9 @@ import ./seasons { Day }
 pub data Care { pot: Pot, room_name: Text, water_first: Bool, visits: List<Int> }
 
 pub fn care_for(forecast: Forecast, trip: Trip, today: Day) -> Care {
+  claim never panics
+  claim terminates
+
   spec runs_dry = if result.water_first {
     schedule.dry_again(trip.leaves, forecast.estimate)
   } else {
@@ -111,6 +114,9 @@ pub data Visit { key day: Int, pots: List<Text> }
 
 // The days on which the sitter has to come, each with its pots and where they stand.
 pub fn visits_for(plan: [Care], trip: Trip) -> List<Visit> {
+  claim never panics
+  claim terminates
+
   // Every visit that the plan has during the trip is in the note.
   claim every care in plan {
     every day in care.visits {
