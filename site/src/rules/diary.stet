@@ -84,22 +84,32 @@ fn Diary.new_id(edit self) -> Int {
 }
 
 pub fn Diary.add_room(edit self, name: Str, climate: Climate) -> Int {
+  claim @rooms == old @rooms + [Room { id: result, name, climate }] and @pots == old @pots
+
   id = @new_id()
   @rooms.push(Room { id, name, climate })
   id
 }
 
 pub fn Diary.change_room(edit self, id: Int, name: Str, climate: Climate) {
+  claim @pots == old @pots
+
   at = @rooms.find_where(room => room.id == id) else fail Gone {}
   @rooms[at] = Room { id, name, climate }
 }
 
 // A room that still has pots in it stays.
 pub fn Diary.remove_room(edit self, id: Int) {
+  claim @pots == old @pots
+  claim @rooms == (old @rooms).filter(room => room.id != id or @pots.any(pot => pot.room_id == id))
+
   if @pots_in(id) == 0 { @rooms.retain(room => room.id != id) }
 }
 
 pub fn Diary.add_pot(edit self, name: Str, room_id: Int, planting: Planting) -> Int {
+  claim succeeds == @rooms.any(room => room.id == room_id)
+  claim if succeeds { @pots == old @pots + [Pot(result, name, room_id, planting)] }
+
   if not @has_room(room_id) { fail Gone {} }
   id = @new_id()
   @pots.push(Pot(id, name, room_id, planting))

@@ -1,3 +1,4 @@
+import json
 import ./fixtures { plain }
 
 const ivy = Planting { kind: :ivy, container: plain }
@@ -29,4 +30,66 @@ test "an entry keeps the climate that it was written in" {
 
   home.remove_pot(id)
   expect home.record(id, 12, :watered) fails Gone {}
+}
+
+// A number picks one of the rooms, pots or entries that there are by then.
+type Step =
+  | add_room(Text, Climate)
+  | change_room(room: u8, Climate)
+  | remove_room(room: u8)
+  | add_pot(Text, room: u8, Planting)
+  | describe_pot(pot: u8, Text, room: u8, Planting)
+  | move_pot(pot: u8, room: u8, before: u8)
+  | remove_pot(pot: u8)
+  | record(pot: u8, days_later: u8, List<Event>, is_undone: Bool)
+  | erase(pot: u8, entry: u8)
+
+type Steps = List<Step> where it.size <= 40
+
+fn pot_at(home: Diary, pick: u8) -> Pot { home.pots[pick % home.pots.size] }
+fn room_at(home: Diary, pick: u8) -> Int { home.rooms[pick % home.rooms.size].id }
+
+fn apply(edit home: Diary, step: Step) {
+  match step {
+    :add_room(name, climate) => _ = home.add_room(name, climate)
+    :change_room(room, climate) => home.change_room(room_at(home, room), "Den", climate)
+    :remove_room(room) => home.remove_room(room_at(home, room))
+    :add_pot(name, room, planting) => _ = home.add_pot(name, room_at(home, room), planting)
+    :describe_pot(pick, name, room, planting) => {
+      home.describe_pot(pot_at(home, pick).id, name, room_at(home, room), planting)
+    }
+    :move_pot(pick, room, next) => {
+      home.move_pot(pot_at(home, pick).id, room_at(home, room), before: pot_at(home, next).id)
+    }
+    :remove_pot(pick) => home.remove_pot(pot_at(home, pick).id)
+    :record(pick, days_later, events, is_undone) => {
+      chosen = pot_at(home, pick)
+      written = home.record_all(chosen.id, (chosen.entries.last()?.day else 0) + days_later, events)
+      if is_undone { home.undo(chosen.id, written) }
+    }
+    :erase(pick, entry) => {
+      chosen = pot_at(home, pick)
+      if chosen.entries.size > 0 {
+        home.erase(chosen.id, chosen.entries[entry % chosen.entries.size])
+      }
+    }
+  }
+}
+
+test "whatever is done to a diary, its backup is sound and reads back the same" (steps: Steps) {
+  var home = Diary()
+  for step in steps {
+    if home.pots.is_empty() { _ = home.add_pot("Ivy", home.add_room("Hall", :shady), ivy) }
+    apply(edit home, step)
+    expect home.has_sound_ids()
+    expect json.try_decode<Diary>(json.encode(home)) == home
+  }
+}
+
+test "a backup isn't sound if it uses an id twice, or would give one out again" {
+  var home = Diary()
+  id = home.add_pot("Ivy", home.add_room("Hall", :shady), ivy)
+  _ = home.record_all(id, 10, [:watered, :watered])
+  (good, bad) = each((`"id":4`, `"id":3`), (`"id":3`, `"id":2`), (`"next_id":5`, `"next_id":4`))
+  expect not json.decode<Diary>(json.encode(home).replace(good, bad)).has_sound_ids()
 }
