@@ -74,6 +74,10 @@ pub fn Forecast.need(self, today: Int) -> Need {
 pub fn todays_round(all: [Forecast], today: Int) -> List<Forecast> {
   claim is_permutation(result, all.filter(it => it.need(today) != :nothing))
 
+  claim every at in 1..result.size {
+    Int(result[at - 1].need(today)) <= Int(result[at].need(today))
+  }
+
   // No pot that's due for water is left off.
   claim every it in all {
     if it.next_watering is some(due) and due <= today { result.has(it) }
@@ -106,6 +110,17 @@ pub fn Forecast.moisture(self, today: Int) -> seasons.Percent? {
 
 // The days in the week after today that have a check, each with its pots' names.
 pub fn coming_up(all: [Forecast], today: seasons.Day) -> List<(Int, List<Text>)> {
+  claim every it in all {
+    if it.next_check is some(due) and today < due <= today + 7 {
+      any line in result { line.0 == due and line.1.has(it.pot.name) }
+    }
+  }
+
+  claim every line in result {
+    today < line.0 <= today + 7
+      and line.1 == all.filter(it => it.next_check == line.0).map(it => it.pot.name)
+  }
+
   var days = List<(Int, List<Text>)>()
   for day in today + 1..=today + 7 {
     names = all.filter(it => it.next_check == day).map(it => it.pot.name)

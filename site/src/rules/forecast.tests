@@ -69,3 +69,22 @@ test "a fern that's repotted and watered in learns and lends from its new soil a
   // of that middle to one of the guide, which makes 75%.
   expect forecasts(home).map(it => it.next_watering) == [january + 4 + 5, january + 4 + 6]
 }
+
+test "a pot that's found wet with no watering on record has a third of its water left" {
+  var home = Diary()
+  add(edit home, :orchid, [(0, :checked(:wet, false))])
+  expect forecasts(home)[0].next_watering == january + 4
+    and forecasts(home)[0].moisture(january) == 33
+}
+
+test "a pot's lenders are named until its third drying" {
+  dryings = each(0..=3)
+  var home = Diary()
+  add(edit home, :boston_fern, List.filled_by(dryings + 1, i => (i * 8, Event.checked(:dry, true))))
+  add(edit home, :maidenhair_fern, [(0, :watered), (6, :checked(:dry, true))])
+  add(edit home, :other_fern, [(0, :watered), (6, :checked(:damp, false))])
+  add(edit home, :mint, [(0, :watered), (6, :checked(:dry, true))])
+  all = forecasts(home)
+  names = all[0].lenders(:winter, all).map(it => it.name).join(", ")
+  expect names == if dryings < 3 { "maidenhair_fern" } else { "" }
+}

@@ -21,6 +21,20 @@ pub fn days_left(feel: Feel, drying: Int) -> Int {
 }
 
 pub fn is_due(chore: Chore, evidence: Evidence, estimate: Estimate, day: Int) -> Bool {
+  spec days = if chore == :check { estimate.on_day(day).least } else { estimate.on_day(day).likely }
+  spec has_had_time =
+    evidence.watered is none or evidence.watered is some(since) and day >= since + days
+
+  // Unless it was found dry, a pot isn't due before its drying time has passed.
+  claim if result { has_had_time or evidence.checked?.feel == :dry }
+
+  // It's due then, and no check puts that off for more than a third of its drying time.
+  claim if has_had_time
+      and (evidence.checked is none
+        or evidence.checked is some(felt) and (day - felt.day) * 3 >= days) {
+    result
+  }
+
   drying = drying_days(estimate.on_day(day), chore)
   if evidence.checked is some(check) {
     if check.feel == :dry { return true }
