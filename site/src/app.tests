@@ -43,6 +43,13 @@ test "in the south, January goes by the summer times" {
   tab.click("Close")
   expect labels(tab) == ["Likely dry", "Likely dry", "Water in 8 days"]
   expect tab.is_visible("It's summer, when soil dries quickest.")
+
+  // Starting over doesn't move her back to the north.
+  tab.click("Help and settings")
+  tab.click("Start over")
+  tab.click("Empty it")
+  tab.reload()
+  expect labels(tab) == [] and tab.is_visible("It's summer, when soil dries quickest.")
 }
 
 test "a backup brings back the whole diary" {

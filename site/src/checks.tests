@@ -25,6 +25,22 @@ test "wet soil puts the watering off, and leaves the last watering alone" {
   expect dates(tab) == ["Sun, Dec 26 6 days ago", "Tue, Jan 4 in 3 days", "Tue, Jan 4 in 3 days"]
 }
 
+test "each button writes the entry that it shows" {
+  tab = open_with(small_home())
+  for feel in ["wet", "damp", "dry"] {
+    for answer in ["Left it", "Watered it"] {
+      open_pot(tab, "Spike")
+      tab.click(css(".feel[data-feel={feel}] button", text: answer))
+    }
+  }
+
+  open_pot(tab, "Spike")
+  expect tab.texts(css(".what")).reversed() == [
+    "Watered", "Wet, not watered", "Wet, watered", "Damp, not watered", "Damp, watered",
+    "Dry, not watered", "Dry, watered",
+  ]
+}
+
 test "a pot that's left dry needs water until it gets some" {
   tab = open_with(small_home())
   check(tab, "Basil", "Dry, left it")

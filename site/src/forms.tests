@@ -1,6 +1,7 @@
 import json
 import test_tabs { css, open_tab, role }
-import ./scenes { dates, labels, open_pot, open_with, small_home }
+import ./rules/guide { Container, Planting }
+import ./scenes { dates, labels, learned_home, open_pot, open_with, small_home }
 
 with test_tabs
 
@@ -42,6 +43,19 @@ test "editing a plant keeps its entries" {
   expect tab.texts(css(".pot-sheet h2")) == ["Prickles"]
   expect dates(tab)
     == ["Wed, Dec 22 10 days ago", "Fri, Jan 21 in 20 days", "Thu, Feb 10 in 40 days"]
+}
+
+test "saving a plant's or a room's form untouched changes nothing" {
+  var home = learned_home()
+  planting = Planting { kind: :orchid, container: Container { size: :small, material: :glazed } }
+  home.describe_pot(home.pots[3].id, "Granny", home.rooms[1].id, planting)
+  tab = open_with(home)
+  tab.click("Edit Bathroom")
+  tab.click("Save")
+  open_pot(tab, "Granny")
+  tab.click("Edit or move")
+  tab.click("Save")
+  expect not tab.is_visible("Save") and tab.stored(:local, "diary") == json.encode(home)
 }
 
 test "a plant is only removed after a yes, and then closes in every tab" {

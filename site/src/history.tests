@@ -1,5 +1,5 @@
 import json
-import test_tabs { css }
+import test_tabs { css, role }
 import ./rules/pot { Event }
 import ./scenes { add, dates, learned_home, open_pot, open_with, small_home }
 
@@ -40,6 +40,21 @@ test "a repotting without water keeps the last watering, and asks for a first ch
   tab.click("Close")
   open_pot(tab, "Fern")
   expect tab.texts(css(".season strong")) == ["2–6 days", "5–11 days"]
+}
+
+test "a repotting and its watering go on the chosen day, or are both refused" {
+  tab = open_with(learned_home())
+  open_pot(tab, "Granny")
+  tab.click("Repot")
+  tab.type("Repotted on", "2027-12-29")
+  tab.click("Record it")
+  expect tab.has_text(role(:alert), "goes up to Dec 30, 2027")
+  expect tab.stored(:local, "diary") == json.encode(learned_home())
+
+  // It had learned 7 days, and is back to the guide's 8.
+  tab.type("Repotted on", "2027-12-31")
+  tab.click("Record it")
+  expect dates(tab) == ["Fri, Dec 31 yesterday", "Wed, Jan 5 in 4 days", "Sat, Jan 8 in 7 days"]
 }
 
 test "deleting a mistaken watering brings back the one before it" {

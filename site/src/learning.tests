@@ -1,5 +1,5 @@
 import test_tabs { css }
-import ./scenes { learned_home, open_pot, open_with, small_home }
+import ./scenes { add, learned_home, open_pot, open_with, small_home }
 
 with test_tabs
 
@@ -18,6 +18,18 @@ test "each season has its range, and says where that comes from" {
     "No timed checks yet. This is a rule of thumb.",
     "No timed checks yet. Borrowing from Granny.",
   ]
+}
+
+test "a long list of lenders is cut short" {
+  var home = small_home()
+  for name in ["Ann", "Bea", "Cy", "Di", "Ed"] {
+    add(edit home, name, :other_fern, [(-9, :watered), (-1, :checked(:dry, true))])
+  }
+
+  tab = open_with(home)
+  open_pot(tab, "Fern")
+  expect tab.texts(css(".season small"))[1]
+    == "No timed checks yet. Borrowing from Ann, Bea and 3 more."
 }
 
 test "the chart puts each check at its date and its days after watering" {
