@@ -1,5 +1,5 @@
-// The steps behind promises.stet. They follow a wet check through each stage of a forecast, and
-// show that no stage can turn it into a shorter time. None of this is ever run.
+// Steps for promises.stet and timed_checks.stet. Most follow a wet check through each stage of a
+// forecast, and show that no stage can turn it into a shorter time. None of this is ever run.
 import ./diary { Diary }
 import ./estimate { Estimate, Findings, Hours, Study }
 import ./evidence { Check, Clue, Evidence, gather }

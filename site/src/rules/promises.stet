@@ -1,13 +1,16 @@
 // The rules that run all the way from a diary's entries to its forecasts. One more is in
 // timed_checks.stet.
 import ./diary { Diary, Trip }
-import ./estimate
-import ./forecast { forecasts, studies }
-import ./independence
+import ./estimate { Study }
+import ./evidence { gather }
+import ./forecast { Forecast, forecasts, is_forecast_of, studies }
+import ./guide { Climate }
 import ./lemmas
 import ./pot { Entry, Event, Pot }
-import ./seasons { Day, Hemisphere }
+import ./seasons { Day, Hemisphere, Season }
 import ./trip
+
+part proofs/independence
 
 // Finding the soil still wet never brings the next watering forward. That goes for the pot that was
 // felt, whether or not it was then watered, and for every other pot, which may borrow from it.
@@ -116,11 +119,11 @@ pub proof fn old_soil_never_counts_again(
   claim from.study == to.study and from.estimate == to.estimate
   claim from.next_check == to.next_check and from.next_watering == to.next_watering
 
-  independence.old_soil_leaves_the_shelf_alone(home, trimmed, repotted, repotting)
-  independence.forecast_is_the_same(home, trimmed, other, studies(home), studies(trimmed), from, to)
+  old_soil_leaves_the_shelf_alone(home, trimmed, repotted, repotting)
+  forecast_is_the_same(home, trimmed, other, studies(home), studies(trimmed), from, to)
 }
 
-pub spec fn differs_only_in_entries(home: Diary, changed: Diary, at: Size) -> Bool {
+spec fn differs_only_in_entries(home: Diary, changed: Diary, at: Size) -> Bool {
   at < home.pots.size
     and changed.pots.size == home.pots.size
     and changed.rooms == home.rooms
@@ -149,8 +152,8 @@ pub proof fn an_entry_leaves_other_families_alone(
   spec to = forecasts(after)[other]
   claim from == to
 
-  independence.an_entry_changes_one_study(before, after, felt, entry, other)
-  independence.forecast_is_the_same(before, after, other, studies(before), studies(after), from, to)
+  an_entry_changes_one_study(before, after, felt, entry, other)
+  forecast_is_the_same(before, after, other, studies(before), studies(after), from, to)
 }
 
 // However wrong its estimate may be, a pot isn't due for water on a day when it was last found

@@ -1,17 +1,8 @@
 // The steps behind the promises that old soil and other families make no difference to a forecast.
-// None of this is ever run.
-import ./diary { Diary }
-import ./estimate { Estimate, Study }
-import ./evidence { Evidence, gather }
-import ./forecast { Forecast, is_forecast_of, studies }
-import ./guide { Climate }
-import ./lemmas { gather_one_more }
-import ./pot { Entry, Pot }
-import ./promises
-import ./seasons { Hemisphere, Season }
+part of promises
 
 // Each study is the same on both shelves, unless it's of another family than the borrower's.
-pub spec fn has_same_relatives(borrower: Study, shelf: [Study], changed: [Study]) -> Bool {
+spec fn has_same_relatives(borrower: Study, shelf: [Study], changed: [Study]) -> Bool {
   family = borrower.planting.kind.family
   shelf.size == changed.size and every at in 0..shelf.size {
     shelf[at] == changed[at]
@@ -26,10 +17,10 @@ proof fn gather_forgets_old_soil(entries: [Entry], repotting: Size) {
   require entries.size <= lemmas.max_list_size
   claim gather(entries) == gather(entries[repotting + 1..])
 
-  gather_one_more(entries)
+  lemmas.gather_one_more(entries)
   if repotting + 1 < entries.size {
     (earlier, since) = (entries[..entries.size - 1], entries[repotting + 1..])
-    gather_one_more(since)
+    lemmas.gather_one_more(since)
     prove since[..since.size - 1] == earlier[repotting + 1..]
     gather_forgets_old_soil(earlier, repotting)
   }
@@ -44,13 +35,8 @@ proof fn a_study_forgets_old_soil(pot: Pot, trimmed: Pot, repotting: Size, hemis
   gather_forgets_old_soil(pot.entries, repotting)
 }
 
-pub proof fn old_soil_leaves_the_shelf_alone(
-  home: Diary,
-  trimmed: Diary,
-  at: Size,
-  repotting: Size,
-) {
-  require promises.differs_only_in_entries(home, trimmed, at)
+proof fn old_soil_leaves_the_shelf_alone(home: Diary, trimmed: Diary, at: Size, repotting: Size) {
+  require differs_only_in_entries(home, trimmed, at)
   require home.pots[at].entries.get(repotting)?.event is some(:repotted(_, _))
   require trimmed.pots[at].entries == home.pots[at].entries[repotting + 1..]
   require studies(home) returns _ and studies(trimmed) returns _
@@ -61,7 +47,7 @@ pub proof fn old_soil_leaves_the_shelf_alone(
 
 // Other families
 
-pub proof fn an_entry_changes_one_study(
+proof fn an_entry_changes_one_study(
   before: Diary,
   after: Diary,
   felt: Size,
@@ -104,7 +90,7 @@ proof fn hours_are_the_same(
   prove estimate.first_guess(study, season, shelf) == estimate.first_guess(study, season, changed)
 }
 
-pub proof fn forecast_is_the_same(
+proof fn forecast_is_the_same(
   before: Diary,
   after: Diary,
   at: Size,
