@@ -27,10 +27,7 @@ pub proof fn evidence_is_no_newer(entries: [Entry], day: Day) {
   require (entries.last()?.day else 0) <= day
   claim is_no_newer(gather(entries), day)
 
-  if entries.size > 0 {
-    evidence_is_no_newer(entries[..entries.size - 1], day)
-    gather_one_more(entries)
-  }
+  if entries.size > 0 { evidence_is_no_newer(entries[..entries.size - 1], day) }
 }
 
 pub spec fn is_no_newer(evidence: Evidence, day: Day) -> Bool {
@@ -47,8 +44,6 @@ pub proof fn evidence_ends_with_the_latest(entries: [Entry], evidence: Evidence)
   claim if entries.last() is some(latest) and latest.event is :checked(_, true) | :watered {
     evidence.watered == latest.day and evidence.checked is none
   }
-
-  if entries.size > 0 { gather_one_more(entries) }
 }
 
 pub proof fn a_check_keeps_the_watering(from: Pot, to: Pot, check: Entry) {
@@ -97,7 +92,6 @@ pub proof fn narrowing_keeps_order(from: Bounds, to: Bounds, limits: [Limit]) {
     last = limits.size - 1
     narrowing_keeps_order(from, to, limits[..last])
     narrow_one_more(from, limits)
-    narrow_one_more(to, limits)
 
     // This is the heart of the proof: no clue can make longer bounds end up below shorter ones.
     a_limit_keeps_order(narrow(from, limits[..last]), narrow(to, limits[..last]), limits[last])

@@ -84,7 +84,6 @@ pub proof fn a_forecast_counts_from_the_last_watering(home: Diary, at: Size) {
   spec made = forecasts(home)[at]
   claim if made.study.evidence.watered is some(day) { home.pots[at].last_watered() == day }
 
-  lemmas.a_forecast_reads_its_pot(home, at, made)
   lemmas.evidence_has_the_last_watering(home.pots[at].entries)
 }
 
@@ -119,8 +118,8 @@ pub proof fn old_soil_never_counts_again(
   claim from.study == to.study and from.estimate == to.estimate
   claim from.next_check == to.next_check and from.next_watering == to.next_watering
 
+  // A forecast reads the entries only through the studies, so it's enough that those are the same.
   old_soil_leaves_the_shelf_alone(home, trimmed, repotted, repotting)
-  forecast_is_the_same(home, trimmed, other, studies(home), studies(trimmed), from, to)
 }
 
 spec fn differs_only_in_entries(home: Diary, changed: Diary, at: Size) -> Bool {
@@ -187,7 +186,6 @@ pub proof fn a_check_comes_before_a_watering(home: Diary, at: Size) {
   spec is_unknown = home.pots[at].entries.last()?.event is none | some(:repotted(_, _))
   claim (made.next_check is none) == is_unknown and (made.next_watering is none) == is_unknown
 
-  lemmas.a_forecast_reads_its_pot(home, at, made)
   lemmas.evidence_ends_with_the_latest(home.pots[at].entries, made.study.evidence)
   lemmas.dates_are_in_order(made)
 }
@@ -208,7 +206,6 @@ pub proof fn a_wet_pot_is_not_watered_for_a_trip(
   spec made = forecasts(home)[at]
   claim not trip.care_for(made, dates, today).water_first
 
-  lemmas.a_forecast_reads_its_pot(home, at, made)
   lemmas.evidence_ends_with_the_latest(home.pots[at].entries, made.study.evidence)
 }
 
@@ -225,7 +222,6 @@ pub proof fn a_thirsty_pot_is_watered_for_a_trip(home: Diary, at: Size, dates: T
     trip.care_for(made, dates, today).water_first
   }
 
-  lemmas.a_forecast_reads_its_pot(home, at, made)
   lemmas.evidence_ends_with_the_latest(home.pots[at].entries, made.study.evidence)
 }
 

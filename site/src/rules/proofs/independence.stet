@@ -17,12 +17,8 @@ proof fn gather_forgets_old_soil(entries: [Entry], repotting: Size) {
   require entries.size <= lemmas.max_list_size
   claim gather(entries) == gather(entries[repotting + 1..])
 
-  lemmas.gather_one_more(entries)
   if repotting + 1 < entries.size {
-    (earlier, since) = (entries[..entries.size - 1], entries[repotting + 1..])
-    lemmas.gather_one_more(since)
-    prove since[..since.size - 1] == earlier[repotting + 1..]
-    gather_forgets_old_soil(earlier, repotting)
+    gather_forgets_old_soil(entries[..entries.size - 1], repotting)
   }
 }
 
@@ -107,5 +103,4 @@ proof fn forecast_is_the_same(
 
   hours_are_the_same(shelf[at], :summer, from.room.climate, shelf, changed)
   hours_are_the_same(shelf[at], :winter, from.room.climate, shelf, changed)
-  prove from.estimate == to.estimate
 }

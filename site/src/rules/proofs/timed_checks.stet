@@ -95,7 +95,6 @@ proof fn an_end_rises(end: Scale, moved: Scale, floor: Scale, expected: GuideHou
   require stands_for(:at_least(floor), seen, expected)
   claim rises_toward(expected * end / 1000, expected * moved / 1000, min(seen, 6 * expected))
 
-  prove expected * moved >= expected * end
   prove 3 * (expected * moved) >= expected * end + 2 * (expected * floor) - 2 * expected
     or 2 * (expected * moved) >= 3 * (expected * end)
 }
@@ -104,10 +103,6 @@ proof fn an_end_falls(end: Scale, moved: Scale, ceiling: Scale, expected: GuideH
   require moved <= min(end, max((end + 2 * ceiling) / 3, end / 2))
   require stands_for(:at_most(ceiling), seen, expected)
   claim falls_toward(expected * end / 1000, expected * moved / 1000, seen)
-
-  prove expected * moved <= expected * end
-  prove 3 * (expected * moved) <= expected * end + 2 * (expected * ceiling)
-    or 2 * (expected * moved) <= expected * end
 }
 
 proof fn a_floor_raises_hours(
@@ -232,11 +227,6 @@ proof fn an_average_fades(weight: Int, less: Int, lenders: Int, lent: Int) {
 
   spec most = max((as_expected + weight * lent) / (1 + weight * lenders), as_expected)
   claim (as_expected + less * lent) / (1 + less * lenders) <= most
-
-  prove as_expected + weight * lent < (most + 1) * (1 + weight * lenders)
-  prove as_expected + less * lent < (most + 1) * (1 + less * lenders) by {
-    cases lent <= (most + 1) * lenders
-  }
 }
 
 // The whole diary
