@@ -95,12 +95,26 @@ pub fn estimate_for(
 }
 
 pub fn Estimate.in_season(self, season: Season) -> Days {
+  spec hours = if season == :summer { @summer } else { @winter }
+  claim is_near(result.least, hours.least) and is_near(result.most, hours.most)
+  claim is_near(result.likely, (Int(hours.least) + hours.most) / 2)
+
   @at_share(if season == :summer { 100 } else { 0 })
 }
 
+// The days are within 16 hours of the time, unless that's under a day.
+spec fn is_near(days: Int, hours: Int) -> Bool { -16 <= days * 24 - max(hours, 24) <= 16 }
+
 pub fn Estimate.longest(self) -> Int { max(@in_season(:summer).most, @in_season(:winter).most) }
 
-pub fn Estimate.on_day(self, day: Int) -> Days { @at_share(seasons.summer_share(day, @hemisphere)) }
+pub fn Estimate.on_day(self, day: Int) -> Days {
+  // At the height of a season, only that season's range counts.
+  claim if seasons.summer_share(day, @hemisphere) is 0 | 100 {
+    result == @in_season(seasons.season_of(day, @hemisphere))
+  }
+
+  @at_share(seasons.summer_share(day, @hemisphere))
+}
 
 pub fn Estimate.at_share(self, share: seasons.Percent) -> Days {
   least = seasons.blend(@summer.least, @winter.least, share)
