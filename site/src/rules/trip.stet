@@ -25,8 +25,8 @@ pub fn care_for(forecast: Forecast, trip: Trip, today: Day) -> Care {
   // The sitter only comes while the owner is away, and never before the pot is expected to be dry.
   claim every day in result.visits { first_chance <= day < trip.returns and runs_dry <= day }
 
-  // The sitter comes on the first day that the pot is expected to be dry, or as soon after as there
-  // is, and then each time that it's dry again. The last visit lasts until the owner is back.
+  // The sitter comes on the first such day that the pot is expected to be dry, and then each time
+  // that it's dry again. The last visit lasts until the owner is back.
   claim if result.visits.first() is some(first) { first == max(runs_dry, first_chance) }
   claim every at in 1..result.visits.size {
     result.visits[at] == schedule.dry_again(result.visits[at - 1], forecast.estimate)
@@ -63,7 +63,7 @@ pub fn care_for(forecast: Forecast, trip: Trip, today: Day) -> Care {
     not result.water_first
   }
 
-  // Nor is one watered twice on that day, unless it has been found to need it in between.
+  // Nor is one watered twice on that day, unless it has been checked in between.
   claim if forecast.study.evidence.watered == trip.leaves
       and forecast.study.evidence.checked is none {
     not result.water_first
