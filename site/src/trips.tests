@@ -61,6 +61,14 @@ test "a pot that's found wet on leaving is left to the sitter, and the plan foll
   expect tab.texts(css(".note li")) == ["Mon, Jan 3: Basil (Hall)", "Tue, Jan 4: Fern (Hall)"]
 }
 
+test "a note that's written ahead allows for a watering that's due before leaving" {
+  tab = open_with(small_home())
+  plan(tab, "2028-01-06", "2028-01-13")
+
+  // The fern is due on the 3rd. So it will be too wet to water on the 6th, and dry on the 11th.
+  expect tab.texts(css(".note li")) == ["Tue, Jan 11: Fern (Hall), Basil (Hall)"]
+}
+
 test "dates that make no trip are explained" {
   tab = open_with(small_home())
   for (leaves, returns, problem) in [
