@@ -61,3 +61,27 @@ test "an overdue pot is watered on leaving, however much slower the season has b
   care = care_for(cactus, Trip { leaves, returns: leaves + 7 }, leaves)
   expect care.water_first and care.visits == []
 }
+
+type FewDays = Int where 0 <= it <= 40
+
+test "watering a pot whenever it's due until the trip never changes its plan" (
+  planting: Planting,
+  first_entry: Event,
+  start: u16,
+  age: FewDays,
+  notice: FewDays,
+  days_away: FewDays,
+) {
+  var home = Diary()
+  id = home.add_pot("Pot", home.add_room("Hall", :ordinary), planting)
+  _ = home.record(id, start, first_entry)
+  planned_on = Int(start) + age
+  trip = Trip { leaves: planned_on + notice, returns: planned_on + notice + days_away + 1 }
+  planned = care_for(forecast.forecasts(home)[0], trip, planned_on)
+  for today in planned_on..trip.leaves {
+    due = forecast.forecasts(home)[0].next_watering else today
+    if due <= today { _ = home.record(id, today, :watered) }
+    care = care_for(forecast.forecasts(home)[0], trip, today + 1)
+    expect (care.water_first, care.visits) == (planned.water_first, planned.visits)
+  }
+}
