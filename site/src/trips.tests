@@ -16,6 +16,7 @@ fn group(tab: BrowserTab, title: Str) -> List<Text> {
 
 test "a week away needs a sitter only for the basil" {
   tab = open_with(small_home())
+  wait(24h)
   plan(tab, "2028-01-02", "2028-01-09")
   tab.reload()
   tab.click("Trip")
@@ -29,6 +30,7 @@ test "a week away needs a sitter only for the basil" {
 
 test "the sitter's note has each visit, and can be copied" {
   tab = open_with(small_home())
+  wait(24h)
   plan(tab, "2028-01-02", "2028-01-13")
   visits: List<Text> = [
     "Fri, Jan 7: Basil (Hall)",
@@ -45,6 +47,7 @@ test "pots that share a day share a line of the note, each with its own room" {
   add(edit home, "Pesto", :basil, [(-7, :watered)])
   home.move_pot(home.pots[3].id, home.add_room("Kitchen", :ordinary))
   tab = open_with(home)
+  wait(24h)
   plan(tab, "2028-01-02", "2028-01-08")
   expect tab.texts(css(".note li")) == ["Fri, Jan 7: Basil (Hall), Pesto (Kitchen)"]
 }

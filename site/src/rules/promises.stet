@@ -209,15 +209,18 @@ pub proof fn a_wet_pot_is_not_watered_for_a_trip(
   lemmas.evidence_ends_with_the_latest(home.pots[at].entries, made.study.evidence)
 }
 
-// A pot that's due for water by the day that the owner leaves is watered before she goes. So is one
-// that wouldn't last the trip and was last found damp or dry.
+// A pot that's due for water when the owner leaves is watered as she goes. So is one that wouldn't
+// last the trip and was last found damp or dry, unless it's to be watered on an earlier day.
 pub proof fn a_thirsty_pot_is_watered_for_a_trip(home: Diary, at: Size, dates: Trip, today: Day) {
   require at < home.pots.size and forecasts(home) returns _ and today <= dates.leaves
 
   spec made = forecasts(home)[at]
   spec due = made.next_watering else today
-  claim if due <= dates.leaves { trip.care_for(made, dates, today).water_first }
-  claim if due < dates.returns
+  claim if trip.soil_on(dates.leaves, made, today).due <= dates.leaves {
+    trip.care_for(made, dates, today).water_first
+  }
+
+  claim if dates.leaves <= max(due, today) < dates.returns
       and home.pots[at].entries.last()?.event is some(:checked(:damp | :dry, false)) {
     trip.care_for(made, dates, today).water_first
   }

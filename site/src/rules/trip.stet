@@ -1,5 +1,7 @@
 // Which pots need a sitter during a trip, and on which days.
 import ./diary { Trip }
+import ./estimate { Estimate }
+import ./evidence { Check }
 import ./forecast { Forecast }
 import ./pot { Pot }
 import ./schedule
@@ -11,10 +13,11 @@ pub fn care_for(forecast: Forecast, trip: Trip, today: Day) -> Care {
   claim never panics
   claim terminates
 
+  spec on_leaving = soil_on(trip.leaves, forecast, today)
   spec runs_dry = if result.water_first {
     schedule.dry_again(trip.leaves, forecast.estimate)
   } else {
-    forecast.next_watering else today
+    on_leaving.due
   }
 
   spec first_chance = max(today, trip.leaves + 1)
@@ -42,13 +45,20 @@ pub fn care_for(forecast: Forecast, trip: Trip, today: Day) -> Care {
   }
 
   // A pot is watered on leaving just if it wouldn't last, there's still time, and it isn't wet.
-  spec would_last = (forecast.next_watering else today) >= trip.returns
-  spec can_water = today <= trip.leaves and not is_still_wet(forecast, trip.leaves)
+  spec would_last = on_leaving.due >= trip.returns
+  spec can_water = today <= trip.leaves and not on_leaving.is_wet(trip.leaves, forecast.estimate)
   claim result.water_first == (can_water and not would_last)
 
   // So no sitter is sent where that watering would have done.
   claim if can_water and schedule.dry_again(trip.leaves, forecast.estimate) >= trip.returns {
     result.visits.is_empty()
+  }
+
+  // No pot that's due by the day of leaving is trusted to last longer than that watering would.
+  claim if today <= trip.leaves
+      and (forecast.next_watering else today) <= trip.leaves
+      and schedule.dry_again(trip.leaves, forecast.estimate) < trip.returns {
+    not result.visits.is_empty()
   }
 
   claim result.pot == forecast.pot and result.room_name == forecast.room.name
@@ -69,10 +79,11 @@ pub fn care_for(forecast: Forecast, trip: Trip, today: Day) -> Care {
     not result.water_first
   }
 
-  due = forecast.next_watering else today
-  water_first =
-    due < trip.returns and today <= trip.leaves and not is_still_wet(forecast, trip.leaves)
-  dry = if water_first { schedule.dry_again(trip.leaves, forecast.estimate) } else { due }
+  soil = soil_on(trip.leaves, forecast, today)
+  water_first = soil.due < trip.returns
+    and today <= trip.leaves
+    and not soil.is_wet(trip.leaves, forecast.estimate)
+  dry = if water_first { schedule.dry_again(trip.leaves, forecast.estimate) } else { soil.due }
   var visits = List<Int>(), next = max(dry, max(today, trip.leaves + 1))
   while next < trip.returns {
     visits.push(next)
@@ -82,29 +93,58 @@ pub fn care_for(forecast: Forecast, trip: Trip, today: Day) -> Care {
   Care { pot: forecast.pot, room_name: forecast.room.name, water_first, visits }
 }
 
+// A pot's latest watering, any check since that, and the day that it's next due for water.
+pub data Soil { watered: Day?, checked: Check?, due: Int }
+
+// Only this many days before a trip are played out, so that a mistyped year can't stall the page.
+const days_foreseen = 366
+
+// How the soil is expected to stand on a day, if it's watered whenever it's due before then.
+pub fn soil_on(day: Day, forecast: Forecast, today: Day) -> Soil {
+  spec known = forecast.study.evidence
+  spec first_due = forecast.next_watering else today
+  claim if max(first_due, today) >= day {
+    result.watered == known.watered and result.checked == known.checked and result.due == first_due
+  } else {
+    result.checked is none
+      and result.watered is some(last)
+      and max(first_due, today) <= last < day <= result.due
+      and result.due == schedule.dry_again(last, forecast.estimate)
+  }
+
+  (watered, checked) = (forecast.study.evidence.watered, forecast.study.evidence.checked)
+  var soil = Soil { watered, checked, due: forecast.next_watering else today }
+  while max(soil.due, today) < day {
+    watering = max(max(soil.due, today), day - days_foreseen)
+    due = schedule.dry_again(watering, forecast.estimate)
+    soil = Soil { watered: watering, checked: none, due }
+  }
+
+  soil
+}
+
 // Watering wet soil for the sake of a trip is how ferns are drowned.
-fn is_still_wet(forecast: Forecast, day: Day) -> Bool {
-  spec is_due = forecast.next_watering is some(watering) and watering <= day
-  spec likely = forecast.estimate.on_day(day).likely
-  claim if is_due or forecast.study.evidence.checked?.feel is some(:damp | :dry) { not result }
+fn Soil.is_wet(self, day: Day, estimate: Estimate) -> Bool {
+  spec likely = estimate.on_day(day).likely
+  claim if @due <= day or @checked?.feel is some(:damp | :dry) { not result }
 
   // Soil counts as wet for no more than half of its drying time after a watering, or a third of it
   // after a check.
   claim if result {
-    (forecast.study.evidence.watered is some(since) and (day - since) * 2 < likely)
-      or (forecast.study.evidence.checked is some(felt) and (day - felt.day) * 3 < likely)
+    (@watered is some(since) and (day - since) * 2 < likely)
+      or (@checked is some(felt) and (day - felt.day) * 3 < likely)
   }
 
   // In autumn a drying time can grow faster than the days pass, but dry soil doesn't turn wet.
-  if forecast.next_watering is some(due) and due <= day { return false }
+  if @due <= day { return false }
 
-  (evidence, drying) = (forecast.study.evidence, forecast.estimate.on_day(day).likely)
-  if evidence.checked is some(check) {
+  drying = estimate.on_day(day).likely
+  if @checked is some(check) {
     if check.feel != :wet { return false }
     if day < check.day + schedule.days_left(:wet, drying) { return true }
   }
 
-  evidence.watered is some(watered) and (day - watered) * 2 < drying
+  @watered is some(watered) and (day - watered) * 2 < drying
 }
 
 // How the sitter's note names a pot.

@@ -38,6 +38,12 @@ test "a pot that has never been checked is taken to be dry" {
   expect fern_care([], 0, 0, 10) == (true, [8])
 }
 
+test "a trip with a mistyped year has only the year before it played out" {
+  // That starts with a watering 366 days before leaving, however long ago the last one was.
+  far = 2_800_000
+  expect fern_care([(0, :watered)], 1, far, far + 20) == fern_care([], far - 366, far, far + 20)
+}
+
 test "once the trip has begun, it's too late to water first" {
   expect fern_care([(0, :watered)], 6, 5, 12) == (false, [8])
   expect fern_care([(0, :watered)], 10, 5, 20) == (false, [10, 18])

@@ -20,7 +20,7 @@ pub view TripPlan(plan: [Care], dates: Trip, on.open: Int) {
           }
         </h2>
         <p>
-          "From {words.short_date(dates.leaves)} to {words.short_date(dates.returns)}. The plan changes as you check the soil."
+          "From {words.short_date(dates.leaves)} to {words.short_date(dates.returns)}. Until you leave, water each pot when it's due. The plan changes as you check the soil, so look again before you go."
         </p>
       </hgroup>
       for care in @sat key care.pot.id {
@@ -40,7 +40,7 @@ pub view TripPlan(plan: [Care], dates: Trip, on.open: Int) {
       plan={@topped_up}
       on.open={on.open(value)}
     />
-    <Group title="Fine as they are" plan={@left_alone} on.open={on.open(value)}/>
+    <Group title="Fine with their usual care" plan={@left_alone} on.open={on.open(value)}/>
   </div>
 }
 
