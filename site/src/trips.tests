@@ -1,5 +1,5 @@
 import test_tabs { BrowserTab, css, role, wait }
-import ./scenes { add, check, open_with, small_home }
+import ./scenes { add, check, open_pot, open_with, small_home }
 
 with test_tabs
 
@@ -95,4 +95,19 @@ test "a trip goes when it's forgotten, or when it's over" {
   expect tab.is_visible("No pots need a sitter")
   wait(24h)
   expect tab.count(css(".plan")) == 0
+}
+
+test "on the day back, a pot asks for the sitter's watering until that's recorded" {
+  tab = open_with(small_home())
+  check(tab, "Basil", "Watered without feeling it")
+  plan(tab, "2028-01-01", "2028-01-13")
+  wait(24h * 12)
+  tab.click("Shelves")
+  open_pot(tab, "Basil")
+  expect tab.has_text(css(".pot-sheet"), "while you were away")
+  tab.click("It was another day")
+  tab.type("Date", "2028-01-11")
+  tab.click("Watered without feeling it")
+  open_pot(tab, "Basil")
+  expect not tab.has_text(css(".pot-sheet"), "while you were away")
 }
