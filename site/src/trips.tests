@@ -1,5 +1,5 @@
 import test_tabs { BrowserTab, css, role, wait }
-import ./scenes { add, check, open_pot, open_with, small_home }
+import ./scenes { add, check, new_year, open_pot, open_with, small_home }
 
 with test_tabs
 
@@ -110,4 +110,21 @@ test "on the day back, a pot asks for the sitter's watering until that's recorde
   tab.click("Watered without feeling it")
   open_pot(tab, "Basil")
   expect not tab.has_text(css(".pot-sheet"), "while you were away")
+}
+
+test "after any trip, the pots that ask for a watering are those that had a sitter" {
+  set_time_limit(120s)
+  (returns, days_since) = (each(6, 7, 10), each(0, 3))
+  var home = small_home()
+  for id in home.pots.map(pot => pot.id) { _ = home.record(id, new_year, :watered) }
+  tab = open_with(home)
+  plan(tab, "2028-01-01", "2028-01-{returns.zero_pad(2)}")
+  sat = group(tab, "Need a sitter")
+  wait(24h * (returns - 1 + days_since))
+  tab.click("Shelves")
+  for pot in home.pots {
+    open_pot(tab, pot.name)
+    expect tab.has_text(css(".pot-sheet"), "while you were away") == sat.has(pot.name)
+    tab.click("Close")
+  }
 }
