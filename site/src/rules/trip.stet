@@ -147,6 +147,16 @@ fn Soil.is_wet(self, day: Day, estimate: Estimate) -> Bool {
   @watered is some(watered) and (day - watered) * 2 < drying
 }
 
+// The pot fell due before the return, and nothing has been recorded since the day of leaving. If it
+// was watered meanwhile, a check would be timed from the wrong day.
+pub fn may_lack_a_watering(forecast: Forecast, trip: Trip, today: Day) -> Bool {
+  today >= trip.returns
+    and forecast.study.evidence.latest_day() is some(latest)
+    and latest <= trip.leaves
+    and forecast.next_watering is some(due)
+    and due < trip.returns
+}
+
 // How the sitter's note names a pot.
 fn Care.label(self) -> Text { "{@pot.name} ({@room_name})" }
 

@@ -3,6 +3,8 @@ import icons { Icon }
 import widgets/dialog
 import ../art/plant { Plant }
 import ../rules/forecast { Forecast }
+import ../rules/trip
+import ../store
 import ../today
 import ../words
 import ./check_pad { CheckPad }
@@ -27,6 +29,11 @@ pub view PotSheet(forecast: Forecast, on.close) {
           <Icon name={icons.x}/>
         </button>
       </header>
+      if store.home.trip is some(dates) and trip.may_lack_a_watering(forecast, dates, today.day) {
+        <p class="alert warning">
+          "If it was watered as you left or while you were away, record the last of those waterings before you check it. Use “It was another day”."
+        </p>
+      }
       <CheckPad pot_id={@pot.id} on.done={on.close()}/>
       <dl class="dates">
         <Fact label="Last watered" day={@pot.last_watered().map(day => Int(day))}/>
