@@ -58,6 +58,40 @@ test "saving a plant's or a room's form untouched changes nothing" {
   expect not tab.is_visible("Save") and tab.stored(:local, "diary") == json.encode(home)
 }
 
+test "renaming a plant doesn't take back a repotting from another tab" {
+  tab = open_with(small_home())
+  other = open_tab("/")
+  for one in [other, tab] { open_pot(one, "Fern") }
+  tab.click("Edit or move")
+  tab.type("Name", "Fred")
+  other.click("Repot")
+  other.type("Pot size", "Large")
+  other.click("Record it")
+  tab.click("Save")
+  expect other.texts(css(".pot-sheet hgroup p")) == ["Boston fern · large plastic pot · Hall"]
+  expect tab.has_text(role(:alert), "has changed") and tab.value("Name") == "Fred"
+}
+
+test "renaming a room doesn't take back a change of climate from another tab" {
+  tab = open_with(small_home())
+  other = open_tab("/")
+  for one in [other, tab] { one.click("Edit Hall") }
+  tab.type("Name", "Lobby")
+  other.type("What it's like", "Well heated")
+  for one in [other, tab] { one.click("Save") }
+  expect other.texts(css(".climate")) == ["Well heated", "Humid"]
+  expect tab.has_text(role(:alert), "has changed") and tab.value("Name") == "Lobby"
+}
+
+test "an edit spares a plant that has the same id in a diary that another tab has restored" {
+  tab = open_with(small_home())
+  open_pot(tab, "Fern")
+  tab.click("Edit or move")
+  tab.store(:local, "diary", json.encode(small_home()).replace(`"Fern"`, `"Heirloom"`))
+  tab.click("Save")
+  expect tab.texts(css(".tag strong")) == ["Heirloom", "Basil", "Spike"]
+}
+
 test "a plant is only removed after a yes, and then closes in every tab" {
   tab = open_with(small_home())
   other = open_tab("/")
