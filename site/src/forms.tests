@@ -1,6 +1,7 @@
 import json
 import test_tabs { css, open_tab, role }
 import ./rules/guide { Container, Planting }
+import ./rules/pot { Details }
 import ./scenes { dates, labels, learned_home, open_pot, open_with, small_home }
 
 with test_tabs
@@ -48,7 +49,8 @@ test "editing a plant keeps its entries" {
 test "saving a plant's or a room's form untouched changes nothing" {
   var home = learned_home()
   planting = Planting { kind: :orchid, container: Container { size: :small, material: :glazed } }
-  home.describe_pot(home.pots[3].id, "Granny", home.rooms[1].id, planting)
+  details = Details { name: "Granny", room_id: home.rooms[1].id, planting }
+  home.describe_pot(home.pots[3].id, home.pots[3].details(), details)
   tab = open_with(home)
   tab.click("Edit Bathroom")
   tab.click("Save")

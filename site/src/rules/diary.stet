@@ -1,7 +1,7 @@
 // The whole diary, and the only ways in which it can change.
 import json { Json }
 import ./guide { Climate, Planting }
-import ./pot { Entry, Event, Pot }
+import ./pot { Details, Entry, Event, Pot }
 import ./seasons { Day, Hemisphere }
 
 pub data Room { key id: Int, name: Text, climate: Climate }
@@ -91,11 +91,20 @@ pub fn Diary.add_room(edit self, name: Str, climate: Climate) -> Int {
   id
 }
 
-pub fn Diary.change_room(edit self, id: Int, name: Str, climate: Climate) {
-  claim @pots == old @pots
+// An edit replaces only what its author had seen.
+pub fn Diary.change_room(edit self, seen: Room, name: Str, climate: Climate) {
+  claim succeeds == (old @rooms).has(seen)
+  claim if fails { identical(self, old self) }
+  claim @pots == old @pots and @has_same_settings(old self)
+  claim if (old @rooms).find(seen) is some(position) {
+    @rooms
+      == (old @rooms)[..position]
+        + [Room { id: seen.id, name, climate }]
+        + (old @rooms)[position + 1..]
+  }
 
-  at = @rooms.find_where(room => room.id == id) else fail Gone {}
-  @rooms[at] = Room { id, name, climate }
+  at = @rooms.find_where(room => room.id == seen.id) else fail Gone {}
+  @rooms[at] = Room { id: seen.id, name, climate }
 }
 
 // A room that still has pots in it stays.
@@ -117,23 +126,25 @@ pub fn Diary.add_pot(edit self, name: Str, room_id: Int, planting: Planting) -> 
 }
 
 // This corrects a pot's details. Unlike a repotting, it keeps the evidence.
-pub fn Diary.describe_pot(edit self, id: Int, name: Str, room_id: Int, planting: Planting) {
-  claim succeeds == (old @pot_position(id) is not none and @rooms.any(room => room.id == room_id))
+pub fn Diary.describe_pot(edit self, id: Int, seen: Details, details: Details) {
+  // An edit replaces only what its author had seen.
+  spec is_as_seen = old @pot_position(id) is some(found) and (old @pots)[found].details() == seen
+  claim succeeds == (is_as_seen and @rooms.any(room => room.id == details.room_id))
   claim if fails { identical(self, old self) }
   claim if succeeds and old @pot_position(id) is some(position) {
     @differs_only_at(old self, position)
       and @pots[position].entries == (old @pots)[position].entries
       and @pots[position].id == id
-      and @pots[position].name == name
-      and @pots[position].room_id == room_id
-      and @pots[position].planting == planting
+      and @pots[position].name == details.name
+      and @pots[position].room_id == details.room_id
+      and @pots[position].planting == details.planting
   }
 
   at = @pot_position(id) else fail Gone {}
-  if not @has_room(room_id) { fail Gone {} }
-  @pots[at].name = name
-  @pots[at].room_id = room_id
-  @pots[at].planting = planting
+  if not @has_room(details.room_id) { fail Gone {} }
+  @pots[at].name = details.name
+  @pots[at].room_id = details.room_id
+  @pots[at].planting = details.planting
 }
 
 // Puts a pot on a room's shelf, before another pot or else at the end.

@@ -24,7 +24,7 @@ test "an entry keeps the climate that it was written in" {
   hall = home.add_room("Hall", :shady)
   id = home.add_pot("Ivy", hall, ivy)
   _ = home.record(id, 10, :watered)
-  home.change_room(hall, "Hall", :heated)
+  home.change_room(copy home.rooms[0], "Hall", :heated)
   _ = home.record(id, 11, :watered)
   expect home.pots[0].entries.map(it => it.climate) == [:shady, :heated]
 
@@ -52,11 +52,14 @@ fn room_at(home: Diary, pick: u8) -> Int { home.rooms[pick % home.rooms.size].id
 fn apply(edit home: Diary, step: Step) {
   match step {
     :add_room(name, climate) => _ = home.add_room(name, climate)
-    :change_room(room, climate) => home.change_room(room_at(home, room), "Den", climate)
+    :change_room(room, climate) => {
+      home.change_room(copy home.rooms[room % home.rooms.size], "Den", climate)
+    }
     :remove_room(room) => home.remove_room(room_at(home, room))
     :add_pot(name, room, planting) => _ = home.add_pot(name, room_at(home, room), planting)
     :describe_pot(pick, name, room, planting) => {
-      home.describe_pot(pot_at(home, pick).id, name, room_at(home, room), planting)
+      (seen, room_id) = (pot_at(home, pick), room_at(home, room))
+      home.describe_pot(seen.id, seen.details(), Details { name, room_id, planting })
     }
     :move_pot(pick, room, next) => {
       home.move_pot(pot_at(home, pick).id, room_at(home, room), before: pot_at(home, next).id)

@@ -37,6 +37,13 @@ pub fn Pot.new(id: Int, name: Str, room_id: Int, planting: Planting) -> Pot {
   Pot { id, name, room_id, planting, entries: [] }
 }
 
+// All that can be edited about a pot.
+pub data Details { name: Text, room_id: Int, planting: Planting }
+
+pub fn Pot.details(self) -> Details {
+  Details { name: @name, room_id: @room_id, planting: @planting }
+}
+
 pub fn Pot.last_watered(self) -> Day? {
   // It's the latest date of any watering.
   spec waterings = @entries.filter(it => it.event is :watered | :checked(_, true))

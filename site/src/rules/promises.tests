@@ -17,7 +17,7 @@ test "any history has a forecast, which a wet check never brings forward" (
   cactus = home.add_pot("Cactus", room, Planting { kind: :cactus, container })
   for step in steps[..min(steps.size, 60)] {
     day += step.days_later
-    if step.climate is some(climate) { home.change_room(room, "Hall", climate) }
+    if step.climate is some(climate) { home.change_room(copy home.rooms[0], "Hall", climate) }
     before = forecasts(home)
     _ = home.record(if step.is_aloe { aloe } else { cactus }, day, step.event)
     for at, after in forecasts(home) {

@@ -2,13 +2,14 @@
 import unicode
 import ../art/plant { Plant }
 import ../rules/guide { Container, Planting }
-import ../rules/pot { Pot }
+import ../rules/pot { Details, Pot }
 import ../store
 import ./form_parts { ContainerFields, FormDialog }
 import ./kind_picker { KindPicker, kind_named }
 
 // `on.saved` is given the pot's id.
 pub view PlantForm(first_room_id: Int, existing: Pot? = none, on.saved: Int, on.close) {
+  var opened_with = existing
   var kind_text: Text = existing?.planting.kind.label else ""
   var name: Text = existing?.name else ""
   var container = existing?.planting.container else Container { size: :medium, material: :plastic }
@@ -29,7 +30,7 @@ pub view PlantForm(first_room_id: Int, existing: Pot? = none, on.saved: Int, on.
       room_id: @room_id,
     }
 
-    id = save_pot(existing?.id, details) catch _ {
+    id = save_pot(@opened_with, details) catch _ {
       @problem = "That room has been removed. Choose another."
       return
     }
@@ -71,12 +72,10 @@ pub view PlantForm(first_room_id: Int, existing: Pot? = none, on.saved: Int, on.
   </FormDialog>
 }
 
-data Details { name: Text, planting: Planting, room_id: Int }
-
-fn save_pot(existing_id: Int?, details: Details) -> Int {
+fn save_pot(existing: Pot?, details: Details) -> Int {
   store.change(home => {
-    id = existing_id else return home.add_pot(details.name, details.room_id, details.planting)
-    home.describe_pot(id, details.name, details.room_id, details.planting)
-    id
+    seen = existing else return home.add_pot(details.name, details.room_id, details.planting)
+    home.describe_pot(seen.id, seen.details(), details)
+    seen.id
   })
 }

@@ -6,6 +6,7 @@ import ../store
 import ./form_parts { FormDialog }
 
 pub view RoomForm(existing: Room? = none, on.close) {
+  var opened_with = existing
   var name: Text = existing?.name else ""
   var climate = existing?.climate else Climate.ordinary
   var problem: Text? = none
@@ -17,8 +18,8 @@ pub view RoomForm(existing: Room? = none, on.close) {
       return
     }
 
-    match existing?.id {
-      some(id) => store.change(home => home.change_room(id, typed, chosen))
+    match copy @opened_with {
+      some(seen) => store.change(home => home.change_room(seen, typed, chosen))
       none => _ = store.change(home => home.add_room(typed, chosen))
     }
 
