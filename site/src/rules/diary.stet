@@ -60,6 +60,9 @@ spec fn Diary.has_same_settings(self, before: Diary) -> Bool {
 // The pot or the room has been removed, as may happen in another tab.
 pub data Gone {}
 
+// The pot or the room is no longer as it was when its form was opened.
+pub data Changed {}
+
 pub fn Diary.new() -> Diary { Diary { rooms: [], pots: [], next_id: 1 } }
 
 pub fn Diary.pot_position(self, id: Int) -> Size? {
@@ -103,7 +106,7 @@ pub fn Diary.change_room(edit self, seen: Room, name: Str, climate: Climate) {
         + (old @rooms)[position + 1..]
   }
 
-  at = @rooms.find_where(room => room.id == seen.id) else fail Gone {}
+  at = @rooms.find(seen) else fail Changed {}
   @rooms[at] = Room { id: seen.id, name, climate }
 }
 
@@ -141,6 +144,7 @@ pub fn Diary.describe_pot(edit self, id: Int, seen: Details, details: Details) {
   }
 
   at = @pot_position(id) else fail Gone {}
+  if @pots[at].details() != seen { fail Changed {} }
   if not @has_room(details.room_id) { fail Gone {} }
   @pots[at].name = details.name
   @pots[at].room_id = details.room_id

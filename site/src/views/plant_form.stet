@@ -1,6 +1,7 @@
 // Adds a plant, or corrects the details of one.
 import unicode
 import ../art/plant { Plant }
+import ../rules/diary
 import ../rules/guide { Container, Planting }
 import ../rules/pot { Details, Pot }
 import ../store
@@ -30,8 +31,12 @@ pub view PlantForm(first_room_id: Int, existing: Pot? = none, on.saved: Int, on.
       room_id: @room_id,
     }
 
-    id = save_pot(@opened_with, details) catch _ {
-      @problem = "That room has been removed. Choose another."
+    id = save_pot(@opened_with, details) catch error {
+      @problem = match error {
+        diary.Gone(_) => "That room has been removed. Choose another."
+        diary.Changed(_) => "This plant has changed since you opened the form. Cancel, and edit it again."
+      }
+
       return
     }
 

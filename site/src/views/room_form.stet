@@ -19,7 +19,10 @@ pub view RoomForm(existing: Room? = none, on.close) {
     }
 
     match copy @opened_with {
-      some(seen) => store.change(home => home.change_room(seen, typed, chosen))
+      some(seen) => store.change(home => home.change_room(seen, typed, chosen)) catch _ {
+        @problem = "This room has changed since you opened the form. Cancel, and edit it again."
+        return
+      }
       none => _ = store.change(home => home.add_room(typed, chosen))
     }
 
