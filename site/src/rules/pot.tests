@@ -28,5 +28,5 @@ test "only erasing the latest repotting brings back a container" {
   fern.erase(first)
   expect fern.entries.size == 1
   fern.erase(second)
-  expect fern.planting.container == roomy
+  expect fern.planting.container == plain
 }
