@@ -30,3 +30,22 @@ test "only erasing the latest repotting brings back a container" {
   fern.erase(second)
   expect fern.planting.container == plain
 }
+
+test "whichever repottings are taken back, the plant is where the others put it" (
+  containers: List<Container>,
+  picks: List<(u8, Bool)>,
+) {
+  var fern = pot_with(:boston_fern, 0, [])
+  for day, container in containers {
+    fern.record(entry_on(day, :repotted(fern.planting.container, container)))
+  }
+
+  var left = copy fern.entries
+  for (pick, is_undone) in picks[..min(picks.size, left.size)] {
+    entry = left.remove(pick % left.size)
+    if is_undone { fern.undo([entry]) } else { fern.erase(entry) }
+    expect fern.entries.map(it => it.id) == left.map(it => it.id)
+    expected = if left.last()?.event is some(:repotted(_, to)) { to } else { plain }
+    expect fern.planting.container == expected
+  }
+}
