@@ -21,6 +21,11 @@ pub fn Event.is_watering(self) -> Bool { self is :watered | :checked(_, true) }
 // An entry keeps the climate that the pot stood in, so that it means the same after a move.
 pub data Entry { key id: Int, day: Day, climate: Climate, event: Event }
 
+// A repotting's former container isn't shown, and changes if the repotting before it is deleted.
+fn Entry.as_shown(self) -> Entry {
+  if @event is :repotted(_, to) { Entry { ..self, event: :repotted(to, to) } } else { self }
+}
+
 pub type Pot {
   pub readonly id: Int,
   pub name: Text,
@@ -90,19 +95,23 @@ pub fn Pot.record(edit self, entry: Entry) {
   @entries.push(entry)
 }
 
-// Every other entry stays. If the lost one is the latest repotting, the plant is in its former
-// container again, and otherwise nothing else changes.
+// Every other entry stays. If the lost one is a repotting, its former container passes to the next
+// repotting, or back to the plant if there's none. Nothing else changes.
 pub spec fn loses_entry(before: Pot, after: Pot, entry: Entry) -> Bool {
-  at = before.entries.find_last_where(it => it == entry) else return identical(after, before)
-  is_latest = before.entries.find_last_where(it => it.event is :repotted(_, _)) == at
-  container = if is_latest and entry.event is :repotted(from, _) {
-    from
-  } else {
-    before.planting.container
-  }
+  at = before.entries.find_last_where(it => it.as_shown() == entry.as_shown())
+    else return identical(after, before)
+  rest = before.entries[..at] + before.entries[at + 1..]
+  :repotted(former, _) = before.entries[at].event
+    else return after.entries == rest and is_same_plant(before, after, before.planting.container)
 
-  after.entries == before.entries[..at] + before.entries[at + 1..]
-    and is_same_plant(before, after, container)
+  gap = rest[at..].find_where(it => it.event is :repotted(_, _))
+    else return after.entries == rest and is_same_plant(before, after, former)
+
+  next = at + gap
+  rest[next].event is :repotted(_, to)
+    and after.entries
+      == rest[..next] + [Entry { ..rest[next], event: :repotted(former, to) }] + rest[next + 1..]
+    and is_same_plant(before, after, before.planting.container)
 }
 
 // Takes back an entry, if it's still there. The id alone wouldn't do to find it, since another tab
@@ -110,10 +119,20 @@ pub spec fn loses_entry(before: Pot, after: Pot, entry: Entry) -> Bool {
 pub fn Pot.erase(edit self, entry: Entry) {
   claim loses_entry(old self, self, entry)
 
-  at = @entries.find_last_where(it => it == entry) else return
-  @entries.remove(at)
-  was_repotted_since = @entries[at..].any(later => later.event is :repotted(_, _))
-  if entry.event is :repotted(former, _) and not was_repotted_since { @planting.container = former }
+  // So every other entry is shown as it was.
+  spec was = shown(old @entries)
+  claim if was.find_last_where(it => it == entry.as_shown()) is some(lost) {
+    shown(@entries) == was[..lost] + was[lost + 1..]
+  } else {
+    shown(@entries) == was
+  }
+
+  at = @entries.find_last_where(it => it.as_shown() == entry.as_shown()) else return
+  :repotted(former, _) = @entries.remove(at).event else return
+  match @entries[at..].find_where(later => later.event is :repotted(_, _)) {
+    some(gap) => if edit @entries[at + gap].event is :repotted(from, _) { from = former }
+    none => @planting.container = former
+  }
 }
 
 pub spec fn gains_entries(before: Pot, after: Pot, written: [Entry]) -> Bool {
@@ -130,8 +149,10 @@ pub spec fn loses_entries(before: Pot, after: Pot, written: [Entry]) -> Bool {
     and if ends_with(before, written) { is_rolled_back(before, after, written) }
 }
 
+spec fn shown(entries: [Entry]) -> [Entry] { entries.map(it => it.as_shown()) }
+
 spec fn entries_besides(pot: Pot, written: [Entry]) -> [Entry] {
-  pot.entries.filter(it => not written.has(it))
+  shown(pot.entries).filter(it => not shown(written).has(it))
 }
 
 spec fn are_gone(before: Pot, after: Pot, written: [Entry]) -> Bool {
@@ -140,7 +161,9 @@ spec fn are_gone(before: Pot, after: Pot, written: [Entry]) -> Bool {
   }
 }
 
-spec fn copies_in(pot: Pot, entry: Entry) -> Int { pot.entries.count(it => it == entry) }
+spec fn copies_in(pot: Pot, entry: Entry) -> Int {
+  shown(pot.entries).count(it => it == entry.as_shown())
+}
 
 spec fn ends_with(pot: Pot, written: [Entry]) -> Bool {
   written.size <= pot.entries.size and pot.entries[pot.entries.size - written.size..] == written
@@ -160,6 +183,7 @@ pub fn Pot.undo(edit self, written: [Entry]) {
   for at, entry in reverse written {
     invariant entries_besides(self, written) == entries_besides(old self, written)
     invariant every other in written { copies_in(self, other) <= copies_in(old self, other) }
+    invariant are_gone(old self, self, written[at..])
     invariant if ends_with(old self, written) { is_rolled_back(old self, self, written[at..]) }
 
     @erase(entry)
