@@ -81,6 +81,23 @@ test "a file that isn't a sound backup changes nothing" {
   expect tab.count(css(".pot")) == 3
 }
 
+// A later version of the page might have saved this, with a kind of plant that this one lacks.
+fn unreadable_diary() -> Text { json.encode(small_home()).replace(`"cactus"`, `"yucca"`) }
+
+test "the backup of a diary that can't be read is that diary, and not the example" {
+  tab = open_with(small_home())
+  tab.store(:local, "diary", unreadable_diary())
+  tab.reload()
+  tab.click("Help and settings")
+  tab.click("Download a backup")
+  expect tab.downloads()[0].text() == unreadable_diary()
+  expect tab.count(css(".pot")) == 0
+
+  restore(tab, "older.json", json.encode(small_home()))
+  tab.click("Restore it")
+  expect tab.count(css(".pot")) == 3 and tab.stored(:local, "diary") == json.encode(small_home())
+}
+
 test "every screen fits a phone" {
   tab = open_tab("/")
   tab.resize(360, 740)
