@@ -98,6 +98,29 @@ test "the backup of a diary that can't be read is that diary, and not the exampl
   expect tab.count(css(".pot")) == 3 and tab.stored(:local, "diary") == json.encode(small_home())
 }
 
+test "no change that was under way is saved over a diary that can't be read" {
+  set_time_limit(120s)
+  presses = each(
+    "Check Fern|Wet, left it|Undo",
+    "Check Fern|Remove|Remove it",
+    "Check Fern|Delete Dec 26, 2027: Watered|Delete it",
+    "Trip|Plan the trip",
+  )
+    .split('|')
+    .list()
+  tab = open_with(small_home())
+  for at, label in presses {
+    if at + 1 < presses.size {
+      tab.click(label)
+    } else {
+      tab.store(:local, "diary", unreadable_diary())
+      if tab.is_visible(label) { tab.click(label) }
+    }
+  }
+
+  expect tab.stored(:local, "diary") == unreadable_diary()
+}
+
 test "every screen fits a phone" {
   tab = open_tab("/")
   tab.resize(360, 740)
