@@ -19,7 +19,7 @@ import ./views/trip_planner { TripPlanner }
 const config = site.Config { base: "./" }
 
 // Neither a backup nor a fresh start replaces the diary without a yes.
-claim before backups.replace_diary(_) { dialog.confirm returned true }
+claim before store.replace(_) { dialog.confirm returned true }
 
 // Nor is a plant removed or an entry deleted without one, or undone unless Undo was pressed.
 claim before diary.Diary.remove_pot(_, _) { dialog.confirm returned true }
@@ -39,18 +39,21 @@ view Page() {
   <main class="page">
     <Masthead screen={edit @screen}/>
     <Banner/>
-    <tabs.Panel id="screens" class="screen">
-      match @screen {
-        :shelves => <div class="with-sidebar">
-          <Round on.open={@open_pot = value}/>
-          <div class="stack"><Shelves on.open={@open_pot = value}/></div>
-        </div>
-        :times => <DryingTimes on.open={@open_pot = value}/>
-        :trip => <TripPlanner on.open={@open_pot = value}/>
-      }
-    </tabs.Panel>
+    if not store.is_unreadable {
+      <tabs.Panel id="screens" class="screen">
+        match @screen {
+          :shelves => <div class="with-sidebar">
+            <Round on.open={@open_pot = value}/>
+            <div class="stack"><Shelves on.open={@open_pot = value}/></div>
+          </div>
+          :times => <DryingTimes on.open={@open_pot = value}/>
+          :trip => <TripPlanner on.open={@open_pot = value}/>
+        }
+      </tabs.Panel>
+    }
   </main>
-  if store.forecasts.first_where(it => it.pot.id == @open_pot) is some(forecast) {
+  if not store.is_unreadable
+      and store.forecasts.first_where(it => it.pot.id == @open_pot) is some(forecast) {
     <PotSheet key={forecast.pot.id} forecast={forecast} on.close={@open_pot = none}/>
   }
   <dialog.ConfirmDialog/>
@@ -90,7 +93,7 @@ view Masthead(edit screen: Screen) {
 view Banner() {
   if store.is_unreadable {
     <p class="alert danger" role="alert">
-      "The diary that's saved in this browser couldn't be read. You can restore a backup in the settings."
+      "The diary that's saved in this browser couldn't be read. In the settings, you can download it as it is, restore a backup or start over."
     </p>
   }
   if store.has_save_failed {
@@ -98,7 +101,7 @@ view Banner() {
       "This browser couldn't save your latest changes. Download a backup in the settings before you leave."
     </p>
   }
-  if store.home.is_example {
+  if store.home.is_example and not store.is_unreadable {
     <div class="example">
       <p>"These are example plants, with a year of checks behind them. Tap one to try it."</p>
       <button class="ghost small" on.click={store.change(home => home.is_example = false)}>

@@ -11,7 +11,7 @@ import ./today
 
 pub fn download() {
   name = "watering-diary-{time.Date.from_day_number(today.day)}.json"
-  Files.download(File([json.encode(store.home)], name))
+  Files.download(File([store.backup_text()], name))
 }
 
 pub action restore(file: File) {
@@ -58,8 +58,8 @@ pub action start_afresh() {
   }
 }
 
-pub fn replace_diary(next: Diary) {
+fn replace_diary(next: Diary) {
   // An Undo that's on offer belongs to the diary that's going.
   recording.offer_undo.stop()
-  store.change(home => home = copy next)
+  store.replace(next)
 }

@@ -1,4 +1,5 @@
 // The diary that's saved in the browser, and the forecasts that follow from it.
+import json
 import storage
 import ./rules/diary { Diary }
 import ./rules/example
@@ -8,7 +9,9 @@ import ./today
 // This is a var so that the example isn't made again at midnight.
 var first_visit = example.diary_until(today.day)
 
-live slot = storage.slot("diary", @first_visit)
+const storage_key = "diary"
+
+live slot = storage.slot(storage_key, @first_visit)
 
 pub live home = @slot.value
 pub live forecasts = forecast.forecasts(@home)
@@ -16,5 +19,19 @@ pub live is_unreadable = @slot.is_unreadable
 pub live has_save_failed = @slot.has_failed
 
 pub fn change<R: Owned, E>(make_change: pure fn(edit Diary) -> R fails E) -> R fails E {
+  // A diary that can't be read may be the only copy, so the change goes to one that isn't kept.
+  if @is_unreadable {
+    var unkept = copy @home
+    return make_change(edit unkept)
+  }
+
   @slot.change(make_change)
+}
+
+pub fn replace(next: Diary) { @slot.set(next) }
+
+// A diary that can't be read is given just as it was saved, so that it can be mended.
+pub fn backup_text() -> Text {
+  if @is_unreadable and Storage.get(:local, storage_key) is some(saved) { return saved }
+  json.encode(@home)
 }
