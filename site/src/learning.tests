@@ -1,4 +1,5 @@
-import test_tabs { css }
+import test_tabs { BrowserTab, css }
+import ./rules/diary { Diary }
 import ./scenes { add, learned_home, open_pot, open_with, small_home }
 
 with test_tabs
@@ -62,6 +63,26 @@ test "the table has every pot's times, with the quickest first" {
   // The cactus's winter bar skips 23 of the 56 slots, and fills 33.
   bar = tab.attribute(css("tr:last-child [data-season=winter] .track span"), "style") else ""
   expect bar.contains("margin-left: 41%") and bar.contains("width: 58%")
+}
+
+fn crowded_home(pots: Int) -> Diary {
+  var home = small_home()
+  for number in home.pots.size..pots { add(edit home, "Ivy {number}", :ivy, []) }
+  home
+}
+
+fn remove_first_in_table(tab: BrowserTab) {
+  tab.click(css("tbody tr:first-child .pot-link"))
+  tab.click("Remove")
+  tab.click("Remove it")
+}
+
+test "the table keeps its page buttons when a removal leaves 25 pots, at 10 to a page" {
+  tab = open_with(crowded_home(26))
+  tab.click("Drying times")
+  tab.type("Rows per page", "10")
+  remove_first_in_table(tab)
+  expect tab.count(css("tbody tr")) == 10 and tab.is_visible(css("nav button", text: "3"))
 }
 
 test "this week's time follows the season" {
