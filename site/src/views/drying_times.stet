@@ -55,7 +55,7 @@ pub view DryingTimes(on.open: Int) {
         }
       }
     </data_table.Table>
-    if @lines.size > 25 { <data_table.Footer table={@table}/> }
+    <data_table.Footer table={@table}/>
   </section>
 }
 
