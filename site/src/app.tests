@@ -66,6 +66,16 @@ test "a backup brings back the whole diary" {
   expect tab.stored(:local, "diary") == json.encode(learned_home())
 }
 
+test "restoring a plant that was removed doesn't open its panel" {
+  tab = open_with(small_home())
+  check(tab, "Fern", "Remove")
+  tab.click("Remove it")
+  tab.click("Help and settings")
+  restore(tab, "older.json", json.encode(small_home()))
+  tab.click("Restore it")
+  expect tab.count(css(".pot")) == 3 and not tab.is_visible(css(".pot-sheet"))
+}
+
 test "a file that isn't a sound backup changes nothing" {
   good = json.encode(learned_home())
   bad = [
