@@ -131,6 +131,21 @@ test "no change that was under way is saved over a diary that can't be read" {
   expect tab.stored(:local, "diary") == unreadable_diary()
 }
 
+test "however an open pot goes, its panel stays shut when it comes back" {
+  var without = small_home()
+  without.remove_pot(without.pots[0].id)
+  tab = open_with(small_home())
+  open_pot(tab, "Fern")
+  tab.store(
+    :local,
+    "diary",
+    each(json.encode(without), json.encode(diary.Diary()), unreadable_diary()),
+  )
+  expect not tab.is_visible(css(".pot-sheet"))
+  tab.store(:local, "diary", json.encode(small_home()))
+  expect tab.count(css(".pot")) == 3 and not tab.is_visible(css(".pot-sheet"))
+}
+
 test "every screen fits a phone" {
   tab = open_tab("/")
   tab.resize(360, 740)
