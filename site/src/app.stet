@@ -35,6 +35,14 @@ table Screen | label: Str {
 view Page() {
   var screen = Screen.shelves
   var open_pot: Int? = none
+  live shows_pot = not store.is_unreadable and store.home.pots.any(pot => pot.id == @open_pot)
+
+  // Otherwise the panel would open by itself if a backup brought the pot back.
+  task forget_a_pot_that_has_gone {
+    run while @open_pot is not none and not @shows_pot
+
+    @open_pot = none
+  }
 
   <main class="page">
     <Masthead screen={edit @screen}/>
@@ -52,8 +60,7 @@ view Page() {
       </tabs.Panel>
     }
   </main>
-  if not store.is_unreadable
-      and store.forecasts.first_where(it => it.pot.id == @open_pot) is some(forecast) {
+  if @shows_pot and store.forecasts.first_where(it => it.pot.id == @open_pot) is some(forecast) {
     <PotSheet key={forecast.pot.id} forecast={forecast} on.close={@open_pot = none}/>
   }
   <dialog.ConfirmDialog/>
