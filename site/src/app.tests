@@ -83,7 +83,8 @@ test "a file that isn't a sound backup changes nothing" {
     `{}`,
     good.replace(`"id":2,`, `"id":1,`),
     good.replace("21181", "21100"),
-  ][each(0..4)]
+    good.replace(`"next_id":13`, `"next_id":9223372036854775807`),
+  ][each(0..5)]
   tab = open_with(small_home())
   tab.click("Help and settings")
   restore(tab, "other.json", bad)
