@@ -268,6 +268,10 @@ pub fn Diary.undo(edit self, pot_id: Int, written: [Entry]) {
 // Whether every id is used once, and won't be given out again. A file that was edited may fail
 // this.
 pub fn Diary.has_sound_ids(self) -> Bool {
+  // A diary that passes keeps its pots apart from then on, and has ids for a lifetime of entries.
+  claim if result { @next_id + 1_000_000_000 <= Int.max_value() }
+  claim if result { have_own_ids(@pots, @next_id) }
+
   entry_ids = @pots.flat_map(pot => pot.entries.map(entry => entry.id))
   ids = @rooms.map(room => room.id) + @pots.map(pot => pot.id) + entry_ids
   Set.of(ids).size == ids.size and ids.all(id => id < @next_id)
