@@ -274,5 +274,5 @@ pub fn Diary.has_sound_ids(self) -> Bool {
 
   entry_ids = @pots.flat_map(pot => pot.entries.map(entry => entry.id))
   ids = @rooms.map(room => room.id) + @pots.map(pot => pot.id) + entry_ids
-  Set.of(ids).size == ids.size and ids.all(id => id < @next_id)
+  Set.of(ids).size == ids.size and ids.all(id => id < @next_id) and @next_id <= Int.max_value() / 2
 }
