@@ -54,7 +54,7 @@ pub fn care_for(forecast: Forecast, trip: Trip, today: Day) -> Care {
     result.visits.is_empty()
   }
 
-  // No pot that's due by the day of leaving is trusted to last longer than that watering would.
+  // A pot that's due by the day of leaving gets a sitter if a watering on that day wouldn't last.
   claim if today <= trip.leaves
       and (forecast.next_watering else today) <= trip.leaves
       and schedule.dry_again(trip.leaves, forecast.estimate) < trip.returns {

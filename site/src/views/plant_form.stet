@@ -34,7 +34,8 @@ pub view PlantForm(first_room_id: Int, existing: Pot? = none, on.saved: Int, on.
     id = save_pot(@opened_with, details) catch error {
       @problem = match error {
         diary.Gone(_) => "That room has been removed. Choose another."
-        diary.Changed(_) => "This plant has changed since you opened the form. Cancel, and edit it again."
+        diary.Changed(_) =>
+          "This plant has changed since you opened the form. Cancel, and edit it again."
       }
 
       return
