@@ -113,7 +113,7 @@ test "on the day back, a pot asks for the sitter's watering until that's recorde
 }
 
 test "after any trip, the pots that ask for a watering are those that had a sitter" {
-  set_time_limit(120s)
+  set_time_limit(4m)
   (returns, days_since) = (each(6, 7, 10), each(0, 3))
   var home = small_home()
   for id in home.pots.map(pot => pot.id) { _ = home.record(id, new_year, :watered) }

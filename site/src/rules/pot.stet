@@ -23,6 +23,11 @@ pub data Entry { key id: Int, day: Day, climate: Climate, event: Event }
 
 // A repotting's former container isn't shown, and changes if the repotting before it is deleted.
 fn Entry.as_shown(self) -> Entry {
+  // Nothing else is hidden, so one entry can't be taken for another.
+  claim result.id == @id and result.day == @day and result.climate == @climate
+  claim result.event == @event
+    or (@event is :repotted(_, was) and result.event is :repotted(_, now) and now == was)
+
   if @event is :repotted(_, to) { Entry { ..self, event: :repotted(to, to) } } else { self }
 }
 
