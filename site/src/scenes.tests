@@ -1,6 +1,6 @@
 // What the page tests share. They run in January, when only the winter times count.
 import json
-import test_tabs { BrowserTab, css, open_blank_tab, wait }
+import test_tabs { BrowserTab, css, open_blank_tab, open_tab, wait }
 import ./rules/diary { Diary }
 import ./rules/guide { Container, Kind, Planting }
 import ./rules/pot { Event }
@@ -36,11 +36,25 @@ pub fn open_with(home: Diary, zone: Str = "UTC") -> BrowserTab {
   tab
 }
 
+// Days pass much faster in a test while no page is open.
+pub fn reopen_after(tab: BrowserTab, days: Int) -> BrowserTab {
+  tab.close()
+  wait(24h * days)
+  open_tab("/")
+}
+
 pub fn open_pot(tab: BrowserTab, name: Str) { tab.click(css(".pot[aria-label='{name}']")) }
 
 pub fn check(tab: BrowserTab, name: Str, answer: Str) {
   open_pot(tab, name)
   tab.click(answer)
+}
+
+pub fn plan(tab: BrowserTab, leaves: Str, returns: Str) {
+  tab.click("Trip")
+  tab.type("Leaving", leaves)
+  tab.type("Back", returns)
+  tab.click("Plan the trip")
 }
 
 pub fn labels(tab: BrowserTab) -> List<Text> { tab.texts(css(".tag small")) }

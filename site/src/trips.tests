@@ -1,14 +1,7 @@
 import test_tabs { BrowserTab, css, role, wait }
-import ./scenes { add, check, new_year, open_pot, open_with, small_home }
+import ./scenes { add, check, new_year, open_pot, open_with, plan, small_home }
 
 with test_tabs
-
-fn plan(tab: BrowserTab, leaves: Str, returns: Str) {
-  tab.click("Trip")
-  tab.type("Leaving", leaves)
-  tab.type("Back", returns)
-  tab.click("Plan the trip")
-}
 
 fn group(tab: BrowserTab, title: Str) -> List<Text> {
   tab.texts(css("section[aria-label^='{title}'] strong"))

@@ -1,0 +1,43 @@
+// What happens once a trip is over.
+import test_tabs { BrowserTab, css }
+import ./rules/diary { Diary }
+import ./scenes { add, open_pot, open_with, plan, reopen_after }
+
+with test_tabs
+
+// It's January 1, and she's leaving until the 13th. The basil is due on the 6th, and the cactus on
+// the 21st.
+fn leave_home() -> BrowserTab {
+  var home = Diary()
+  _ = home.add_room("Hall", :ordinary)
+  add(edit home, "Basil", :basil, [(0, :watered)])
+  add(edit home, "Spike", :cactus, [(-20, :watered)])
+  tab = open_with(home)
+  plan(tab, "2028-01-01", "2028-01-13")
+  tab
+}
+
+fn come_home() -> BrowserTab { reopen_after(leave_home(), 12) }
+
+// What a pot's panel has in these elements.
+fn read_panel(tab: BrowserTab, name: Str, selector: Str) -> List<Text> {
+  tab.click("Shelves")
+  open_pot(tab, name)
+  found = tab.texts(css(".pot-sheet {selector}"))
+  tab.click("Close")
+  found
+}
+
+fn has_reminder(tab: BrowserTab, name: Str) -> Bool {
+  read_panel(tab, name, ".alert").any(it => it.contains("while you were away"))
+}
+
+test "the reminder outlasts planning the next trip, and forgetting that" {
+  tab = come_home()
+  plan(tab, "2028-02-01", "2028-02-08")
+  expect has_reminder(tab, "Basil")
+  tab.click("Trip")
+  tab.click("Forget it")
+  tab.reload()
+  expect has_reminder(tab, "Basil")
+}
