@@ -41,3 +41,21 @@ test "the reminder outlasts planning the next trip, and forgetting that" {
   tab.reload()
   expect has_reminder(tab, "Basil")
 }
+
+test "whatever is done about trips, the reminder stays just if its trip reached the day back" {
+  set_time_limit(4m)
+  (days, changes) = (each(11, 12), each("forget", "plan", "plan forget", "plan go plan go"))
+  var tab = reopen_after(leave_home(), days), day = 1 + days
+  for change in changes.words() {
+    tab.click("Trip")
+    match change {
+      // This begins before the basil's last watering, so it brings no reminder of its own.
+      "plan" => plan(tab, "2027-12-31", "2028-01-{day + 1}")
+      "go" => (tab, day) = (reopen_after(tab, 1), day + 1)
+      else => if tab.is_visible("Forget it") { tab.click("Forget it") }
+    }
+  }
+
+  was_over = days == 12
+  expect has_reminder(reopen_after(tab, 1), "Basil") == was_over
+}
