@@ -17,7 +17,8 @@ pub type Diary {
   pub readonly rooms: List<Room>,
   pub readonly pots: List<Pot>,
   pub hemisphere: Hemisphere = :north,
-  pub trip: Trip? = none,
+  pub readonly trip: Trip? = none,
+  past_trips: List<Trip> = [],
   pub is_example: Bool = false,
   next_id: Int,
 }
@@ -26,6 +27,8 @@ pub type Diary {
   claim every pot in @pots { @rooms.any(room => room.id == pot.room_id) }
   // Only deleting or undoing an entry, or removing its pot, can lose or change it.
   claim every pub method except [erase, undo, remove_pot] { keeps_entries(old @pots, @pots) }
+  // A past trip is never lost, since a pot may still be asking for a watering from it.
+  claim every pub method { (old @past_trips).is_prefix_of(@past_trips) }
   // No two pots come to share an id, so a tap can't land on the wrong one.
   claim every pub method {
     if have_own_ids(old @pots, old @next_id) { have_own_ids(@pots, @next_id) }
@@ -54,7 +57,10 @@ spec fn Diary.differs_only_at(self, before: Diary, at: Int) -> Bool {
 }
 
 spec fn Diary.has_same_settings(self, before: Diary) -> Bool {
-  @hemisphere == before.hemisphere and @trip == before.trip and @is_example == before.is_example
+  @hemisphere == before.hemisphere
+    and @trip == before.trip
+    and @past_trips == before.past_trips
+    and @is_example == before.is_example
 }
 
 // The pot or the room has been removed, as may happen in another tab.
@@ -84,6 +90,23 @@ fn Diary.has_room(self, id: Int) -> Bool { @rooms.any(room => room.id == id) }
 fn Diary.new_id(edit self) -> Int {
   @next_id += 1
   @next_id - 1
+}
+
+// The past trips, and then the one that was planned last, which may be over too.
+pub fn Diary.trips(self) -> List<Trip> {
+  if @trip is some(latest) { @past_trips + [latest] } else { @past_trips }
+}
+
+// Plans a trip, or forgets the one that's planned.
+pub fn Diary.set_trip(edit self, next: Trip?, today: Day) {
+  claim identical(self, Diary { ..old self, trip: next, past_trips: @past_trips })
+
+  // A trip that's over is kept. One that's dropped before its day back never happened.
+  spec is_over = old @trip is some(dropped) and today >= dropped.returns
+  claim @past_trips == if is_over { old @trips() } else { old @past_trips }
+
+  if @trip is some(last) and last.returns <= today { @past_trips.push(last) }
+  @trip = next
 }
 
 pub fn Diary.add_room(edit self, name: Str, climate: Climate) -> Int {

@@ -43,6 +43,7 @@ type Step =
   | remove_pot(pot: u8)
   | record(pot: u8, days_later: u8, List<Event>, is_undone: Bool)
   | erase(pot: u8, entry: u8)
+  | set_trip(Trip?, today: Day)
 
 type Steps = List<Step> where it.size <= 40
 
@@ -70,6 +71,7 @@ fn apply(edit home: Diary, step: Step) {
       written = home.record_all(chosen.id, (chosen.entries.last()?.day else 0) + days_later, events)
       if is_undone { home.undo(chosen.id, written) }
     }
+    :set_trip(trip, today) => home.set_trip(trip, today)
     :erase(pick, entry) => {
       chosen = pot_at(home, pick)
       if chosen.entries.size > 0 {

@@ -32,7 +32,7 @@ table Resident | label: Str | kind: Kind | spot: Spot | size: PotSize | material
 pub fn diary_until(today: Day) -> Diary {
   var home = Diary()
   home.is_example = true
-  home.trip = Trip { leaves: today + 2, returns: today + 11 }
+  home.set_trip(Trip { leaves: today + 2, returns: today + 11 }, today)
   rooms = Spot.all.map(spot => home.add_room(spot.label, spot.climate))
   for resident in Resident.all {
     move_in(edit home, resident, rooms[Int(resident.spot)], today) catch _ {

@@ -29,7 +29,7 @@ pub view PotSheet(forecast: Forecast, on.close) {
           <Icon name={icons.x}/>
         </button>
       </header>
-      if store.home.trip is some(dates) and trip.may_lack_a_watering(forecast, dates, today.day) {
+      if store.home.trips().any(dates => trip.may_lack_a_watering(forecast, dates, today.day)) {
         <p class="alert warning">
           "If it was watered as you left or while you were away, record the last of those waterings before you check it. Use “It was another day”."
         </p>

@@ -53,7 +53,7 @@ view TripForm(saved: Trip?) {
       return
     }
 
-    store.change(home => home.trip = dates)
+    set_trip(dates)
     Window.focus("plan-trip")
   }
 
@@ -67,12 +67,18 @@ view TripForm(saved: Trip?) {
     <div class="row">
       <button id="plan-trip" class="primary">"Plan the trip"</button>
       if saved is not none {
-        <button type="button" class="ghost" on.click={store.change(home => home.trip = none)}>
+        <button type="button" class="ghost" on.click={set_trip(none)}>
           "Forget it"
         </button>
       }
     </div>
   </form>
+}
+
+fn set_trip(dates: Trip?) {
+  today.refresh()
+  now = today.day
+  store.change(home => home.set_trip(dates, now))
 }
 
 fn trip_between(first: time.Date?, last: time.Date?, now: Day) -> Trip {
