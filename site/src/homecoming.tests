@@ -1,7 +1,7 @@
 // What happens once a trip is over.
 import test_tabs { BrowserTab, css }
 import ./rules/diary { Diary }
-import ./scenes { add, open_pot, open_with, plan, reopen_after }
+import ./scenes { add, check, dates, open_pot, open_with, plan, reopen_after }
 
 with test_tabs
 
@@ -32,6 +32,8 @@ fn has_reminder(tab: BrowserTab, name: Str) -> Bool {
   read_panel(tab, name, ".alert").any(it => it.contains("while you were away"))
 }
 
+fn winter_range(tab: BrowserTab, name: Str) -> Text { read_panel(tab, name, ".season strong")[1] }
+
 test "the reminder outlasts planning the next trip, and forgetting that" {
   tab = come_home()
   plan(tab, "2028-02-01", "2028-02-08")
@@ -58,4 +60,19 @@ test "whatever is done about trips, the reminder stays just if its trip reached 
 
   was_over = days == 12
   expect has_reminder(reopen_after(tab, 1), "Basil") == was_over
+}
+
+test "checks after a missed reminder aren't timed, until the pot is watered" {
+  var tab = come_home()
+  check(tab, "Basil", "Wet, left it")
+  tab = reopen_after(tab, 2)
+  check(tab, "Basil", "Damp, left it")
+  tab = reopen_after(tab, 1)
+  check(tab, "Basil", "Dry, watered it")
+  expect winter_range(tab, "Basil") == "3–7 days"
+  expect read_panel(tab, "Basil", ".dates dd")[2] == "Fri, Jan 21 in 5 days"
+
+  tab = reopen_after(tab, 4)
+  check(tab, "Basil", "Wet, left it")
+  expect winter_range(tab, "Basil") == "4–7 days"
 }
