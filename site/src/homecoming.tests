@@ -1,4 +1,5 @@
 // What happens once a trip is over.
+import json
 import test_tabs { BrowserTab, css }
 import ./rules/diary { Diary }
 import ./scenes { add, check, dates, open_pot, open_with, plan, reopen_after }
@@ -18,6 +19,12 @@ fn leave_home() -> BrowserTab {
 }
 
 fn come_home() -> BrowserTab { reopen_after(leave_home(), 12) }
+
+fn check_on(tab: BrowserTab, name: Str, date: Str, answer: Str) {
+  check(tab, name, "It was another day")
+  tab.type("Date", date)
+  tab.click(answer)
+}
 
 // What a pot's panel has in these elements.
 fn read_panel(tab: BrowserTab, name: Str, selector: Str) -> List<Text> {
@@ -75,4 +82,25 @@ test "checks after a missed reminder aren't timed, until the pot is watered" {
   tab = reopen_after(tab, 4)
   check(tab, "Basil", "Wet, left it")
   expect winter_range(tab, "Basil") == "4–7 days"
+}
+
+test "whatever is felt under the reminder or after it, no pot's ranges change" {
+  set_time_limit(4m)
+  tab = come_home()
+
+  // The mint would borrow whatever the basil learned.
+  var home = json.decode<Diary>(tab.stored(:local, "diary") else "")
+  add(edit home, "Mint", :mint, [])
+  for first in ["Wet", "Damp", "Dry"] {
+    for (date, second) in [("2028-01-02", "Wet"), ("2028-01-09", "Damp"), ("2028-01-13", "Dry")] {
+      tab.store(:local, "diary", json.encode(home))
+      tab.click("Drying times")
+      ranges = tab.texts(css(".range"))
+      tab.click("Shelves")
+      check_on(tab, "Basil", date, "{first}, left it")
+      check(tab, "Basil", "{second}, watered it")
+      tab.click("Drying times")
+      expect ranges.size == 6 and tab.texts(css(".range")) == ranges
+    }
+  }
 }
