@@ -1,13 +1,8 @@
 import json
 import test_tabs { BrowserTab, css, open_tab }
-import ./scenes { check, labels, learned_home, open_pot, open_with, small_home }
+import ./scenes { check, labels, learned_home, open_pot, open_with, restore, small_home }
 
 with test_tabs
-
-fn restore(tab: BrowserTab, name: Str, text: Str) {
-  tab.add_file(name, "application/json", text.bytes)
-  tab.type(css("input[type=file]"), name)
-}
 
 test "a first visit shows the example, until someone starts their own" {
   tab = open_tab("/")

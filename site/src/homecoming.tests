@@ -2,7 +2,7 @@
 import json
 import test_tabs { BrowserTab, css }
 import ./rules/diary { Diary }
-import ./scenes { add, check, dates, open_pot, open_with, plan, reopen_after }
+import ./scenes { add, check, dates, open_pot, open_with, plan, reopen_after, restore }
 
 with test_tabs
 
@@ -41,6 +41,11 @@ fn has_reminder(tab: BrowserTab, name: Str) -> Bool {
 
 fn winter_range(tab: BrowserTab, name: Str) -> Text { read_panel(tab, name, ".season strong")[1] }
 
+// Whether each of a pot's entries is marked, from the oldest to the newest.
+fn marks(tab: BrowserTab, name: Str) -> List<Bool> {
+  read_panel(tab, name, "tbody tr").reversed().map(it => it.contains("not timed: after a trip"))
+}
+
 test "the reminder outlasts planning the next trip, and forgetting that" {
   tab = come_home()
   plan(tab, "2028-02-01", "2028-02-08")
@@ -48,6 +53,11 @@ test "the reminder outlasts planning the next trip, and forgetting that" {
   tab.click("Trip")
   tab.click("Forget it")
   tab.reload()
+  expect has_reminder(tab, "Basil")
+
+  check(tab, "Basil", "Wet, left it")
+  expect winter_range(tab, "Basil") == "3–7 days" and not has_reminder(tab, "Basil")
+  tab.click("Undo")
   expect has_reminder(tab, "Basil")
 }
 
@@ -82,6 +92,51 @@ test "checks after a missed reminder aren't timed, until the pot is watered" {
   tab = reopen_after(tab, 4)
   check(tab, "Basil", "Wet, left it")
   expect winter_range(tab, "Basil") == "4–7 days"
+  expect marks(tab, "Basil") == [false, true, true, true, false]
+
+  check(tab, "Basil", "Delete Jan 13, 2028: Wet, not watered")
+  tab.click("Delete it")
+  tab.click("Close")
+  plan(tab, "2028-02-01", "2028-02-08")
+  tab.click("Help and settings")
+  tab.click("Download a backup")
+  restore(tab, "backup.json", tab.downloads()[0].text())
+  tab.click("Restore it")
+  tab.reload()
+  expect winter_range(tab, "Basil") == "4–7 days"
+  expect marks(tab, "Basil") == [false, true, true, false]
+}
+
+test "an untimed check still moves the dates, and a pot with no reminder is timed" {
+  tab = come_home()
+  check(tab, "Basil", "Wet, left it")
+  expect winter_range(tab, "Basil") == "3–7 days" and marks(tab, "Basil") == [false, true]
+  expect read_panel(tab, "Basil", ".dates dd")
+    == ["Sat, Jan 1 12 days ago", "Fri, Jan 14 tomorrow", "Sat, Jan 15 in 2 days"]
+
+  expect not has_reminder(tab, "Spike")
+  check(tab, "Spike", "Wet, left it")
+  expect winter_range(tab, "Spike") == "36–57 days" and marks(tab, "Spike") == [false, false]
+}
+
+test "a check is timed from the sitter's watering, once that's recorded" {
+  (answer, is_marked) = each(("Watered without feeling it", false), ("Dry, watered it", true))
+  tab = come_home()
+  check_on(tab, "Basil", "2028-01-09", answer)
+  expect not has_reminder(tab, "Basil")
+  check(tab, "Basil", "Wet, left it")
+  expect winter_range(tab, "Basil") == "4–7 days"
+  expect marks(tab, "Basil") == [false, is_marked, false]
+}
+
+test "a trip that's forgotten before its day back never happened" {
+  var tab = reopen_after(leave_home(), 1)
+  tab.click("Trip")
+  tab.click("Forget it")
+  tab = reopen_after(tab, 11)
+  expect not has_reminder(tab, "Basil")
+  check(tab, "Basil", "Wet, left it")
+  expect winter_range(tab, "Basil") == "4–11 days"
 }
 
 test "whatever is felt under the reminder or after it, no pot's ranges change" {

@@ -19,7 +19,8 @@ pub fn past_day(date: time.Date?) -> Day {
 }
 
 pub fn record(pot_id: Int, day: Day, events: [Event]) {
-  written = store.change(home => home.record_all(pot_id, day, events)) catch error {
+  away_since = store.away_since(pot_id)
+  written = store.change(home => home.record_all(pot_id, day, events, away_since)) catch error {
     fail Problem {
       message: match error {
         diary.Gone(_) => "This plant has been removed."

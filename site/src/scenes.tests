@@ -57,6 +57,11 @@ pub fn plan(tab: BrowserTab, leaves: Str, returns: Str) {
   tab.click("Plan the trip")
 }
 
+pub fn restore(tab: BrowserTab, name: Str, text: Str) {
+  tab.add_file(name, "application/json", text.bytes)
+  tab.type(css("input[type=file]"), name)
+}
+
 pub fn labels(tab: BrowserTab) -> List<Text> { tab.texts(css(".tag small")) }
 
 // The last watering, the next check and the next watering, for the pot that's open.

@@ -4,6 +4,8 @@ import storage
 import ./rules/diary { Diary }
 import ./rules/example
 import ./rules/forecast
+import ./rules/seasons { Day }
+import ./rules/trip
 import ./today
 
 // This is a var so that the example isn't made again at midnight.
@@ -17,6 +19,11 @@ pub live home = @slot.value
 pub live forecasts = forecast.forecasts(@home)
 pub live is_unreadable = @slot.is_unreadable
 pub live has_save_failed = @slot.has_failed
+
+// A pot's panel and its new checks both go by this, so they agree on whether it has a reminder.
+pub fn away_since(pot_id: Int) -> Day? {
+  trip.away_since(try @forecasts.first_where(it => it.pot.id == pot_id), @home, today.day)
+}
 
 pub fn change<R: Owned, E>(make_change: pure fn(edit Diary) -> R fails E) -> R fails E {
   // A diary that can't be read may be the only copy, so the change goes to one that isn't kept.

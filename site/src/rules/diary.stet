@@ -225,16 +225,29 @@ pub spec fn Diary.accepts(self, pot_id: Int, day: Day) -> Bool {
   @pot_position(pot_id) is some(at) and (@pots[at].entries.last()?.day else 0) <= day
 }
 
-pub fn Diary.record(edit self, pot_id: Int, day: Day, event: Event) -> Entry {
+// While the pot has a reminder after a trip, `away_since` is the day of leaving.
+pub fn Diary.record(
+  edit self,
+  pot_id: Int,
+  day: Day,
+  event: Event,
+  away_since: Day? = none,
+) -> Entry {
   claim succeeds == old @accepts(pot_id, day)
   claim if fails { identical(self, old self) }
   claim if succeeds and old @pot_position(pot_id) is some(position) {
-    result == Entry { id: result.id, day, climate: old @room_of(@pots[position]).climate, event }
-      and gains_entry(old self, self, position, result)
+    result == Entry {
+      id: result.id,
+      day,
+      climate: old @room_of(@pots[position]).climate,
+      event,
+      is_after_trip: (old @pots)[position].would_mark(day, event, away_since),
+    } and gains_entry(old self, self, position, result)
   }
 
   at = @pot_position(pot_id) else fail Gone {}
-  entry = Entry { id: @next_id, day, climate: @room_of(@pots[at]).climate, event }
+  is_after_trip = @pots[at].would_mark(day, event, away_since)
+  entry = Entry { id: @next_id, day, climate: @room_of(@pots[at]).climate, event, is_after_trip }
   @pots[at].record(entry)
   @next_id += 1
   entry
@@ -253,7 +266,13 @@ pub fn Diary.erase(edit self, pot_id: Int, entry: Entry) {
 }
 
 // Records what one press of a button says, such as a repotting and the watering after it.
-pub fn Diary.record_all(edit self, pot_id: Int, day: Day, events: [Event]) -> List<Entry> {
+pub fn Diary.record_all(
+  edit self,
+  pot_id: Int,
+  day: Day,
+  events: [Event],
+  away_since: Day?,
+) -> List<Entry> {
   claim succeeds == (events.is_empty() or old @accepts(pot_id, day))
   claim if fails { identical(self, old self) }
   claim if succeeds {
@@ -262,10 +281,16 @@ pub fn Diary.record_all(edit self, pot_id: Int, day: Day, events: [Event]) -> Li
 
   claim if succeeds and old @pot_position(pot_id) is some(position) {
     gains_entries(old self, self, position, result)
+      and if result.first() is some(first) {
+        first.is_after_trip == (old @pots)[position].would_mark(day, first.event, away_since)
+      }
   }
 
   var written = List<Entry>()
-  for event in events { written.push(@record(pot_id, day, event)) }
+  for event in events {
+    written.push(@record(pot_id, day, event, away_since: away_since))
+  }
+
   written
 }
 

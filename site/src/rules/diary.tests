@@ -41,7 +41,7 @@ type Step =
   | describe_pot(pot: u8, Text, room: u8, Planting)
   | move_pot(pot: u8, room: u8, before: u8)
   | remove_pot(pot: u8)
-  | record(pot: u8, days_later: u8, List<Event>, is_undone: Bool)
+  | record(pot: u8, days_later: u8, List<Event>, away_since: Day?, is_undone: Bool)
   | erase(pot: u8, entry: u8)
   | set_trip(Trip?, today: Day)
 
@@ -66,9 +66,14 @@ fn apply(edit home: Diary, step: Step) {
       home.move_pot(pot_at(home, pick).id, room_at(home, room), before: pot_at(home, next).id)
     }
     :remove_pot(pick) => home.remove_pot(pot_at(home, pick).id)
-    :record(pick, days_later, events, is_undone) => {
+    :record(pick, days_later, events, away_since, is_undone) => {
       chosen = pot_at(home, pick)
-      written = home.record_all(chosen.id, (chosen.entries.last()?.day else 0) + days_later, events)
+      written = home.record_all(
+        chosen.id,
+        (chosen.entries.last()?.day else 0) + days_later,
+        events,
+        away_since,
+      )
       if is_undone { home.undo(chosen.id, written) }
     }
     :set_trip(trip, today) => home.set_trip(trip, today)
@@ -94,7 +99,7 @@ test "whatever is done to a diary, its backup is sound and reads back the same" 
 test "a backup isn't sound if it uses an id twice, or would give one out again" {
   var home = Diary()
   id = home.add_pot("Ivy", home.add_room("Hall", :shady), ivy)
-  _ = home.record_all(id, 10, [:watered, :watered])
+  _ = home.record_all(id, 10, [:watered, :watered], none)
   (good, bad) = each((`"id":4`, `"id":3`), (`"id":3`, `"id":2`), (`"next_id":5`, `"next_id":4`))
   expect not json.decode<Diary>(json.encode(home).replace(good, bad)).has_sound_ids()
 }

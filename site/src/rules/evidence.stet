@@ -14,7 +14,8 @@ pub data Evidence {
   // The latest check since it was watered.
   checked: Check? = none,
   // The climate in which it has been drying since it was watered. This is none once the drying can
-  // no longer be timed, because the soil has been found dry or the pot has moved.
+  // no longer be timed, because the soil has been found dry, the pot has moved or a watering may
+  // have gone unrecorded during a trip.
   drying_in: Climate? = none,
 }
 
@@ -49,7 +50,7 @@ pub fn Evidence.after(take self, entry: Entry) -> Evidence {
 fn Evidence.after_check(take self, entry: Entry, feel: Feel) -> Evidence {
   var next = self
   (day, climate) = (entry.day, entry.climate)
-  is_timed = next.drying_in == climate
+  is_timed = next.drying_in == climate and not entry.is_after_trip
   if is_timed and next.watered is some(watered) and watered < day {
     next.clues.push(Clue { day, days_after: day - watered, feel, climate })
   }

@@ -19,16 +19,33 @@ pub type Event =
 pub fn Event.is_watering(self) -> Bool { self is :watered | :checked(_, true) }
 
 // An entry keeps the climate that the pot stood in, so that it means the same after a move.
-pub data Entry { key id: Int, day: Day, climate: Climate, event: Event }
+pub data Entry {
+  key id: Int,
+  day: Day,
+  climate: Climate,
+  event: Event,
+  // This marks a check that isn't timed, because a watering during a trip may have gone unrecorded.
+  is_after_trip: Bool = false,
+}
 
-// A repotting's former container isn't shown, and changes if the repotting before it is deleted.
-fn Entry.as_shown(self) -> Entry {
+// Few entries are marked, and the browser's storage is small.
+pub Entry is Json { omits_defaults = true }
+
+// A mark passes from one check to the next, until the pot is watered or repotted.
+pub fn Entry.passes_mark_to(self, next: Event) -> Bool {
+  @is_after_trip and @event is :checked(_, false) and next is :checked(_, _)
+}
+
+// This leaves out what deleting another entry can change: a check's mark, and a repotting's former
+// container.
+fn Entry.as_entered(self) -> Entry {
   // Nothing else is hidden, so one entry can't be taken for another.
   claim result.id == @id and result.day == @day and result.climate == @climate
   claim result.event == @event
     or (@event is :repotted(_, was) and result.event is :repotted(_, now) and now == was)
 
-  if @event is :repotted(_, to) { Entry { ..self, event: :repotted(to, to) } } else { self }
+  event: Event = if @event is :repotted(_, to) { :repotted(to, to) } else { @event }
+  Entry { ..self, event, is_after_trip: false }
 }
 
 pub type Pot {
@@ -61,6 +78,13 @@ pub fn Pot.last_watered(self) -> Day? {
   claim every it in waterings { result is some(latest) and it.day <= latest }
 
   @entries.last_where(entry => entry.event.is_watering())?.day
+}
+
+// Whether a new entry gets the mark. While the pot has a reminder after a trip, `away_since` is the
+// day of leaving.
+pub fn Pot.would_mark(self, day: Day, event: Event, away_since: Day?) -> Bool {
+  (event is :checked(_, _) and away_since is some(left) and day > left)
+    or (@entries.last() is some(latest) and latest.passes_mark_to(event))
 }
 
 // An entry can't be dated before the pot's latest one.
@@ -101,22 +125,36 @@ pub fn Pot.record(edit self, entry: Entry) {
 }
 
 // Every other entry stays. If the lost one is a repotting, its former container passes to the next
-// repotting, or back to the plant if there's none. Nothing else changes.
+// repotting, or back to the plant if there's none. Marks pass on across the gap, and nothing else
+// changes.
 pub spec fn loses_entry(before: Pot, after: Pot, entry: Entry) -> Bool {
-  at = before.entries.find_last_where(it => it.as_shown() == entry.as_shown())
+  at = before.entries.find_last_where(it => it.as_entered() == entry.as_entered())
     else return identical(after, before)
   rest = before.entries[..at] + before.entries[at + 1..]
   :repotted(former, _) = before.entries[at].event
-    else return after.entries == rest and is_same_plant(before, after, before.planting.container)
+    else return are_marked_on(rest, after.entries, at)
+      and is_same_plant(before, after, before.planting.container)
 
   gap = rest[at..].find_where(it => it.event is :repotted(_, _))
-    else return after.entries == rest and is_same_plant(before, after, former)
+    else return are_marked_on(rest, after.entries, at) and is_same_plant(before, after, former)
 
   next = at + gap
   rest[next].event is :repotted(_, to)
-    and after.entries
-      == rest[..next] + [Entry { ..rest[next], event: :repotted(former, to) }] + rest[next + 1..]
+    and are_marked_on(
+      rest[..next] + [Entry { ..rest[next], event: :repotted(former, to) }] + rest[next + 1..],
+      after.entries,
+      at,
+    )
     and is_same_plant(before, after, before.planting.container)
+}
+
+// The entries are the same, except that from this position on, each has any mark that's passed to
+// it.
+spec fn are_marked_on(before: [Entry], after: [Entry], from: Int) -> Bool {
+  after.size == before.size and every at in 0..after.size {
+    is_passed = at >= max(from, 1) and after[at - 1].passes_mark_to(before[at].event)
+    after[at] == Entry { ..before[at], is_after_trip: before[at].is_after_trip or is_passed }
+  }
 }
 
 // Takes back an entry, if it's still there. The id alone wouldn't do to find it, since another tab
@@ -124,19 +162,32 @@ pub spec fn loses_entry(before: Pot, after: Pot, entry: Entry) -> Bool {
 pub fn Pot.erase(edit self, entry: Entry) {
   claim loses_entry(old self, self, entry)
 
-  // So every other entry is shown as it was.
-  spec was = shown(old @entries)
-  claim if was.find_last_where(it => it == entry.as_shown()) is some(lost) {
-    shown(@entries) == was[..lost] + was[lost + 1..]
+  // So every other entry says what it did.
+  spec was = entered(old @entries)
+  claim if was.find_last_where(it => it == entry.as_entered()) is some(lost) {
+    entered(@entries) == was[..lost] + was[lost + 1..]
   } else {
-    shown(@entries) == was
+    entered(@entries) == was
   }
 
-  at = @entries.find_last_where(it => it.as_shown() == entry.as_shown()) else return
-  :repotted(former, _) = @entries.remove(at).event else return
-  match @entries[at..].find_where(later => later.event is :repotted(_, _)) {
-    some(gap) => if edit @entries[at + gap].event is :repotted(from, _) { from = former }
-    none => @planting.container = former
+  at = @entries.find_last_where(it => it.as_entered() == entry.as_entered()) else return
+  if @entries.remove(at).event is :repotted(former, _) {
+    match @entries[at..].find_where(later => later.event is :repotted(_, _)) {
+      some(gap) => if edit @entries[at + gap].event is :repotted(from, _) { from = former }
+      none => @planting.container = former
+    }
+  }
+
+  pass_marks_on(edit @entries, at)
+}
+
+// Once the watering that ended a run of marked checks is gone, the checks after it join that run.
+fn pass_marks_on(edit entries: List<Entry>, from: Size) {
+  claim are_marked_on(old entries, entries, from)
+  claim entered(entries) == entered(old entries)
+
+  for at in max(from, 1)..entries.size {
+    if entries[at - 1].passes_mark_to(entries[at].event) { entries[at].is_after_trip = true }
   }
 }
 
@@ -154,10 +205,10 @@ pub spec fn loses_entries(before: Pot, after: Pot, written: [Entry]) -> Bool {
     and if ends_with(before, written) { is_rolled_back(before, after, written) }
 }
 
-spec fn shown(entries: [Entry]) -> [Entry] { entries.map(it => it.as_shown()) }
+spec fn entered(entries: [Entry]) -> [Entry] { entries.map(it => it.as_entered()) }
 
 spec fn entries_besides(pot: Pot, written: [Entry]) -> [Entry] {
-  shown(pot.entries).filter(it => not shown(written).has(it))
+  entered(pot.entries).filter(it => not entered(written).has(it))
 }
 
 spec fn are_gone(before: Pot, after: Pot, written: [Entry]) -> Bool {
@@ -167,7 +218,7 @@ spec fn are_gone(before: Pot, after: Pot, written: [Entry]) -> Bool {
 }
 
 spec fn copies_in(pot: Pot, entry: Entry) -> Int {
-  shown(pot.entries).count(it => it == entry.as_shown())
+  entered(pot.entries).count(it => it == entry.as_entered())
 }
 
 spec fn ends_with(pot: Pot, written: [Entry]) -> Bool {

@@ -230,7 +230,13 @@ pub proof fn a_thirsty_pot_is_watered_for_a_trip(home: Diary, at: Size, dates: T
 
 // Undo puts every pot back as it was. For a repotting, that's provided that it names the container
 // that the plant was in. A claim can't edit a diary, so this is a function, but nothing calls it.
-pub fn undo_restores_the_pots(home: Diary, pot_id: Int, day: Day, events: [Event]) -> Bool {
+pub fn undo_restores_the_pots(
+  home: Diary,
+  pot_id: Int,
+  day: Day,
+  events: [Event],
+  away_since: Day?,
+) -> Bool {
   proved require home.pot_position(pot_id) is some(at) and every event in events {
     if event is :repotted(from, _) { from == home.pots[at].planting.container }
   }
@@ -238,7 +244,7 @@ pub fn undo_restores_the_pots(home: Diary, pot_id: Int, day: Day, events: [Event
   claim if succeeds { result }
 
   var changed = copy home
-  written = changed.record_all(pot_id, day, events)
+  written = changed.record_all(pot_id, day, events, away_since)
   changed.undo(pot_id, written)
   changed.pots == home.pots
 }

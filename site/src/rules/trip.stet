@@ -1,5 +1,5 @@
 // Which pots need a sitter during a trip, and on which days.
-import ./diary { Trip }
+import ./diary { Diary, Trip }
 import ./estimate { Estimate }
 import ./evidence { Check }
 import ./forecast { Forecast }
@@ -155,6 +155,11 @@ pub fn may_lack_a_watering(forecast: Forecast, trip: Trip, today: Day) -> Bool {
     and latest <= trip.leaves
     and forecast.next_watering is some(due)
     and due < trip.returns
+}
+
+// If the pot has a reminder after any trip, this is the earliest such trip's day of leaving.
+pub fn away_since(forecast: Forecast, home: Diary, today: Day) -> Day? {
+  home.trips().filter(it => may_lack_a_watering(forecast, it, today)).map(it => it.leaves).min()
 }
 
 // How the sitter's note names a pot.

@@ -9,7 +9,7 @@ import ../rules/pot { Entry, Pot }
 import ../store
 import ../words
 
-data Line { id: Int, date: Text, what: Text, tone: Text, is_old_soil: Bool }
+data Line { id: Int, date: Text, what: Text, tone: Text, is_old_soil: Bool, is_after_trip: Bool }
 pub Line is fields.Fields
 
 const columns = [
@@ -28,6 +28,7 @@ fn lines_of(entries: [Entry]) -> List<Line> {
       what: words.happening(entry.event),
       tone: if entry.event is :checked(feel, _) { feel.name } else { "" },
       is_old_soil: at < repotted_at,
+      is_after_trip: entry.is_after_trip,
     })
   }
 
@@ -53,6 +54,7 @@ pub view History(pot: Pot) {
           "what" => {
             <span class="what" data-feel={line.tone}>{line.what}</span>
             if line.is_old_soil { " " <span class="badge">"old soil"</span> }
+            if line.is_after_trip { " " <span class="badge">"not timed: after a trip"</span> }
           }
           else => <button
             class="ghost small icon"

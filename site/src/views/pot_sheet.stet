@@ -3,7 +3,6 @@ import icons { Icon }
 import widgets/dialog
 import ../art/plant { Plant }
 import ../rules/forecast { Forecast }
-import ../rules/trip
 import ../store
 import ../today
 import ../words
@@ -29,7 +28,7 @@ pub view PotSheet(forecast: Forecast, on.close) {
           <Icon name={icons.x}/>
         </button>
       </header>
-      if store.home.trips().any(dates => trip.may_lack_a_watering(forecast, dates, today.day)) {
+      if store.away_since(@pot.id) is not none {
         <p class="alert warning">
           "If it was watered as you left or while you were away, record the last of those waterings before you check it. Use “It was another day”."
         </p>

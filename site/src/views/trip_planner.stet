@@ -67,9 +67,7 @@ view TripForm(saved: Trip?) {
     <div class="row">
       <button id="plan-trip" class="primary">"Plan the trip"</button>
       if saved is not none {
-        <button type="button" class="ghost" on.click={set_trip(none)}>
-          "Forget it"
-        </button>
+        <button type="button" class="ghost" on.click={set_trip(none)}>"Forget it"</button>
       }
     </div>
   </form>
