@@ -103,3 +103,39 @@ test "a backup isn't sound if it uses an id twice, or would give one out again" 
   (good, bad) = each((`"id":4`, `"id":3`), (`"id":3`, `"id":2`), (`"next_id":5`, `"next_id":4`))
   expect not json.decode<Diary>(json.encode(home).replace(good, bad)).has_sound_ids()
 }
+
+test "a check on the day of leaving isn't marked, and a repotting ends the marks" {
+  var home = Diary()
+  id = home.add_pot("Ivy", home.add_room("Hall", :shady), ivy)
+  wet = Event.checked(:wet, false)
+  _ = home.record_all(id, 10, [:watered, wet], 10)
+  _ = home.record_all(id, 11, [wet], 10)
+  _ = home.record_all(id, 30, [wet, :repotted(plain, plain), wet], none)
+  expect home.pots[0].entries.map(it => it.is_after_trip)
+    == [false, false, true, true, false, false]
+}
+
+test "deleting the watering after a marked check marks the next checks for good" {
+  var home = Diary()
+  id = home.add_pot("Ivy", home.add_room("Hall", :shady), ivy)
+  (wet, dry) = (Event.checked(:wet, false), Event.checked(:dry, true))
+  _ = home.record(id, 10, :watered)
+  homecoming = home.record_all(id, 30, [wet, :watered], 10)
+  _ = home.record_all(id, 35, [wet, dry, wet], none)
+  for entry in reverse homecoming { home.erase(id, entry) }
+  expect home.pots[0].entries.map(it => it.is_after_trip) == [false, true, true, false]
+}
+
+test "a diary from before there were marks opens with none, and its entries take no more room" {
+  entries = `[{"id":3,"day":10,"climate":"shady","event":"watered"},`
+    + `{"id":4,"day":30,"climate":"shady","event":{"checked":["wet",false]}}]`
+  saved = `{"rooms":[{"id":1,"name":"Hall","climate":"shady"}],"pots":[{"id":2,"name":"Ivy",`
+    + `"room_id":1,"planting":{"kind":"ivy","container":{"size":"medium","material":"plastic"}},`
+    + `"entries":`
+    + entries
+    + `}],"hemisphere":"north","trip":{"leaves":10,"returns":30},"is_example":false,"next_id":5}`
+  home = json.decode<Diary>(saved)
+  expect home.trips() == [Trip { leaves: 10, returns: 30 }]
+  expect home.pots[0].entries.all(it => not it.is_after_trip)
+    and json.encode(home).contains(entries)
+}

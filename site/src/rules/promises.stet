@@ -54,6 +54,29 @@ pub proof fn moist_soil_never_shortens_a_range(
   lemmas.forecast_is_no_shorter(before, after, other, studies(before), studies(after), from, to)
 }
 
+// A check that's untimed because of a trip changes no pot's range, in either season.
+pub proof fn a_marked_check_changes_no_range(
+  before: Diary,
+  after: Diary,
+  felt: Size,
+  check: Entry,
+  other: Size,
+) {
+  require diary.gains_entry(before, after, felt, check)
+  require check.event is :checked(_, _) and check.is_after_trip
+  require forecasts(before) returns _ and forecasts(after) returns _
+  require other < before.pots.size
+
+  spec from = forecasts(before)[other]
+  spec to = forecasts(after)[other]
+  claim from.estimate == to.estimate
+
+  // Neither range is shorter than the other.
+  a_marked_check_leaves_the_findings(before, after, felt, check)
+  lemmas.forecast_is_no_shorter(before, after, other, studies(before), studies(after), from, to)
+  lemmas.forecast_is_no_shorter(after, before, other, studies(after), studies(before), to, from)
+}
+
 // Checking a pot without watering it leaves every pot's last watering date alone. That goes for the
 // date that's shown, and for the one that its forecast counts from.
 pub proof fn a_check_is_not_a_watering(

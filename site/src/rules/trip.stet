@@ -159,6 +159,16 @@ pub fn may_lack_a_watering(forecast: Forecast, trip: Trip, today: Day) -> Bool {
 
 // If the pot has a reminder after any trip, this is the earliest such trip's day of leaving.
 pub fn away_since(forecast: Forecast, home: Diary, today: Day) -> Day? {
+  claim every it in home.trips() {
+    if may_lack_a_watering(forecast, it, today) { result is some(left) and left <= it.leaves }
+  }
+
+  claim if result is some(left) {
+    any it in home.trips() {
+      it.leaves == left and may_lack_a_watering(forecast, it, today)
+    }
+  }
+
   home.trips().filter(it => may_lack_a_watering(forecast, it, today)).map(it => it.leaves).min()
 }
 

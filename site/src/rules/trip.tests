@@ -1,4 +1,4 @@
-import ./diary { Diary }
+import json
 import ./fixtures { january, july, plain, roomy }
 import ./guide { Planting }
 import ./pot { Event }
@@ -89,5 +89,70 @@ test "watering a pot whenever it's due until the trip never changes its plan" (
     if due <= today { _ = home.record(id, today, :watered) }
     care = care_for(forecast.forecasts(home)[0], trip, today + 1)
     expect (care.water_first, care.visits) == (planned.water_first, planned.visits)
+  }
+}
+
+type Week = Int where 0 <= it <= 7
+
+type Doing =
+  | plan(notice: Week, days_away: Week)
+  | forget
+  | record(Event, days_ago: Week)
+  | erase(entry: u8)
+
+type Doings = List<(Week, Doing)> where it.size <= 40
+
+// A check is marked if one is among those before it, back to the last watering or repotting.
+fn follows_a_mark(entries: [pot.Entry], at: Size, marked: Set<Int>) -> Bool {
+  start = entries[..at].find_last_where(it => it.event is not :checked(_, false)) else -1
+  entries[at].event is :checked(_, _) and entries[start + 1..at].any(it => marked.has(it.id))
+}
+
+test "the reminder and the marks agree with a plain model" (doings: Doings) {
+  var home = Diary(), today = january
+  id = home.add_pot("Basil", home.add_room("Hall", :ordinary), Planting {
+    kind: :basil,
+    container: plain,
+  })
+
+  _ = home.record(id, today, :watered)
+  var trips: List<Trip> = [Trip { leaves: today + 1, returns: today + 7 }], marked = Set<Int>()
+  home.set_trip(trips[0], today)
+  for (days_later, doing) in doings {
+    today += days_later
+    basil = forecast.forecasts(home)[0]
+    entries = basil.pot.entries
+    latest = entries.last()?.day else 0
+    missed = trips.filter(
+      it => it.returns <= today
+        and latest <= it.leaves
+        and (basil.next_watering else today) < it.returns
+    )
+    since = away_since(basil, home, today)
+    expect (since is none) == missed.is_empty()
+
+    if doing is :plan(_, _) | :forget { trips.retain(it => it.returns <= today) }
+    match doing {
+      :plan(notice, days_away) => {
+        trips.push(Trip { leaves: today + notice, returns: today + notice + days_away + 1 })
+        home.set_trip(trips.last(), today)
+      }
+      :forget => home.set_trip(none, today)
+      :record(event, days_ago) => {
+        day = max(latest, today - days_ago)
+        written = home.record_all(id, day, [event], since)[0]
+        if event is :checked(_, _) and missed.any(it => it.leaves < day) {
+          _ = marked.add(written.id)
+        }
+      }
+      :erase(pick) => if entries.size > 0 { home.erase(id, entries[pick % entries.size]) }
+    }
+
+    home = json.decode<Diary>(json.encode(home))
+    kept = home.pots[0].entries
+    for at, entry in kept {
+      if follows_a_mark(kept, at, marked) { _ = marked.add(entry.id) }
+      expect entry.is_after_trip == marked.has(entry.id)
+    }
   }
 }

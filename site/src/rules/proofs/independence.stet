@@ -1,4 +1,5 @@
-// The steps behind the promises that old soil and other families make no difference to a forecast.
+// The steps behind the promises that old soil, marked checks and other families make no
+// difference to a forecast.
 part of promises
 
 // Each study is the same on both shelves, unless it's of another family than the borrower's.
@@ -39,6 +40,28 @@ proof fn old_soil_leaves_the_shelf_alone(home: Diary, trimmed: Diary, at: Size, 
   claim studies(home) == studies(trimmed)
 
   a_study_forgets_old_soil(home.pots[at], trimmed.pots[at], repotting, home.hemisphere)
+}
+
+// Marked checks
+
+proof fn a_marked_check_is_no_clue(from: Pot, to: Pot, check: Entry, hemisphere: Hemisphere) {
+  require check.event is :checked(_, _) and check.is_after_trip
+  require to.entries == from.entries + [check] and to.id == from.id and to.planting == from.planting
+
+  spec was = estimate.study_of(from, hemisphere)
+  spec now = estimate.study_of(to, hemisphere)
+  claim lemmas.study_grows(was, now) and lemmas.study_grows(now, was)
+
+  lemmas.gather_one_more(to.entries)
+}
+
+proof fn a_marked_check_leaves_the_findings(before: Diary, after: Diary, felt: Size, check: Entry) {
+  require diary.gains_entry(before, after, felt, check)
+  require check.event is :checked(_, _) and check.is_after_trip
+  claim lemmas.shelf_grows(studies(before), studies(after))
+  claim lemmas.shelf_grows(studies(after), studies(before))
+
+  a_marked_check_is_no_clue(before.pots[felt], after.pots[felt], check, before.hemisphere)
 }
 
 // Other families

@@ -298,6 +298,7 @@ proof fn a_timed_check_moves_the_range(
   a_forecast_has_its_range(to, after, felt, changed, check)
   a_limit_stands_for_its_clue(clue, check, watered, from)
   prove to.room.climate == climate
+  prove from.study == shelf[felt] and guide_hours(from, check) == shelf[felt].planting.hours_in(season, climate)
   limit = narrowing.limit_from(clue, from.pot.planting, before.hemisphere)
   match limit {
     :at_least(floor) => {
@@ -313,6 +314,7 @@ proof fn a_timed_check_moves_the_range(
         shelf[..0]
       }
 
+      prove first_guess(shelf[felt], season, shelf[..0]) == as_expected
       a_ceiling_lowers_hours(
         shelf[felt],
         changed[felt],
