@@ -1,4 +1,5 @@
 import test_tabs { BrowserTab, css, role, wait }
+import ./rules/diary { Diary, Trip }
 import ./scenes { add, check, new_year, open_pot, open_with, plan, small_home }
 
 with test_tabs
@@ -120,4 +121,26 @@ test "after any trip, the pots that ask for a watering are those that had a sitt
     expect tab.has_text(css(".pot-sheet"), "while you were away") == sat.has(pot.name)
     tab.click("Close")
   }
+}
+
+// The first was watered today, and the second is due on January 6.
+fn two_ferns() -> Diary {
+  var home = Diary()
+  _ = home.add_room("Hall", :ordinary)
+  add(edit home, "Boston fern", :boston_fern, [(0, :watered)])
+  add(edit home, "Boston fern", :boston_fern, [(-3, :watered)])
+  home
+}
+
+fn warnings(tab: BrowserTab) -> List<Text> { tab.texts(css(".shared-name p")) }
+
+fn warning(pots: Int, name: Str) -> Text {
+  "{pots} pots are called {name}. Rename them so that the sitter can tell them apart."
+}
+
+test "the Trip screen warns of a name in the note that fits two pots" {
+  tab = open_with(two_ferns())
+  plan(tab, "2028-01-01", "2028-01-08")
+  expect tab.texts(css(".note li")) == ["Thu, Jan 6: Boston fern (Hall)"]
+  expect warnings(tab) == [warning(2, "Boston fern (Hall)")]
 }
