@@ -1,5 +1,8 @@
+import json
 import test_tabs { BrowserTab, css, role, wait }
+import unicode
 import ./rules/diary { Diary, Trip }
+import ./rules/guide { Kind }
 import ./scenes { add, check, new_year, open_pot, open_with, plan, small_home }
 
 with test_tabs
@@ -143,4 +146,34 @@ test "the Trip screen warns of a name in the note that fits two pots" {
   plan(tab, "2028-01-01", "2028-01-08")
   expect tab.texts(css(".note li")) == ["Thu, Jan 6: Boston fern (Hall)"]
   expect warnings(tab) == [warning(2, "Boston fern (Hall)")]
+}
+
+test "each name in the note has a warning just if it fits several pots" {
+  set_time_limit(4m)
+  tab = open_with(Diary())
+  tab.click("Trip")
+
+  // The basil needs a sitter twice, the fern once and in between, and the cactus never.
+  kinds = [Kind.cactus, :boston_fern, :basil]
+  choices = [("Élan", "Hall"), ("éLAN", "HALL"), ("Élan", "Porch"), ("Elan", "Hall")]
+  for world in 0..choices.size.pow(3) {
+    var home = Diary(), names = List<Text>()
+    for at, kind in kinds {
+      (name, room) = choices[world / choices.size.pow(at) % choices.size]
+      room_id = home.add_room(room, :ordinary)
+      add(edit home, name, kind, [(0, :watered)])
+      home.move_pot(home.pots[at].id, room_id)
+      names.push("{name} ({room})")
+    }
+
+    home.set_trip(Trip { leaves: new_year, returns: new_year + 12 }, new_year)
+    tab.store(:local, "diary", json.encode(home))
+    var expected = List<Text>(), seen = Set<Text>()
+    for name in [names[2], names[1]] {
+      fits = names.count(other => unicode.lower(other) == unicode.lower(name))
+      if seen.add(unicode.lower(name)) and fits > 1 { expected.push(warning(fits, name)) }
+    }
+
+    expect warnings(tab) == expected
+  }
 }
