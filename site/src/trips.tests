@@ -3,7 +3,7 @@ import test_tabs { BrowserTab, css, role, wait }
 import unicode
 import ./rules/diary { Diary, Trip }
 import ./rules/guide { Kind }
-import ./scenes { add, check, new_year, open_pot, open_with, plan, small_home }
+import ./scenes { add, check, dates, new_year, open_pot, open_with, plan, small_home }
 
 with test_tabs
 
@@ -146,6 +146,36 @@ test "the Trip screen warns of a name in the note that fits two pots" {
   plan(tab, "2028-01-01", "2028-01-08")
   expect tab.texts(css(".note li")) == ["Thu, Jan 6: Boston fern (Hall)"]
   expect warnings(tab) == [warning(2, "Boston fern (Hall)")]
+  expect tab.bounding_box(css(".shared-name")).y < tab.bounding_box(css(".note")).y
+  tab.click("Copy the note")
+  expect (tab.copied() else "").lines().size == 5
+
+  for at, watered in ["Sat, Jan 1 today", "Wed, Dec 29 3 days ago"] {
+    tab.click(css(".shared-name .pot-link:nth-child({at + 1})"))
+    expect dates(tab)[0] == watered
+    tab.click("Close")
+  }
+
+  plan(tab, "2028-01-01", "2028-01-04")
+  expect tab.is_visible("No pots need a sitter") and warnings(tab) == []
+}
+
+test "the warning stays until the sitter could tell the names apart" {
+  set_time_limit(120s)
+  var home = two_ferns()
+  home.move_pot(home.pots[0].id, home.add_room("Hall", :ordinary), before: home.pots[1].id)
+  tab = open_with(home)
+  plan(tab, "2028-01-01", "2028-01-08")
+  for name in ["boston FERN", "Boston  fern", "Big fern"] {
+    expect warnings(tab) == [warning(2, "Boston fern (Hall)")]
+    tab.click(css(".shared-name .pot-link:first-child"))
+    tab.click("Edit or move")
+    tab.type("Name", name)
+    tab.click("Save")
+    tab.click("Close")
+  }
+
+  expect warnings(tab) == [] and tab.texts(css(".note li")) == ["Thu, Jan 6: Boston fern (Hall)"]
 }
 
 test "each name in the note has a warning just if it fits several pots" {

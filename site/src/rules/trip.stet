@@ -1,4 +1,5 @@
 // Which pots need a sitter during a trip, and on which days.
+import unicode
 import ./diary { Diary, Trip }
 import ./estimate { Estimate }
 import ./evidence { Check }
@@ -209,4 +210,66 @@ pub fn visits_for(plan: [Care], trip: Trip) -> List<Visit> {
 
 pub spec fn is_in_note(note: [Visit], day: Int, label: Str) -> Bool {
   any visit in note { visit.day == day and visit.pots.has(label) }
+}
+
+// A name as the note first spells it, and every pot that it fits.
+pub data SharedName { key label: Text, pots: List<Pot> }
+
+// A sitter can't tell pots apart by capitals, or by a double space, which the page shows as one.
+fn as_read(label: Str) -> Text { unicode.name_key(label.words().list().join(" ")) }
+
+// The names in the note that fit several pots, including pots that need no sitter.
+pub fn shared_names(note: [Visit], plan: [Care]) -> List<SharedName> {
+  // No name in the note fits two pots without a warning.
+  claim every visit in note {
+    every label in visit.pots { is_clear_or_warned(label, plan, result) }
+  }
+
+  // A warning has just the pots that its name fits, and there are several.
+  claim every warning in result {
+    warning.pots.size > 1 and warning.pots == pots_called(warning.label, plan)
+  }
+
+  // No name has two warnings.
+  claim every at in 0..result.size {
+    every earlier in 0..at { as_read(result[earlier].label) != as_read(result[at].label) }
+  }
+
+  named = plan.map(care => (as_read(care.label()), care.pot))
+  labels = Set.of(note.flat_map(visit => visit.pots))
+  var warnings = List<SharedName>()
+  for label in labels {
+    invariant every done in labels { _rest.has(done) or is_clear_or_warned(done, plan, warnings) }
+    invariant every it in warnings { it.pots.size > 1 and it.pots == pots_called(it.label, plan) }
+
+    name = as_read(label)
+    pots = named.filter(it => it.0 == name).map(it => it.1)
+    proof names_find_their_pots(label, plan, named)
+    if pots.size > 1 and not warnings.any(it => as_read(it.label) == name) {
+      warnings.push(SharedName { label, pots })
+    }
+  }
+
+  warnings
+}
+
+spec fn pots_called(label: Str, plan: [Care]) -> [Pot] {
+  plan.filter(care => as_read(care.label()) == as_read(label)).map(care => care.pot)
+}
+
+spec fn is_clear_or_warned(label: Str, plan: [Care], warnings: [SharedName]) -> Bool {
+  pots_called(label, plan).size < 2 or any it in warnings { as_read(it.label) == as_read(label) }
+}
+
+proof fn names_find_their_pots(label: Str, plan: [Care], named: [(Text, Pot)]) {
+  require named.size == plan.size
+  require every at in 0..plan.size {
+    named[at].0 == as_read(plan[at].label()) and named[at].1 == plan[at].pot
+  }
+
+  claim named.filter(it => it.0 == as_read(label)).map(it => it.1) == pots_called(label, plan)
+
+  if plan.size > 0 {
+    names_find_their_pots(label, plan[..plan.size - 1], named[..plan.size - 1])
+  }
 }

@@ -2,15 +2,18 @@
 import icons { Icon }
 import widgets/toasts
 import ../rules/diary { Trip }
-import ../rules/trip { Care, Visit }
+import ../rules/trip { Care, SharedName, Visit }
 import ../words
+import ./pot_link { PotLink }
 
 const opening = "Please feel the soil of these pots, and water each one unless it's still wet."
 const closing = "The others need nothing. Thank you!"
 
-pub view SitterNote(plan: [Care], dates: Trip) {
+pub view SitterNote(plan: [Care], dates: Trip, on.open: Int) {
   live visits = trip.visits_for(plan, dates)
+  live shared_names = trip.shared_names(@visits, plan)
 
+  for name in @shared_names { <NameWarning name={name} on.open={on.open(value)}/> }
   if not @visits.is_empty() {
     <section class="panel note">
       <h2>"Note for the sitter"</h2>
@@ -24,6 +27,17 @@ pub view SitterNote(plan: [Care], dates: Trip) {
       <button on.click={copy_note(@visits)}><Icon name={icons.clipboard}/>"Copy the note"</button>
     </section>
   }
+}
+
+view NameWarning(name: SharedName, on.open: Int) {
+  <div class="alert warning shared-name" role="alert">
+    <p>
+      "{name.pots.size} pots are called {name.label}. Rename them so that the sitter can tell them apart."
+    </p>
+    <div class="row">
+      for pot in name.pots key pot.id { <PotLink pot={pot} on.click={on.open(pot.id)}/> }
+    </div>
+  </div>
 }
 
 action copy_note(visits: List<Visit>) {

@@ -25,7 +25,9 @@ pub view TripPlanner(on.open: Int) {
   <div class="with-sidebar">
     <div class="stack">
       <TripForm key={@upcoming} saved={@upcoming}/>
-      if @upcoming is some(dates) { <SitterNote plan={@plan} dates={dates}/> }
+      if @upcoming is some(dates) {
+        <SitterNote plan={@plan} dates={dates} on.open={on.open(value)}/>
+      }
     </div>
     if @upcoming is some(dates) and not @plan.is_empty() {
       <TripPlan plan={@plan} dates={dates} on.open={on.open(value)}/>

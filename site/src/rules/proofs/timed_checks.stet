@@ -298,7 +298,8 @@ proof fn a_timed_check_moves_the_range(
   a_forecast_has_its_range(to, after, felt, changed, check)
   a_limit_stands_for_its_clue(clue, check, watered, from)
   prove to.room.climate == climate
-  prove from.study == shelf[felt] and guide_hours(from, check) == shelf[felt].planting.hours_in(season, climate)
+  prove from.study == shelf[felt]
+    and guide_hours(from, check) == shelf[felt].planting.hours_in(season, climate)
   limit = narrowing.limit_from(clue, from.pot.planting, before.hemisphere)
   match limit {
     :at_least(floor) => {
