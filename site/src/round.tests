@@ -1,5 +1,6 @@
 import test_tabs { css, wait }
-import ./scenes { open_with, small_home }
+import ./rules/diary { Diary }
+import ./scenes { add, labels, open_with, small_home }
 
 with test_tabs
 
@@ -22,4 +23,26 @@ test "today's list has the most urgent pot first, and empties as they're checked
 
   wait(48h)
   expect tab.texts(css(".round h2")) == ["Mon, Jan 3"] and tab.texts(css(".due strong")) == ["Fern"]
+}
+
+test "a pot with an entry in the future is last on today's list, until that's deleted" {
+  var home = Diary()
+  _ = home.add_room("Hall", :ordinary)
+  add(edit home, "Basil", :basil, [(-7, :watered), (366, :watered)])
+  add(edit home, "Fern", :boston_fern, [])
+  tab = open_with(home)
+  expect tab.texts(css(".due strong")) == ["Fern", "Basil"]
+  expect tab.texts(css(".due .need")) == ["First check", "Check its dates"]
+  expect labels(tab) == ["Check its dates", "First check"]
+
+  tab.click("Check Basil")
+  expect tab.texts(css(".pot-sheet .alert")) == [
+    "Its latest entry is dated Jan 1, 2029. Delete the entries that are in the future, or correct the clock.",
+  ]
+  tab.click("Delete Jan 1, 2029: Watered")
+  tab.click("Delete it")
+  expect tab.count(css(".pot-sheet .alert")) == 0
+  tab.click("Close")
+  expect tab.texts(css(".due strong")) == ["Basil", "Fern"]
+  expect tab.texts(css(".due .need")) == ["Likely dry", "First check"]
 }
