@@ -88,6 +88,11 @@ pub fn todays_round(all: [Forecast], today: Int) -> List<Forecast> {
     if (it.next_check else today) <= today { result.has(it) }
   }
 
+  // Nor is one with any entry in the future, since its dates can't be trusted.
+  claim every it in all {
+    if it.pot.entries.any(entry => entry.day > today) { result.has(it) }
+  }
+
   // A pot whose dates are both still to come is only there if it was left dry.
   claim every it in result {
     (it.next_check else today) <= today
