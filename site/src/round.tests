@@ -46,3 +46,13 @@ test "a pot with an entry in the future is last on today's list, until that's de
   expect tab.texts(css(".due strong")) == ["Basil", "Fern"]
   expect tab.texts(css(".due .need")) == ["Likely dry", "First check"]
 }
+
+test "an entry that's dated tomorrow is an ordinary one once that day comes" {
+  var home = Diary()
+  _ = home.add_room("Hall", :ordinary)
+  add(edit home, "Basil", :basil, [(1, :watered)])
+  tab = open_with(home)
+  expect labels(tab) == ["Check its dates"] and tab.texts(css(".due strong")) == ["Basil"]
+  wait(24h)
+  expect labels(tab) == ["Water in 5 days"] and tab.is_visible("No pots to check today.")
+}

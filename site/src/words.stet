@@ -14,6 +14,7 @@ pub fn status(forecast: Forecast, today: Int) -> Text {
     :likely_dry => "Likely dry"
     :maybe_dry => "Could be dry"
     :first_check => "First check"
+    :check_dates => "Check its dates"
     :nothing => "Water {relative(forecast.next_watering else today, today)}"
   }
 }

@@ -62,9 +62,10 @@ fn forecast_for(diary: Diary, at: Int, shelf: [Study]) -> Forecast {
 }
 
 // What a pot needs today, from the most urgent to the least.
-pub type Need = found_dry | likely_dry | maybe_dry | first_check | nothing
+pub type Need = found_dry | likely_dry | maybe_dry | first_check | check_dates | nothing
 
 pub fn Forecast.need(self, today: Int) -> Need {
+  if @pot.entries.last() is some(latest) and latest.day > today { return :check_dates }
   (some(check), some(watering)) = (@next_check, @next_watering) else return :first_check
   if @study.evidence.checked?.feel == :dry { return :found_dry }
   if watering <= today { :likely_dry } else if check <= today { :maybe_dry } else { :nothing }
@@ -90,19 +91,29 @@ pub fn todays_round(all: [Forecast], today: Int) -> List<Forecast> {
 
   // Nor is one with any entry in the future, since its dates can't be trusted.
   claim every it in all {
-    if it.pot.entries.any(entry => entry.day > today) { result.has(it) }
+    if has_future_entry(it.pot, today) { result.has(it) }
   }
 
-  // A pot whose dates are both still to come is only there if it was left dry.
+  // Those come after all the others.
+  claim every at in 1..result.size {
+    if has_future_entry(result[at - 1].pot, today) { has_future_entry(result[at].pot, today) }
+  }
+
+  // Any other pot whose dates are both still to come is only there if it was left dry.
   claim every it in result {
     (it.next_check else today) <= today
       or (it.next_watering else today) <= today
       or it.study.evidence.checked?.feel == :dry
+      or has_future_entry(it.pot, today)
   }
 
   all
     .filter(it => it.need(today) != :nothing)
     .sorted_by(it => (Int(it.need(today)), it.next_watering else today))
+}
+
+spec fn has_future_entry(pot: Pot, today: Int) -> Bool {
+  pot.entries.any(entry => entry.day > today)
 }
 
 // A rough idea of how much of its water the soil has left.

@@ -28,6 +28,11 @@ pub view PotSheet(forecast: Forecast, on.close) {
           <Icon name={icons.x}/>
         </button>
       </header>
+      if forecast.need(today.day) == :check_dates and @pot.entries.last() is some(latest) {
+        <p class="alert warning">
+          "Its latest entry is dated {words.date_with_year(latest.day)}. Delete the entries that are in the future, or correct the clock."
+        </p>
+      }
       if store.away_since(@pot.id) is not none {
         <p class="alert warning">
           "If it was watered as you left or while you were away, record the last of those waterings before you check it. Use “It was another day”."
