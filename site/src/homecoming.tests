@@ -159,3 +159,14 @@ test "whatever is felt under the reminder or after it, no pot's ranges change" {
     }
   }
 }
+
+test "a mark and its entry's Delete button fit a phone" {
+  tab = come_home()
+  tab.resize(360, 740)
+  check(tab, "Basil", "Damp, left it")
+  open_pot(tab, "Basil")
+  for target in [css(".untimed"), "Delete Jan 13, 2028: Damp, not watered"] {
+    bounds = tab.bounding_box(target)
+    expect bounds.x + bounds.width <= 360.0
+  }
+}
