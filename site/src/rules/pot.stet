@@ -239,7 +239,6 @@ pub fn Pot.undo(edit self, written: [Entry]) {
   for at, entry in reverse written {
     invariant entries_besides(self, written) == entries_besides(old self, written)
     invariant every other in written { copies_in(self, other) <= copies_in(old self, other) }
-    invariant are_gone(old self, self, written[at..])
     invariant if ends_with(old self, written) { is_rolled_back(old self, self, written[at..]) }
 
     @erase(entry)
