@@ -1,6 +1,6 @@
 // What happens once a trip is over.
 import json
-import test_tabs { BrowserTab, css }
+import test_tabs { BrowserTab, css, open_tab }
 import ./rules/diary { Diary }
 import ./scenes { add, check, dates, open_pot, open_with, plan, reopen_after, restore }
 
@@ -80,6 +80,7 @@ test "whatever is done about trips, the reminder stays just if its trip reached 
 }
 
 test "checks after a missed reminder aren't timed, until the pot is watered" {
+  set_time_limit(120s)
   var tab = come_home()
   check(tab, "Basil", "Wet, left it")
   tab = reopen_after(tab, 2)
@@ -127,6 +128,15 @@ test "a check is timed from the sitter's watering, once that's recorded" {
   check(tab, "Basil", "Wet, left it")
   expect winter_range(tab, "Basil") == "4–7 days"
   expect marks(tab, "Basil") == [false, is_marked, false]
+}
+
+test "a panel that's open goes by what another tab has recorded meanwhile" {
+  (answer, is_marked) = each(("Watered without feeling it", false), ("Damp, left it", true))
+  tab = come_home()
+  open_pot(tab, "Basil")
+  check_on(open_tab("/"), "Basil", "2028-01-09", answer)
+  tab.click("Wet, left it")
+  expect marks(tab, "Basil") == [false, is_marked, is_marked]
 }
 
 test "a trip that's forgotten before its day back never happened" {

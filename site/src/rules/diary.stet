@@ -286,6 +286,11 @@ pub fn Diary.record_all(
       }
   }
 
+  // No check is timed across a trip that the pot has a reminder about.
+  claim if succeeds and away_since is some(left) and left < day {
+    result.all(it => it.is_after_trip == (it.event is :checked(_, _)))
+  }
+
   var written = List<Entry>()
   for event in events {
     written.push(@record(pot_id, day, event, away_since: away_since))

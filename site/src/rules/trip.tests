@@ -98,7 +98,7 @@ type Doing =
   | plan(notice: Week, days_away: Week)
   | forget
   | record(Event, days_ago: Week)
-  | erase(entry: u8)
+  | erase(entry: u8, is_undone: Bool)
 
 type Doings = List<(Week, Doing)> where it.size <= 40
 
@@ -145,7 +145,10 @@ test "the reminder and the marks agree with a plain model" (doings: Doings) {
           _ = marked.add(written.id)
         }
       }
-      :erase(pick) => if entries.size > 0 { home.erase(id, entries[pick % entries.size]) }
+      :erase(pick, is_undone) => if entries.size > 0 {
+        entry = entries[pick % entries.size]
+        if is_undone { home.undo(id, [entry]) } else { home.erase(id, entry) }
+      }
     }
 
     home = json.decode<Diary>(json.encode(home))

@@ -54,7 +54,9 @@ pub view History(pot: Pot) {
           "what" => {
             <span class="what" data-feel={line.tone}>{line.what}</span>
             if line.is_old_soil { " " <span class="badge">"old soil"</span> }
-            if line.is_after_trip { <small class="untimed muted">"not timed: after a trip"</small> }
+            if line.is_after_trip {
+              <small class="untimed muted">"not timed: after a trip"</small>
+            }
           }
           else => <button
             class="ghost small icon"
