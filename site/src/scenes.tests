@@ -4,6 +4,7 @@ import test_tabs { BrowserTab, css, open_blank_tab, open_tab, wait }
 import ./rules/diary { Diary }
 import ./rules/guide { Container, Kind, Planting }
 import ./rules/pot { Event }
+import ./rules/weekdays { Weekday }
 
 // This is Saturday, January 1, 2028.
 pub const new_year = 21_184
@@ -56,6 +57,43 @@ pub fn plan(tab: BrowserTab, leaves: Str, returns: Str) {
   tab.type("Back", returns)
   tab.click("Plan the trip")
 }
+
+// Ticks just these days for the sitter, and plans a trip that leaves on January 1.
+pub fn plan_with(tab: BrowserTab, sitter_days: [Weekday], returns: Str = "2028-01-15") {
+  tab.click("Trip")
+  for day in Weekday.all {
+    if tab.is_checked(day.label) != sitter_days.has(day) { tab.click(day.label) }
+  }
+
+  plan(tab, "2028-01-01", returns)
+}
+
+// The pots under one of the plan's headings.
+pub fn group(tab: BrowserTab, title: Str) -> List<Text> {
+  tab.texts(css("section[aria-label^='{title}'] strong"))
+}
+
+pub fn note(tab: BrowserTab) -> List<Text> { tab.texts(css(".note li")) }
+
+pub fn waits(tab: BrowserTab) -> List<Text> { tab.texts(css(".sat .wait")) }
+
+// The basil takes 5 days, the fern 8, the pothos 14 and the cactus 40.
+pub fn four_pots() -> Diary {
+  var home = Diary()
+  _ = home.add_room("Hall", :ordinary)
+  add(edit home, "Basil", :basil, [(0, :watered)])
+  add(edit home, "Fern", :boston_fern, [(-2, :watered)])
+  add(edit home, "Pothos", :pothos, [(-10, :watered)])
+  add(edit home, "Spike", :cactus, [(-10, :watered)])
+  home
+}
+
+// The note for those, from January 1 to 15, if the sitter comes on Wednesdays and Saturdays.
+pub const twice_a_week: List<Text> = [
+  "Wed, Jan 5: Basil (Hall), Fern (Hall)",
+  "Sat, Jan 8: Basil (Hall)",
+  "Wed, Jan 12: Basil (Hall), Fern (Hall)",
+]
 
 pub fn restore(tab: BrowserTab, name: Str, text: Str) {
   tab.add_file(name, "application/json", text.bytes)

@@ -3,13 +3,9 @@ import test_tabs { BrowserTab, css, role, wait }
 import unicode
 import ./rules/diary { Diary, Trip }
 import ./rules/guide { Kind }
-import ./scenes { add, check, dates, new_year, open_pot, open_with, plan, small_home }
+import ./scenes { add, check, dates, group, new_year, open_pot, open_with, plan, small_home }
 
 with test_tabs
-
-fn group(tab: BrowserTab, title: Str) -> List<Text> {
-  tab.texts(css("section[aria-label^='{title}'] strong"))
-}
 
 test "a week away needs a sitter only for the basil" {
   tab = open_with(small_home())

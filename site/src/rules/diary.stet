@@ -3,6 +3,7 @@ import json { Json }
 import ./guide { Climate, Planting }
 import ./pot { Details, Entry, Event, Pot }
 import ./seasons { Day, Hemisphere }
+import ./weekdays { Weekday }
 
 pub data Room { key id: Int, name: Text, climate: Climate }
 
@@ -10,7 +11,10 @@ pub data Room { key id: Int, name: Text, climate: Climate }
 pub const max_trip_days = 120
 
 // The owner can water on the day that she leaves, and on the day that she returns.
-pub data Trip { leaves: Day, returns: Day } where leaves < returns <= leaves + max_trip_days
+pub data Trip { leaves: Day, returns: Day, sitter_days: List<Weekday> = weekdays.every_day }
+  where leaves < returns <= leaves + max_trip_days
+
+pub fn Trip.has_sitter_on(self, day: Int) -> Bool { @sitter_days.has(weekdays.weekday_of(day)) }
 
 // The lists have no defaults, so that some other JSON file can't pass for an empty diary.
 pub type Diary {

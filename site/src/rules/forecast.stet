@@ -18,6 +18,7 @@ pub type Forecast {
   claim if @study.evidence.latest_day() is some(latest) and @study.evidence.checked?.feel != :dry {
     @next_watering is some(due) and due > latest
   }
+  claim (@next_watering else 0) >= 0
 
 // The forecasts are in the same order as the pots.
 pub fn forecasts(diary: Diary) -> List<Forecast> {

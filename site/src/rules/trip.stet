@@ -8,42 +8,45 @@ import ./pot { Pot }
 import ./schedule
 import ./seasons { Day }
 
-pub data Care { pot: Pot, room_name: Text, water_first: Bool, visits: List<Int> }
+// A pot waits from the day that it's due until a visit, or until its owner is back.
+pub data DryStretch { from: Day, until: Day } where from < until
+
+pub data Care {
+  pot: Pot,
+  room_name: Text,
+  water_first: Bool,
+  visits: List<Day>,
+  dry: List<DryStretch>,
+}
+
+pub fn Care.needs_sitter(self) -> Bool { not @visits.is_empty() or not @dry.is_empty() }
+
+pub fn Care.longest_wait(self) -> Int? {
+  claim (result is none) == @dry.is_empty()
+  claim every it in @dry { result is some(days) and it.until - it.from <= days }
+  claim if result is some(days) {
+    any it in @dry { it.until - it.from == days }
+  }
+
+  @dry.map(it => it.until - it.from).max()
+}
 
 pub fn care_for(forecast: Forecast, trip: Trip, today: Day) -> Care {
   claim never panics
   claim terminates
 
   spec on_leaving = soil_on(trip.leaves, forecast, today)
-  spec runs_dry = if result.water_first {
-    schedule.dry_again(trip.leaves, forecast.estimate)
+  spec start = if result.water_first {
+    watered_on(trip.leaves, forecast.estimate)
   } else {
-    on_leaving.due
+    on_leaving
   }
 
   spec first_chance = max(today, trip.leaves + 1)
+  claim are_rounds(result.visits, result.dry, start, first_chance, trip, forecast.estimate)
 
-  // A pot gets a sitter just if it's expected to be dry on a day of the trip that's still to come.
-  claim result.visits.is_empty() == (max(runs_dry, first_chance) >= trip.returns)
-
-  // The sitter only comes while the owner is away, and never before the pot is expected to be dry.
-  claim every day in result.visits { first_chance <= day < trip.returns and runs_dry <= day }
-
-  // The sitter comes on the first such day that the pot is expected to be dry, and then each time
-  // that it's dry again. The last visit lasts until the owner is back.
-  claim if result.visits.first() is some(first) { first == max(runs_dry, first_chance) }
-  claim every at in 1..result.visits.size {
-    result.visits[at] == schedule.dry_again(result.visits[at - 1], forecast.estimate)
-  }
-
-  claim if result.visits.last() is some(last) {
-    schedule.dry_again(last, forecast.estimate) >= trip.returns
-  }
-
-  // So on no day away has it been left for as long as it's expected to take to dry.
-  claim every day in max(runs_dry, first_chance)..trip.returns {
-    any visit in result.visits { 0 <= day - visit < forecast.estimate.on_day(day).likely }
-  }
+  // A pot needs a sitter just if it's expected to be dry before the day back.
+  claim result.needs_sitter() == (start.due < trip.returns)
 
   // A pot is watered on leaving just if it wouldn't last, there's still time, and it isn't wet.
   spec would_last = on_leaving.due >= trip.returns
@@ -52,14 +55,14 @@ pub fn care_for(forecast: Forecast, trip: Trip, today: Day) -> Care {
 
   // So no sitter is sent where that watering would have done.
   claim if can_water and schedule.dry_again(trip.leaves, forecast.estimate) >= trip.returns {
-    result.visits.is_empty()
+    not result.needs_sitter()
   }
 
-  // A pot that's due by the day of leaving gets a sitter if a watering on that day wouldn't last.
+  // A pot that's due by the day of leaving needs a sitter if a watering on that day wouldn't last.
   claim if today <= trip.leaves
       and (forecast.next_watering else today) <= trip.leaves
       and schedule.dry_again(trip.leaves, forecast.estimate) < trip.returns {
-    not result.visits.is_empty()
+    result.needs_sitter()
   }
 
   claim result.pot == forecast.pot and result.room_name == forecast.room.name
@@ -84,18 +87,101 @@ pub fn care_for(forecast: Forecast, trip: Trip, today: Day) -> Care {
   water_first = soil.due < trip.returns
     and today <= trip.leaves
     and not soil.is_wet(trip.leaves, forecast.estimate)
-  dry = if water_first { schedule.dry_again(trip.leaves, forecast.estimate) } else { soil.due }
-  var visits = List<Int>(), next = max(dry, max(today, trip.leaves + 1))
-  while next < trip.returns {
-    visits.push(next)
-    next = schedule.dry_again(next, forecast.estimate)
+  left = if water_first { watered_on(trip.leaves, forecast.estimate) } else { soil }
+  (visits, dry) = rounds_for(left, max(today, trip.leaves + 1), trip, forecast.estimate)
+  Care { pot: forecast.pot, room_name: forecast.room.name, water_first, visits, dry }
+}
+
+// A pot's visits from a first day on, and the stretches for which it waits.
+fn rounds_for(
+  start: Soil,
+  first: Int,
+  trip: Trip,
+  estimate: Estimate,
+) -> (List<Day>, List<DryStretch>) {
+  require first >= 0
+  claim are_rounds(result.0, result.1, start, first, trip, estimate)
+
+  var visits = List<Day>(), dry = List<DryStretch>(), soil = copy start, from = first
+  while soil.due < trip.returns {
+    visit = next_visit(soil, from, trip, estimate)
+    until = visit else trip.returns
+    if soil.due < until { dry.push(DryStretch { from: soil.due, until }) }
+    if visit is none { break }
+    visits.push(until)
+    (soil, from) = (watered_on(until, estimate), until + 1)
   }
 
-  Care { pot: forecast.pot, room_name: forecast.room.name, water_first, visits }
+  (visits, dry)
+}
+
+fn next_visit(soil: Soil, from: Int, trip: Trip, estimate: Estimate) -> Day? {
+  require from >= 0 and soil.due < trip.returns
+  claim is_next_visit(result else trip.returns, soil, from, trip, estimate)
+  claim if result is some(day) { from <= day < trip.returns }
+
+  for day in reverse from..=soil.due {
+    if trip.has_sitter_on(day) and not soil.is_wet(day, estimate) { return day }
+  }
+
+  for day in max(from, soil.due + 1)..trip.returns {
+    if trip.has_sitter_on(day) { return day }
+  }
+
+  none
+}
+
+// It's the last day that will do up to the due day, or else the first after that, or else the day
+// back.
+spec fn is_next_visit(visit: Int, soil: Soil, from: Int, trip: Trip, estimate: Estimate) -> Bool {
+  (visit == trip.returns or from <= visit < trip.returns and will_do(visit, soil, trip, estimate))
+    and if visit <= soil.due {
+      every later in visit + 1..=soil.due { not will_do(later, soil, trip, estimate) }
+    } else {
+      every earlier in from..visit { not will_do(earlier, soil, trip, estimate) }
+    }
+}
+
+spec fn will_do(day: Int, soil: Soil, trip: Trip, estimate: Estimate) -> Bool {
+  trip.has_sitter_on(day) and not soil.is_wet(day, estimate)
+}
+
+// Each time that the pot would fall due before the day back, it has its next visit or else waits,
+// and it has no other visits. The dry stretches are just its waits past a due day.
+pub spec fn are_rounds(
+  visits: [Day],
+  dry: [DryStretch],
+  start: Soil,
+  first: Int,
+  trip: Trip,
+  estimate: Estimate,
+) -> Bool {
+  (every at in 0..=visits.size {
+    soil = soil_after(visits[..at], start, estimate)
+    from = if at == 0 { first } else { visits[at - 1] + 1 }
+    until = visits.get(at) else trip.returns
+    (at == visits.size or soil.due < trip.returns and until < trip.returns)
+      and (soil.due >= trip.returns or is_next_visit(until, soil, from, trip, estimate))
+      and (soil.due >= until or dry.any(it => it.from == soil.due and it.until == until))
+  })
+    and every it in dry {
+      any at in 0..=visits.size {
+        it.from == soil_after(visits[..at], start, estimate).due
+          and it.until == (visits.get(at) else trip.returns)
+      }
+    }
+}
+
+pub spec fn soil_after(visits: [Day], start: Soil, estimate: Estimate) -> Soil {
+  if visits.last() is some(day) { watered_on(day, estimate) } else { start }
 }
 
 // A pot's latest watering, any check since that, and the day that it's next due for water.
-pub data Soil { watered: Day?, checked: Check?, due: Int }
+pub data Soil { watered: Day?, checked: Check?, due: Int } where due >= 0
+
+pub fn watered_on(day: Day, estimate: Estimate) -> Soil {
+  Soil { watered: day, checked: none, due: schedule.dry_again(day, estimate) }
+}
 
 // Only this many days before a trip are played out, so that a mistyped year can't stall the page.
 const days_foreseen = 366
@@ -116,9 +202,7 @@ pub fn soil_on(day: Day, forecast: Forecast, today: Day) -> Soil {
   (watered, checked) = (forecast.study.evidence.watered, forecast.study.evidence.checked)
   var soil = Soil { watered, checked, due: forecast.next_watering else today }
   while max(soil.due, today) < day {
-    watering = max(max(soil.due, today), day - days_foreseen)
-    due = schedule.dry_again(watering, forecast.estimate)
-    soil = Soil { watered: watering, checked: none, due }
+    soil = watered_on(max(max(soil.due, today), day - days_foreseen), forecast.estimate)
   }
 
   soil

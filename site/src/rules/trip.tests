@@ -2,6 +2,7 @@ import json
 import ./fixtures { january, july, plain, roomy }
 import ./guide { Planting }
 import ./pot { Event }
+import ./weekdays { Weekday }
 
 // The care for a fern that's expected to take 8 days. All days are counted from January 1.
 fn fern_care(events: [(Int, Event)], today: Int, leaves: Int, returns: Int) -> (Bool, List<Int>) {
@@ -90,6 +91,60 @@ test "watering a pot whenever it's due until the trip never changes its plan" (
     care = care_for(forecast.forecasts(home)[0], trip, today + 1)
     expect (care.water_first, care.visits) == (planned.water_first, planned.visits)
   }
+}
+
+// The visits and dry stretches, found by walking through the trip a day at a time. The sitter
+// waters unless the soil is wet, or another of her days would do by the time that it's due.
+fn walk_through(
+  start: Soil,
+  first: Int,
+  trip: Trip,
+  estimate: Estimate,
+) -> (List<Day>, List<(Int, Int)>) {
+  var soil = copy start, visits = List<Day>(), dry = List<(Int, Int)>()
+  for day in first..trip.returns {
+    if soil.due >= trip.returns or not trip.has_sitter_on(day) { continue }
+    var can_wait = soil.is_wet(day, estimate)
+    for later in day + 1..=soil.due {
+      if trip.has_sitter_on(later) and not soil.is_wet(later, estimate) { can_wait = true }
+    }
+
+    if can_wait { continue }
+    if soil.due < day { dry.push((soil.due, day)) }
+    visits.push(day)
+    soil = Soil { watered: day, checked: none, due: schedule.dry_again(day, estimate) }
+  }
+
+  if soil.due < trip.returns { dry.push((soil.due, trip.returns)) }
+  (visits, dry)
+}
+
+test "the visits and dry stretches agree with a walk through the trip" (
+  planting: Planting,
+  history: (Event, Event),
+  start: u16,
+  days: (Week, FewDays, FewDays, FewDays),
+  sitter_days: List<Weekday>,
+) {
+  var home = Diary()
+  id = home.add_pot("Pot", home.add_room("Hall", :ordinary), planting)
+  _ = home.record(id, start, history.0)
+  latest = home.record(id, Int(start) + days.0, history.1).day
+  (today, leaves) = (latest + days.1 / 4, latest + days.2 / 4)
+  trip = Trip { leaves, returns: max(today, leaves) + days.3 + 1, sitter_days }
+  made = forecast.forecasts(home)[0]
+  care = care_for(made, trip, today)
+  expect care.water_first
+    == care_for(made, Trip { leaves, returns: trip.returns }, today).water_first
+
+  soil = if care.water_first {
+    watered_on(leaves, made.estimate)
+  } else {
+    soil_on(leaves, made, today)
+  }
+
+  expect (care.visits, care.dry.map(it => (Int(it.from), Int(it.until))))
+    == walk_through(soil, max(today, leaves + 1), trip, made.estimate)
 }
 
 type Week = Int where 0 <= it <= 7

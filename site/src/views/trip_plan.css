@@ -24,6 +24,16 @@ small { color: var(--muted-foreground); }
   background: #d2a56f55;
 }
 
+.dry-stretch {
+  position: absolute;
+  inset-block: -2px;
+  min-width: 3px;
+  border-radius: 3px;
+  background: repeating-linear-gradient(135deg, var(--dry) 0 3px, var(--thirst-wash) 3px 5px);
+}
+
+.wait { display: block; color: var(--dry); font-weight: 600; }
+
 .drop {
   position: absolute;
   top: -4px;

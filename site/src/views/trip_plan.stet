@@ -5,9 +5,9 @@ import ../words
 import ./pot_link { PotLink }
 
 pub view TripPlan(plan: [Care], dates: Trip, on.open: Int) {
-  live sat = plan.filter(care => not care.visits.is_empty())
-  live topped_up = plan.filter(care => care.visits.is_empty() and care.water_first)
-  live left_alone = plan.filter(care => care.visits.is_empty() and not care.water_first)
+  live sat = plan.filter(care => care.needs_sitter())
+  live topped_up = plan.filter(care => not care.needs_sitter() and care.water_first)
+  live left_alone = plan.filter(care => not care.needs_sitter() and not care.water_first)
 
   <div class="panel plan">
     <section class="stack" aria-label="Need a sitter">
@@ -59,17 +59,32 @@ view Group(title: Str, plan: [Care], on.open: Int) {
 
 view Timeline(care: Care, dates: Trip) {
   first = if care.water_first { "Water it as you leave. " } else { "" }
+  visits = if care.visits.is_empty() {
+    "No visit"
+  } else {
+    "Sitter: {care.visits.map(day => words.short_date(day)).join(" · ")}"
+  }
 
   <div>
     <div class="timeline" aria-hidden="true">
-      if care.water_first { <span class="drop own"></span> }
-      for day in care.visits {
+      for stretch in care.dry key stretch.until {
         <span
-          class="drop"
-          style.left="{(day - dates.leaves) * 100 / (dates.returns - dates.leaves)}%"
+          class="dry-stretch"
+          style.left="{percent_along(stretch.from, dates)}%"
+          style.right="{100 - percent_along(stretch.until, dates)}%"
         ></span>
       }
+      if care.water_first { <span class="drop own"></span> }
+      for day in care.visits { <span class="drop" style.left="{percent_along(day, dates)}%"></span> }
     </div>
-    <small>"{first}Sitter: {care.visits.map(words.short_date).join(" · ")}"</small>
+    <small>"{first}{visits}"</small>
+    if care.longest_wait() is some(days) {
+      <small class="wait">"Dry for up to {days.with_noun("day", "days")}"</small>
+    }
   </div>
+}
+
+// The line begins on the day of leaving, though a pot may have been dry since before that.
+fn percent_along(day: Int, dates: Trip) -> Int {
+  max(0, day - dates.leaves) * 100 / (dates.returns - dates.leaves)
 }

@@ -4,6 +4,7 @@ import ../recording { Problem }
 import ../rules/diary { Trip, max_trip_days }
 import ../rules/seasons { Day }
 import ../rules/trip
+import ../rules/weekdays { Weekday, every_day }
 import ../store
 import ../today
 import ./sitter_note { SitterNote }
@@ -46,7 +47,12 @@ pub view TripPlanner(on.open: Int) {
 view TripForm(saved: Trip?) {
   var leaves: time.Date? = time.Date.from_day_number(saved?.leaves else today.day + 1)
   var returns: time.Date? = time.Date.from_day_number(saved?.returns else today.day + 8)
+  var sitter_days: List<Weekday> = saved?.sitter_days else every_day
   var problem: Text? = none
+
+  fn tick(day: Weekday, is_ticked: Bool) {
+    @sitter_days = every_day.filter(it => if it == day { is_ticked } else { @sitter_days.has(it) })
+  }
 
   fn save() {
     @problem = none
@@ -55,7 +61,7 @@ view TripForm(saved: Trip?) {
       return
     }
 
-    set_trip(dates)
+    set_trip(Trip { ..dates, sitter_days: @sitter_days })
     Window.focus("plan-trip")
   }
 
@@ -65,6 +71,22 @@ view TripForm(saved: Trip?) {
       <label>"Leaving" <input type="date" value={edit @leaves}/></label>
       <label>"Back" <input type="date" value={edit @returns}/></label>
     </div>
+    <fieldset>
+      <legend>"Days that the sitter can come"</legend>
+      <div class="week">
+        for day in every_day {
+          <label>
+            <input
+              type="checkbox"
+              aria-label={day.label}
+              checked={@sitter_days.has(day)}
+              on.change={tick(day, checked)}
+            />
+            {day.short_label}
+          </label>
+        }
+      </div>
+    </fieldset>
     if @problem is some(message) { <p class="alert danger" role="alert">{message}</p> }
     <div class="row">
       <button id="plan-trip" class="primary">"Plan the trip"</button>

@@ -1,0 +1,57 @@
+// Planning around the days on which the sitter can come.
+import test_tabs { css }
+import ./rules/weekdays { Weekday }
+import ./scenes { four_pots, group, note, open_with, plan, plan_with, twice_a_week, waits }
+
+with test_tabs
+
+test "every day starts ticked, so each pot is visited on its due day" {
+  tab = open_with(four_pots())
+  plan(tab, "2028-01-01", "2028-01-15")
+  expect Weekday.all.all(day => tab.is_checked(day.label))
+  expect note(tab)
+    == ["Thu, Jan 6: Basil (Hall)", "Fri, Jan 7: Fern (Hall)", "Tue, Jan 11: Basil (Hall)"]
+  expect waits(tab) == []
+}
+
+test "a sitter who comes twice a week waters early, and the ticks are saved" {
+  tab = open_with(four_pots())
+  plan_with(tab, [:wednesday, :saturday])
+  tab.reload()
+  tab.click("Trip")
+  expect note(tab) == twice_a_week and waits(tab) == []
+  expect Weekday.all.filter(day => tab.is_checked(day.label)) == [:wednesday, :saturday]
+  expect group(tab, "Will last") == ["Pothos"] and group(tab, "Fine") == ["Spike"]
+}
+
+test "a pot that's still wet on the sitter's day waits for the next" {
+  tab = open_with(four_pots())
+  plan_with(tab, [:monday])
+  expect note(tab) == ["Mon, Jan 3: Fern (Hall)", "Mon, Jan 10: Basil (Hall), Fern (Hall)"]
+  expect tab.texts(css(".sat small"))
+    == ["Sitter: Mon, Jan 10", "Dry for up to 4 days", "Sitter: Mon, Jan 3 · Mon, Jan 10"]
+
+  // That's from five days into fourteen until nine.
+  style = tab.attribute(css(".dry-stretch"), "style") else ""
+  expect style.contains("35%") and style.contains("36%")
+}
+
+test "a pot gives its longest wait, and its timeline shows each one" {
+  tab = open_with(four_pots())
+  plan_with(tab, [:saturday])
+  expect note(tab) == ["Sat, Jan 8: Basil (Hall), Fern (Hall)"]
+  expect waits(tab) == ["Dry for up to 2 days", "Dry for up to 1 day"]
+  expect tab.count(css(".dry-stretch")) == 3
+
+  // The basil now waits for two days, and then for one.
+  plan_with(tab, [:saturday], returns: "2028-01-14")
+  expect waits(tab)[0] == "Dry for up to 2 days"
+}
+
+test "with no day ticked there's no note, but the pots still need a sitter" {
+  tab = open_with(four_pots())
+  plan_with(tab, [])
+  expect tab.count(css(".note")) == 0 and tab.is_visible("2 pots need a sitter")
+  expect waits(tab) == ["Dry for up to 9 days", "Dry for up to 8 days"]
+  expect group(tab, "Will last") == ["Pothos"] and group(tab, "Fine") == ["Spike"]
+}
