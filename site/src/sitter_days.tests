@@ -1,7 +1,9 @@
 // Planning around the days on which the sitter can come.
 import test_tabs { css }
 import ./rules/weekdays { Weekday }
-import ./scenes { four_pots, group, note, open_with, plan, plan_with, twice_a_week, waits }
+import ./scenes {
+  four_pots, new_year, group, note, open_with, plan, plan_with, twice_a_week, waits,
+}
 
 with test_tabs
 
@@ -54,4 +56,22 @@ test "with no day ticked there's no note, but the pots still need a sitter" {
   expect tab.count(css(".note")) == 0 and tab.is_visible("2 pots need a sitter")
   expect waits(tab) == ["Dry for up to 9 days", "Dry for up to 8 days"]
   expect group(tab, "Will last") == ["Pothos"] and group(tab, "Fine") == ["Spike"]
+}
+
+test "a pot with an entry in the future has no plan, until that's deleted" {
+  var home = four_pots()
+  _ = home.record(home.pots[0].id, new_year + 366, :watered)
+  tab = open_with(home)
+  plan_with(tab, [:wednesday, :saturday])
+  expect group(tab, "Check its dates") == ["Basil"] and group(tab, "Fine") == ["Spike"]
+  expect note(tab) == ["Wed, Jan 5: Fern (Hall)", "Wed, Jan 12: Fern (Hall)"]
+  expect tab.texts(css(".unplanned"))
+    == ["Basil (Hall) has no plan, because of an entry in the future. Check its dates."]
+  expect tab.bounding_box(css(".unplanned")).y < tab.bounding_box(css(".note")).y
+
+  tab.click(css("section[aria-label='Check its dates'] button"))
+  tab.click("Delete Jan 1, 2029: Watered")
+  tab.click("Delete it")
+  tab.click("Close")
+  expect tab.count(css(".unplanned")) == 0 and note(tab) == twice_a_week
 }

@@ -113,7 +113,7 @@ pub fn todays_round(all: [Forecast], today: Int) -> List<Forecast> {
     .sorted_by(it => (Int(it.need(today)), it.next_watering else today))
 }
 
-spec fn has_future_entry(pot: Pot, today: Int) -> Bool {
+pub spec fn has_future_entry(pot: Pot, today: Int) -> Bool {
   pot.entries.any(entry => entry.day > today)
 }
 

@@ -14,9 +14,11 @@ pub data DryStretch { from: Day, until: Day } where from < until
 pub data Care {
   pot: Pot,
   room_name: Text,
-  water_first: Bool,
-  visits: List<Day>,
-  dry: List<DryStretch>,
+  water_first: Bool = false,
+  visits: List<Day> = [],
+  dry: List<DryStretch> = [],
+  // The pot has no plan, because it had an entry in the future.
+  needs_dates_checked: Bool = false,
 }
 
 pub fn Care.needs_sitter(self) -> Bool { not @visits.is_empty() or not @dry.is_empty() }
@@ -29,6 +31,28 @@ pub fn Care.longest_wait(self) -> Int? {
   }
 
   @dry.map(it => it.until - it.from).max()
+}
+
+// Each pot's care, in the order of the pots.
+pub fn plan_for(all: [Forecast], trip: Trip, today: Day) -> List<Care> {
+  claim never panics
+  claim terminates
+
+  claim result.size == all.size
+  claim every at in 0..all.size {
+    care = result[at]
+    if forecast.has_future_entry(all[at].pot, today) {
+      care.needs_dates_checked and not care.water_first and not care.needs_sitter()
+    } else {
+      not care.needs_dates_checked and care == care_for(all[at], trip, today)
+    }
+  }
+
+  all.map(it => if it.need(today) == :check_dates {
+    Care { pot: it.pot, room_name: it.room.name, needs_dates_checked: true }
+  } else {
+    care_for(it, trip, today)
+  })
 }
 
 pub fn care_for(forecast: Forecast, trip: Trip, today: Day) -> Care {
@@ -258,7 +282,7 @@ pub fn away_since(forecast: Forecast, home: Diary, today: Day) -> Day? {
 }
 
 // How the sitter's note names a pot.
-fn Care.label(self) -> Text { "{@pot.name} ({@room_name})" }
+pub fn Care.label(self) -> Text { "{@pot.name} ({@room_name})" }
 
 pub data Visit { key day: Int, pots: List<Text> }
 

@@ -13,6 +13,11 @@ pub view SitterNote(plan: [Care], dates: Trip, on.open: Int) {
   live visits = trip.visits_for(plan, dates)
   live shared_names = trip.shared_names(@visits, plan)
 
+  for care in plan.filter(it => it.needs_dates_checked) key care.pot.id {
+    <p class="alert warning unplanned" role="alert">
+      "{care.label()} has no plan, because of an entry in the future. Check its dates."
+    </p>
+  }
   for name in @shared_names { <NameWarning name={name} on.open={on.open(value)}/> }
   if not @visits.is_empty() {
     <section class="panel note">

@@ -5,9 +5,11 @@ import ../words
 import ./pot_link { PotLink }
 
 pub view TripPlan(plan: [Care], dates: Trip, on.open: Int) {
-  live sat = plan.filter(care => care.needs_sitter())
-  live topped_up = plan.filter(care => not care.needs_sitter() and care.water_first)
-  live left_alone = plan.filter(care => not care.needs_sitter() and not care.water_first)
+  live unplanned = plan.filter(care => care.needs_dates_checked)
+  live planned = plan.filter(care => not care.needs_dates_checked)
+  live sat = @planned.filter(care => care.needs_sitter())
+  live topped_up = @planned.filter(care => not care.needs_sitter() and care.water_first)
+  live left_alone = @planned.filter(care => not care.needs_sitter() and not care.water_first)
 
   <div class="panel plan">
     <section class="stack" aria-label="Need a sitter">
@@ -35,6 +37,7 @@ pub view TripPlan(plan: [Care], dates: Trip, on.open: Int) {
         </p>
       }
     </section>
+    <Group title="Check its dates" plan={@unplanned} on.open={on.open(value)}/>
     <Group
       title="Will last if you water them as you leave"
       plan={@topped_up}
@@ -75,7 +78,9 @@ view Timeline(care: Care, dates: Trip) {
         ></span>
       }
       if care.water_first { <span class="drop own"></span> }
-      for day in care.visits { <span class="drop" style.left="{percent_along(day, dates)}%"></span> }
+      for day in care.visits {
+        <span class="drop" style.left="{percent_along(day, dates)}%"></span>
+      }
     </div>
     <small>"{first}{visits}"</small>
     if care.longest_wait() is some(days) {

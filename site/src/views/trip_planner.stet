@@ -18,7 +18,7 @@ pub view TripPlanner(on.open: Int) {
   }
 
   live plan = if @upcoming is some(dates) {
-    store.forecasts.map(it => trip.care_for(it, dates, today.day))
+    trip.plan_for(store.forecasts, dates, today.day)
   } else {
     []
   }
