@@ -95,6 +95,23 @@ pub const twice_a_week: List<Text> = [
   "Wed, Jan 12: Basil (Hall), Fern (Hall)",
 ]
 
+// She leaves those on January 1, and next opens the page on this day of that month.
+pub fn away_until(day: Int) -> BrowserTab {
+  tab = open_with(four_pots())
+  plan_with(tab, [:wednesday, :saturday])
+  reopen_after(tab, day - 1)
+}
+
+pub fn back_up_and_restore(tab: BrowserTab) {
+  tab.click("Help and settings")
+  tab.click("Download a backup")
+  tab.click("Start over")
+  tab.click("Empty it")
+  restore(tab, "backup.json", tab.downloads()[0].text())
+  tab.click("Restore it")
+  tab.reload()
+}
+
 pub fn restore(tab: BrowserTab, name: Str, text: Str) {
   tab.add_file(name, "application/json", text.bytes)
   tab.type(css("input[type=file]"), name)

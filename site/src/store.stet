@@ -1,6 +1,7 @@
 // The diary that's saved in the browser, and the forecasts that follow from it.
 import json
 import storage
+import ./rules/away
 import ./rules/diary { Diary }
 import ./rules/example
 import ./rules/forecast
@@ -15,7 +16,7 @@ const storage_key = "diary"
 
 live slot = storage.slot(storage_key, @first_visit)
 
-pub live home = @slot.value
+pub live home = away.settled(@slot.value, today.day)
 pub live forecasts = forecast.forecasts(@home)
 pub live is_unreadable = @slot.is_unreadable
 pub live has_save_failed = @slot.has_failed
@@ -32,7 +33,13 @@ pub fn change<R: Owned, E>(make_change: pure fn(edit Diary) -> R fails E) -> R f
     return make_change(edit unkept)
   }
 
-  @slot.change(make_change)
+  // Once its owner has left, a trip's plan is fixed before anything can change it.
+  today.refresh()
+  now = today.day
+  @slot.change(diary => {
+    away.settle(edit diary, now)
+    make_change(edit diary)
+  })
 }
 
 pub fn replace(next: Diary) { @slot.set(next) }

@@ -45,16 +45,17 @@ test "pots that share a day share a line of the note, each with its own room" {
   expect tab.texts(css(".note li")) == ["Fri, Jan 7: Basil (Hall), Pesto (Kitchen)"]
 }
 
-test "a pot that's found wet on leaving is left to the sitter, and the plan follows the date" {
+test "a pot that's found wet on leaving is left to the sitter, and the plan then stays" {
   tab = open_with(small_home())
   check(tab, "Fern", "Wet, left it")
   plan(tab, "2028-01-01", "2028-01-06")
   expect group(tab, "Need a sitter") == ["Fern"] and group(tab, "Will last") == ["Basil"]
   expect tab.texts(css(".sat small")) == ["Sitter: Tue, Jan 4"]
 
-  // She has gone without recording a watering of the basil.
+  // She has gone without recording a watering of the basil, which is taken to have had it.
   wait(48h)
-  expect tab.texts(css(".note li")) == ["Mon, Jan 3: Basil (Hall)", "Tue, Jan 4: Fern (Hall)"]
+  expect tab.texts(css(".note li")) == ["Tue, Jan 4: Fern (Hall)"]
+  expect group(tab, "Will last") == ["Basil"]
 }
 
 test "a note that's written ahead allows for a watering that's due before leaving" {

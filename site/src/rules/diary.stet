@@ -1,5 +1,6 @@
 // The whole diary, and the only ways in which it can change.
 import json { Json }
+import ./care { Plan }
 import ./guide { Climate, Planting }
 import ./pot { Details, Entry, Event, Pot }
 import ./seasons { Day, Hemisphere }
@@ -11,8 +12,12 @@ pub data Room { key id: Int, name: Text, climate: Climate }
 pub const max_trip_days = 120
 
 // The owner can water on the day that she leaves, and on the day that she returns.
-pub data Trip { leaves: Day, returns: Day, sitter_days: List<Weekday> = weekdays.every_day }
-  where leaves < returns <= leaves + max_trip_days
+pub data Trip {
+  leaves: Day,
+  returns: Day,
+  sitter_days: List<Weekday> = weekdays.every_day,
+  plan: Plan = :unsaved,
+} where leaves < returns <= leaves + max_trip_days
 
 pub fn Trip.has_sitter_on(self, day: Int) -> Bool { @sitter_days.has(weekdays.weekday_of(day)) }
 
@@ -33,6 +38,10 @@ pub type Diary {
   claim every pub method except [erase, undo, remove_pot] { keeps_entries(old @pots, @pots) }
   // A past trip is never lost, since a pot may still be asking for a watering from it.
   claim every pub method { (old @past_trips).is_prefix_of(@past_trips) }
+  // No entry or edit changes a trip, or the plan that's saved with it.
+  claim every pub method except [set_trip, set_plan] {
+    @trip == old @trip and @past_trips == old @past_trips
+  }
   // No two pots come to share an id, so a tap can't land on the wrong one.
   claim every pub method {
     if have_own_ids(old @pots, old @next_id) { have_own_ids(@pots, @next_id) }
@@ -65,6 +74,11 @@ spec fn Diary.has_same_settings(self, before: Diary) -> Bool {
     and @trip == before.trip
     and @past_trips == before.past_trips
     and @is_example == before.is_example
+}
+
+// Nothing in the diary differs, except perhaps the trip that was planned last.
+pub spec fn Diary.differs_only_in_trip(self, before: Diary) -> Bool {
+  identical(self, Diary { ..before, trip: @trip })
 }
 
 // The pot or the room has been removed, as may happen in another tab.
@@ -111,6 +125,26 @@ pub fn Diary.set_trip(edit self, next: Trip?, today: Day) {
 
   if @trip is some(last) and last.returns <= today { @past_trips.push(last) }
   @trip = next
+}
+
+pub fn Diary.set_plan(edit self, take plan: Plan) {
+  claim @differs_only_in_trip(old self)
+  claim @trip == (old @trip).map(it => Trip { ..it, plan })
+
+  if edit @trip is some(current) { current.plan = plan }
+}
+
+// The diary without its entries dated after an earlier day. A pot with one in the future is left
+// as it is, since its dates don't say when they were written.
+pub fn Diary.rewound(self, today: Day, earlier: Day) -> Diary {
+  var past = copy self
+  for edit pot in past.pots {
+    if pot.entries.last() is some(latest) and latest.day <= today {
+      pot.undo(pot.entries.filter(it => it.day > earlier))
+    }
+  }
+
+  past
 }
 
 pub fn Diary.add_room(edit self, name: Str, climate: Climate) -> Int {
@@ -331,5 +365,11 @@ pub fn Diary.has_sound_ids(self) -> Bool {
 
   entry_ids = @pots.flat_map(pot => pot.entries.map(entry => entry.id))
   ids = @rooms.map(room => room.id) + @pots.map(pot => pot.id) + entry_ids
-  Set.of(ids).size == ids.size and ids.all(id => id < @next_id) and @next_id <= Int.max_value() / 2
+  are_sound(ids, @next_id)
+    and @trips().all(it => are_sound(it.plan.cares().map(care => care.pot_id), @next_id))
+    and @next_id <= Int.max_value() / 2
+}
+
+fn are_sound(ids: [Int], next_id: Int) -> Bool {
+  Set.of(ids).size == ids.size and ids.all(id => id < next_id)
 }

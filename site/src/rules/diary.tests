@@ -1,4 +1,5 @@
 import json
+import ./away
 import ./fixtures { plain }
 
 const ivy = Planting { kind: :ivy, container: plain }
@@ -44,6 +45,7 @@ type Step =
   | record(pot: u8, days_later: u8, List<Event>, away_since: Day?, is_undone: Bool)
   | erase(pot: u8, entry: u8)
   | set_trip(Trip?, today: Day)
+  | settle(today: Day)
 
 type Steps = List<Step> where it.size <= 40
 
@@ -76,7 +78,9 @@ fn apply(edit home: Diary, step: Step) {
       )
       if is_undone { home.undo(chosen.id, written) }
     }
-    :set_trip(trip, today) => home.set_trip(trip, today)
+    :set_trip(none, today) => home.set_trip(none, today)
+    :set_trip(some(trip), today) => away.plan_trip(edit home, trip, today)
+    :settle(today) => away.settle(edit home, today)
     :erase(pick, entry) => {
       chosen = pot_at(home, pick)
       if chosen.entries.size > 0 {
@@ -102,6 +106,14 @@ test "a backup isn't sound if it uses an id twice, or would give one out again" 
   _ = home.record_all(id, 10, [:watered, :watered], none)
   (good, bad) = each((`"id":4`, `"id":3`), (`"id":3`, `"id":2`), (`"next_id":5`, `"next_id":4`))
   expect not json.decode<Diary>(json.encode(home).replace(good, bad)).has_sound_ids()
+}
+
+test "nor is one whose plan has a pot twice, or one that's yet to be added" {
+  var home = Diary()
+  id = home.add_pot("Ivy", home.add_room("Hall", :shady), ivy)
+  cares = [id, id + each(0, 1)].map(pot_id => care.Care { pot_id })
+  home.set_trip(Trip { leaves: 10, returns: 20, plan: :fixed(cares) }, 11)
+  expect not home.has_sound_ids()
 }
 
 test "a check on the day of leaving isn't marked, and a repotting ends the marks" {

@@ -1,5 +1,6 @@
 // Which pots need a sitter during a trip, and on which days.
 import unicode
+import ./care { Care, DryStretch }
 import ./diary { Diary, Trip }
 import ./estimate { Estimate }
 import ./evidence { Check }
@@ -8,31 +9,6 @@ import ./pot { Pot }
 import ./schedule
 import ./seasons { Day }
 
-// A pot waits from the day that it's due until a visit, or until its owner is back.
-pub data DryStretch { from: Day, until: Day } where from < until
-
-pub data Care {
-  pot: Pot,
-  room_name: Text,
-  water_first: Bool = false,
-  visits: List<Day> = [],
-  dry: List<DryStretch> = [],
-  // The pot has no plan, because it had an entry in the future.
-  needs_dates_checked: Bool = false,
-}
-
-pub fn Care.needs_sitter(self) -> Bool { not @visits.is_empty() or not @dry.is_empty() }
-
-pub fn Care.longest_wait(self) -> Int? {
-  claim (result is none) == @dry.is_empty()
-  claim every it in @dry { result is some(days) and it.until - it.from <= days }
-  claim if result is some(days) {
-    any it in @dry { it.until - it.from == days }
-  }
-
-  @dry.map(it => it.until - it.from).max()
-}
-
 // Each pot's care, in the order of the pots.
 pub fn plan_for(all: [Forecast], trip: Trip, today: Day) -> List<Care> {
   claim never panics
@@ -40,16 +16,15 @@ pub fn plan_for(all: [Forecast], trip: Trip, today: Day) -> List<Care> {
 
   claim result.size == all.size
   claim every at in 0..all.size {
-    care = result[at]
     if forecast.has_future_entry(all[at].pot, today) {
-      care.needs_dates_checked and not care.water_first and not care.needs_sitter()
+      result[at] == Care { pot_id: all[at].pot.id, needs_dates_checked: true }
     } else {
-      not care.needs_dates_checked and care == care_for(all[at], trip, today)
+      result[at] == care_for(all[at], trip, today)
     }
   }
 
   all.map(it => if it.need(today) == :check_dates {
-    Care { pot: it.pot, room_name: it.room.name, needs_dates_checked: true }
+    Care { pot_id: it.pot.id, needs_dates_checked: true }
   } else {
     care_for(it, trip, today)
   })
@@ -89,7 +64,7 @@ pub fn care_for(forecast: Forecast, trip: Trip, today: Day) -> Care {
     result.needs_sitter()
   }
 
-  claim result.pot == forecast.pot and result.room_name == forecast.room.name
+  claim result.pot_id == forecast.pot.id and not result.needs_dates_checked
 
   // A pot that will last the trip isn't watered early for it.
   claim if forecast.next_watering is some(day) and day >= trip.returns { not result.water_first }
@@ -113,7 +88,7 @@ pub fn care_for(forecast: Forecast, trip: Trip, today: Day) -> Care {
     and not soil.is_wet(trip.leaves, forecast.estimate)
   left = if water_first { watered_on(trip.leaves, forecast.estimate) } else { soil }
   (visits, dry) = rounds_for(left, max(today, trip.leaves + 1), trip, forecast.estimate)
-  Care { pot: forecast.pot, room_name: forecast.room.name, water_first, visits, dry }
+  Care { pot_id: forecast.pot.id, water_first, visits, dry }
 }
 
 // A pot's visits from a first day on, and the stretches for which it waits.
@@ -282,26 +257,46 @@ pub fn away_since(forecast: Forecast, home: Diary, today: Day) -> Day? {
 }
 
 // How the sitter's note names a pot.
-pub fn Care.label(self) -> Text { "{@pot.name} ({@room_name})" }
+fn label_of(forecast: Forecast) -> Text { "{forecast.pot.name} ({forecast.room.name})" }
+
+// A pot's care, with the pot and its name as they are now.
+pub data NamedCare { pot: Pot, label: Text, care: Care }
+
+// The plan keeps its own order, and pots that have been removed drop out.
+pub fn with_names(plan: [Care], all: [Forecast]) -> List<NamedCare> {
+  claim result.map(it => it.care) == plan.filter(care => all.any(it => it.pot.id == care.pot_id))
+  claim every named in result {
+    named.pot.id == named.care.pot_id
+      and any it in all { it.pot == named.pot and named.label == label_of(it) }
+  }
+
+  var named = List<NamedCare>()
+  for care in plan {
+    found = all.first_where(it => it.pot.id == care.pot_id) else continue
+    named.push(NamedCare { pot: found.pot, label: label_of(found), care })
+  }
+
+  named
+}
 
 pub data Visit { key day: Int, pots: List<Text> }
 
 // The days on which the sitter has to come, each with its pots and where they stand.
-pub fn visits_for(plan: [Care], trip: Trip) -> List<Visit> {
+pub fn visits_for(plan: [NamedCare], trip: Trip) -> List<Visit> {
   claim never panics
   claim terminates
 
   // Every visit that the plan has during the trip is in the note.
-  claim every care in plan {
-    every day in care.visits {
-      if trip.leaves <= day < trip.returns { is_in_note(result, day, care.label()) }
+  claim every it in plan {
+    every day in it.care.visits {
+      if trip.leaves <= day < trip.returns { is_in_note(result, day, it.label) }
     }
   }
 
   // A day names just the pots that the plan has for it, once each, and no day is without one.
   claim every visit in result {
     not visit.pots.is_empty()
-      and visit.pots == plan.filter(care => care.visits.has(visit.day)).map(care => care.label())
+      and visit.pots == plan.filter(it => it.care.visits.has(visit.day)).map(it => it.label)
   }
 
   // The days are in order, and none comes twice.
@@ -309,7 +304,7 @@ pub fn visits_for(plan: [Care], trip: Trip) -> List<Visit> {
 
   var visits = List<Visit>()
   for day in trip.leaves..trip.returns {
-    pots = plan.filter_map(care => if care.visits.has(day) { some(care.label()) } else { none })
+    pots = plan.filter_map(it => if it.care.visits.has(day) { some(it.label) } else { none })
     if not pots.is_empty() { visits.push(Visit { day, pots }) }
   }
 
@@ -326,16 +321,16 @@ pub data SharedName { key label: Text, pots: List<Pot> }
 // A sitter can't tell pots apart by capitals, or by a double space, which the page shows as one.
 fn as_read(label: Str) -> Text { unicode.name_key(label.words().list().join(" ")) }
 
-// The names in the note that fit several pots, including pots that need no sitter.
-pub fn shared_names(note: [Visit], plan: [Care]) -> List<SharedName> {
+// The names in the note that fit several pots, including pots that need no sitter or have no plan.
+pub fn shared_names(note: [Visit], all: [Forecast]) -> List<SharedName> {
   // No name in the note fits two pots without a warning.
   claim every visit in note {
-    every label in visit.pots { is_clear_or_warned(label, plan, result) }
+    every label in visit.pots { is_clear_or_warned(label, all, result) }
   }
 
   // A warning has just the pots that its name fits, and there are several.
   claim every warning in result {
-    warning.pots.size > 1 and warning.pots == pots_called(warning.label, plan)
+    warning.pots.size > 1 and warning.pots == pots_called(warning.label, all)
   }
 
   // No name has two warnings.
@@ -343,16 +338,16 @@ pub fn shared_names(note: [Visit], plan: [Care]) -> List<SharedName> {
     every earlier in 0..at { as_read(result[earlier].label) != as_read(result[at].label) }
   }
 
-  named = plan.map(care => (as_read(care.label()), care.pot))
+  named = all.map(it => (as_read(label_of(it)), it.pot))
   labels = Set.of(note.flat_map(visit => visit.pots))
   var warnings = List<SharedName>()
   for label in labels {
-    invariant every done in labels { _rest.has(done) or is_clear_or_warned(done, plan, warnings) }
-    invariant every it in warnings { it.pots.size > 1 and it.pots == pots_called(it.label, plan) }
+    invariant every done in labels { _rest.has(done) or is_clear_or_warned(done, all, warnings) }
+    invariant every it in warnings { it.pots.size > 1 and it.pots == pots_called(it.label, all) }
 
     name = as_read(label)
     pots = named.filter(it => it.0 == name).map(it => it.1)
-    proof names_find_their_pots(label, plan, named)
+    proof names_find_their_pots(label, all, named)
     if pots.size > 1 and not warnings.any(it => as_read(it.label) == name) {
       warnings.push(SharedName { label, pots })
     }
@@ -361,23 +356,23 @@ pub fn shared_names(note: [Visit], plan: [Care]) -> List<SharedName> {
   warnings
 }
 
-spec fn pots_called(label: Str, plan: [Care]) -> [Pot] {
-  plan.filter(care => as_read(care.label()) == as_read(label)).map(care => care.pot)
+spec fn pots_called(label: Str, all: [Forecast]) -> [Pot] {
+  all.filter(it => as_read(label_of(it)) == as_read(label)).map(it => it.pot)
 }
 
-spec fn is_clear_or_warned(label: Str, plan: [Care], warnings: [SharedName]) -> Bool {
-  pots_called(label, plan).size < 2 or any it in warnings { as_read(it.label) == as_read(label) }
+spec fn is_clear_or_warned(label: Str, all: [Forecast], warnings: [SharedName]) -> Bool {
+  pots_called(label, all).size < 2 or any it in warnings { as_read(it.label) == as_read(label) }
 }
 
-proof fn names_find_their_pots(label: Str, plan: [Care], named: [(Text, Pot)]) {
-  require named.size == plan.size
-  require every at in 0..plan.size {
-    named[at].0 == as_read(plan[at].label()) and named[at].1 == plan[at].pot
+proof fn names_find_their_pots(label: Str, all: [Forecast], named: [(Text, Pot)]) {
+  require named.size == all.size
+  require every at in 0..all.size {
+    named[at].0 == as_read(label_of(all[at])) and named[at].1 == all[at].pot
   }
 
-  claim named.filter(it => it.0 == as_read(label)).map(it => it.1) == pots_called(label, plan)
+  claim named.filter(it => it.0 == as_read(label)).map(it => it.1) == pots_called(label, all)
 
-  if plan.size > 0 {
-    names_find_their_pots(label, plan[..plan.size - 1], named[..plan.size - 1])
+  if all.size > 0 {
+    names_find_their_pots(label, all[..all.size - 1], named[..all.size - 1])
   }
 }

@@ -2,20 +2,22 @@
 import icons { Icon }
 import widgets/toasts
 import ../rules/diary { Trip }
-import ../rules/trip { Care, SharedName, Visit }
+import ../rules/trip { NamedCare, SharedName, Visit }
+import ../store
 import ../words
 import ./pot_link { PotLink }
 
 const opening = "Please feel the soil of these pots, and water each one unless it's still wet."
 const closing = "The others need nothing. Thank you!"
 
-pub view SitterNote(plan: [Care], dates: Trip, on.open: Int) {
+pub view SitterNote(plan: [NamedCare], dates: Trip, on.open: Int) {
   live visits = trip.visits_for(plan, dates)
-  live shared_names = trip.shared_names(@visits, plan)
+  live shared_names = trip.shared_names(@visits, store.forecasts)
 
-  for care in plan.filter(it => it.needs_dates_checked) key care.pot.id {
+  for named in plan.filter(it => it.care.needs_dates_checked) key named.pot.id {
     <p class="alert warning unplanned" role="alert">
-      "{care.label()} has no plan, because of an entry in the future. Check its dates."
+      "{named.label} has no plan, because of an entry in the future. Check its dates"
+      if dates.plan is :fixed(_) { ", and plan the trip again." } else { "." }
     </p>
   }
   for name in @shared_names { <NameWarning name={name} on.open={on.open(value)}/> }

@@ -1,15 +1,16 @@
 // Each pot's needs during a trip, along a line from leaving to coming back.
+import ../rules/care { Care }
 import ../rules/diary { Trip }
-import ../rules/trip { Care }
+import ../rules/trip { NamedCare }
 import ../words
 import ./pot_link { PotLink }
 
-pub view TripPlan(plan: [Care], dates: Trip, on.open: Int) {
-  live unplanned = plan.filter(care => care.needs_dates_checked)
-  live planned = plan.filter(care => not care.needs_dates_checked)
-  live sat = @planned.filter(care => care.needs_sitter())
-  live topped_up = @planned.filter(care => not care.needs_sitter() and care.water_first)
-  live left_alone = @planned.filter(care => not care.needs_sitter() and not care.water_first)
+pub view TripPlan(plan: [NamedCare], dates: Trip, on.open: Int) {
+  live unplanned = plan.filter(it => it.care.needs_dates_checked)
+  live planned = plan.filter(it => not it.care.needs_dates_checked)
+  live sat = @planned.filter(it => it.care.needs_sitter())
+  live topped_up = @planned.filter(it => not it.care.needs_sitter() and it.care.water_first)
+  live left_alone = @planned.filter(it => not it.care.needs_sitter() and not it.care.water_first)
 
   <div class="panel plan">
     <section class="stack" aria-label="Need a sitter">
@@ -22,13 +23,18 @@ pub view TripPlan(plan: [Care], dates: Trip, on.open: Int) {
           }
         </h2>
         <p>
-          "From {words.short_date(dates.leaves)} to {words.short_date(dates.returns)}. Until you leave, water each pot when it's due. The plan changes as you check the soil, so look again before you go."
+          "From {words.short_date(dates.leaves)} to {words.short_date(dates.returns)}. "
+          if dates.plan is :fixed(_) {
+            "You've left, so this plan stays as it is. Plan the trip again to take in new entries or plants."
+          } else {
+            "Until you leave, water each pot when it's due. The plan changes as you check the soil, so look again before you go."
+          }
         </p>
       </hgroup>
-      for care in @sat key care.pot.id {
+      for named in @sat key named.pot.id {
         <div class="sat">
-          <PotLink pot={care.pot} on.click={on.open(care.pot.id)}/>
-          <Timeline care={care} dates={dates}/>
+          <PotLink pot={named.pot} on.click={on.open(named.pot.id)}/>
+          <Timeline care={named.care} dates={dates}/>
         </div>
       }
       if not @sat.is_empty() {
@@ -47,13 +53,13 @@ pub view TripPlan(plan: [Care], dates: Trip, on.open: Int) {
   </div>
 }
 
-view Group(title: Str, plan: [Care], on.open: Int) {
+view Group(title: Str, plan: [NamedCare], on.open: Int) {
   if not plan.is_empty() {
     <section class="stack" aria-label={title}>
       <h3>{title}</h3>
       <div class="group">
-        for care in plan key care.pot.id {
-          <PotLink pot={care.pot} on.click={on.open(care.pot.id)}/>
+        for named in plan key named.pot.id {
+          <PotLink pot={named.pot} on.click={on.open(named.pot.id)}/>
         }
       </div>
     </section>
@@ -70,7 +76,7 @@ view Timeline(care: Care, dates: Trip) {
 
   <div>
     <div class="timeline" aria-hidden="true">
-      for stretch in care.dry key stretch.until {
+      for at, stretch in care.dry key at {
         <span
           class="dry-stretch"
           style.left="{percent_along(stretch.from, dates)}%"
@@ -78,7 +84,7 @@ view Timeline(care: Care, dates: Trip) {
         ></span>
       }
       if care.water_first { <span class="drop own"></span> }
-      for day in care.visits {
+      for at, day in care.visits key at {
         <span class="drop" style.left="{percent_along(day, dates)}%"></span>
       }
     </div>

@@ -1,6 +1,7 @@
 // The dates of a trip, and the plan for it.
 import time
 import ../recording { Problem }
+import ../rules/away
 import ../rules/diary { Trip, max_trip_days }
 import ../rules/seasons { Day }
 import ../rules/trip
@@ -18,14 +19,17 @@ pub view TripPlanner(on.open: Int) {
   }
 
   live plan = if @upcoming is some(dates) {
-    trip.plan_for(store.forecasts, dates, today.day)
+    trip.with_names(away.plan_on(today.day, dates, store.forecasts), store.forecasts)
   } else {
     []
   }
 
   <div class="with-sidebar">
     <div class="stack">
-      <TripForm key={@upcoming} saved={@upcoming}/>
+      <TripForm
+        key={@upcoming.map(it => (it.leaves, it.returns, it.sitter_days))}
+        saved={@upcoming}
+      />
       if @upcoming is some(dates) {
         <SitterNote plan={@plan} dates={dates} on.open={on.open(value)}/>
       }
@@ -36,6 +40,8 @@ pub view TripPlanner(on.open: Int) {
       <p class="panel muted">
         if store.forecasts.is_empty() {
           "There are no plants to look after yet."
+        } else if @upcoming is not none {
+          "Your plants were all added after you left. Plan the trip again to include them."
         } else {
           "Give your dates, to see which pots will last and which need a sitter."
         }
@@ -100,7 +106,10 @@ view TripForm(saved: Trip?) {
 fn set_trip(dates: Trip?) {
   today.refresh()
   now = today.day
-  store.change(home => home.set_trip(dates, now))
+  store.change(home => match dates {
+    some(chosen) => away.plan_trip(edit home, chosen, now)
+    none => home.set_trip(none, now)
+  })
 }
 
 fn trip_between(first: time.Date?, last: time.Date?, now: Day) -> Trip {

@@ -1,0 +1,55 @@
+// How a trip's plan comes to stay as it is, once its owner has left.
+import ./care { Care, Plan }
+import ./diary { Diary, Trip }
+import ./forecast { Forecast, forecasts }
+import ./seasons { Day }
+import ./trip { plan_for }
+
+// The page needn't be open as the day of leaving ends. Instead this comes before each look at the
+// diary and each change to it, so the first change after that day finds the diary as it was left.
+pub fn settle(edit home: Diary, today: Day) {
+  claim home.differs_only_in_trip(old home)
+  claim (home.trip is none) == (old home.trip is none)
+  claim if old home.trip is some(was) and home.trip is some(now) {
+    now == Trip { ..was, plan: now.plan }
+      and (now.plan is :fixed(_)) == (today > was.leaves)
+      and (if today > was.leaves and was.plan is :fixed(_) { now == was })
+      and if today > was.leaves and was.plan is :open {
+        now.plan.cares() == plan_for(forecasts(old home), was, was.leaves)
+      }
+  }
+
+  dates = home.trip else return
+  if today <= dates.leaves { return home.set_plan(:open) }
+  as_left = match dates.plan {
+    :fixed(_) => return
+    :open => forecasts(home)
+    :unsaved => forecasts(home.rewound(today, dates.leaves))
+  }
+
+  home.set_plan(:fixed(plan_for(as_left, dates, dates.leaves)))
+}
+
+pub fn settled(take home: Diary, today: Day) -> Diary {
+  var next = home
+  settle(edit next, today)
+  next
+}
+
+// A trip that has already begun is planned from today, and fixed at once.
+pub fn plan_trip(edit home: Diary, dates: Trip, today: Day) {
+  plan: Plan = if today <= dates.leaves {
+    :open
+  } else {
+    :fixed(plan_for(forecasts(home), dates, today))
+  }
+
+  home.set_trip(Trip { ..dates, plan }, today)
+}
+
+// The plan that a settled diary's trip has today.
+pub fn plan_on(today: Day, dates: Trip, all: [Forecast]) -> List<Care> {
+  claim if dates.plan is :fixed(cares) { result == cares }
+
+  if dates.plan is :fixed(cares) { cares } else { plan_for(all, dates, today) }
+}
