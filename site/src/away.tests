@@ -106,6 +106,19 @@ test "a trip that's first planned after leaving is planned from today, and then 
   expect note_now(tab) == lines
 }
 
+test "planning again keeps the waterings before today, and counts from them" {
+  tab = away_until(9)
+  plan_with(tab, [:friday], returns: "2028-01-18")
+  expect note(tab) == twice_a_week[..2] + ["Fri, Jan 14: Basil (Hall), Fern (Hall), Pothos (Hall)"]
+  expect tab.texts(css(".sat small")) == [
+    "Sitter: Wed, Jan 5 · Sat, Jan 8 · Fri, Jan 14",
+    "Dry for up to 1 day",
+    "Sitter: Wed, Jan 5 · Fri, Jan 14",
+    "Dry for up to 1 day",
+    "Water it as you leave. Sitter: Fri, Jan 14",
+  ]
+}
+
 test "a pot whose entry was in the future on leaving has no plan once that date has passed" {
   var home = four_pots()
   _ = home.record(home.pots[0].id, new_year + 2, :watered)
@@ -115,6 +128,8 @@ test "a pot whose entry was in the future on leaving has no plan once that date 
   tab.click("Trip")
   expect group(tab, "Check its dates") == ["Basil"]
   expect tab.has_text(css(".unplanned"), "Check its dates, and plan the trip again.")
+  tab.click("Plan the trip")
+  expect tab.count(css(".unplanned")) == 0 and group(tab, "Need a sitter") == ["Basil", "Fern"]
 }
 
 test "a trip in an old diary has every day ticked, and is planned as the diary was left" {

@@ -3,7 +3,7 @@ import ./care { Care, Plan }
 import ./diary { Diary, Trip }
 import ./forecast { Forecast, forecasts }
 import ./seasons { Day }
-import ./trip { plan_for }
+import ./trip { plan_again, plan_for }
 
 // The page needn't be open as the day of leaving ends. Instead this comes before each look at the
 // diary and each change to it, so the first change after that day finds the diary as it was left.
@@ -36,12 +36,14 @@ pub fn settled(take home: Diary, today: Day) -> Diary {
   next
 }
 
-// A trip that has already begun is planned from today, and fixed at once.
+// A trip that has already begun is planned from today, and fixed at once. It carries on from any
+// earlier plan in this settled diary that has the same day of leaving.
 pub fn plan_trip(edit home: Diary, dates: Trip, today: Day) {
+  earlier = home.trips().last_where(it => it.leaves == dates.leaves)?.plan else :open
   plan: Plan = if today <= dates.leaves {
     :open
   } else {
-    :fixed(plan_for(forecasts(home), dates, today))
+    :fixed(plan_again(earlier.cares(), forecasts(home), dates, today))
   }
 
   home.set_trip(Trip { ..dates, plan }, today)

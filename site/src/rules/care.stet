@@ -29,6 +29,19 @@ pub fn Care.longest_wait(self) -> Int? {
   @dry.map(it => it.until - it.from).max()
 }
 
+// The waterings before a day of the trip, and the dry stretches that they ended.
+pub fn Care.before(self, day: Day) -> Care {
+  claim result.pot_id == @pot_id and result.water_first == @water_first
+  claim result.visits == @visits.filter(it => it < day)
+
+  visits = @visits.filter(it => it < day)
+  Care { ..self, visits, dry: @dry.filter(it => visits.has(it.until)) }
+}
+
+pub fn Care.last_watering(self, leaves: Day) -> Day? {
+  if @water_first and @visits.is_empty() { leaves } else { @visits.last() }
+}
+
 pub type Plan =
   // The trip is from before plans were saved, so the diary may have changed since its owner left.
   | unsaved

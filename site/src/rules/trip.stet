@@ -3,7 +3,7 @@ import unicode
 import ./care { Care, DryStretch }
 import ./diary { Diary, Trip }
 import ./estimate { Estimate }
-import ./evidence { Check }
+import ./evidence { Check, Evidence }
 import ./forecast { Forecast }
 import ./pot { Pot }
 import ./schedule
@@ -89,6 +89,68 @@ pub fn care_for(forecast: Forecast, trip: Trip, today: Day) -> Care {
   left = if water_first { watered_on(trip.leaves, forecast.estimate) } else { soil }
   (visits, dry) = rounds_for(left, max(today, trip.leaves + 1), trip, forecast.estimate)
   Care { pot_id: forecast.pot.id, water_first, visits, dry }
+}
+
+// Plans a trip that has begun, keeping what an earlier plan has before today.
+pub fn plan_again(earlier: [Care], all: [Forecast], trip: Trip, today: Day) -> List<Care> {
+  claim never panics
+  claim terminates
+
+  claim result.size == all.size
+  claim every at in 0..all.size {
+    made = made_before(today, all[at].pot.id, earlier)
+    if forecast.has_future_entry(all[at].pot, today) {
+      result[at] == Care { ..made, needs_dates_checked: true }
+    } else {
+      result[at] == care_after(made, all[at], trip, today)
+    }
+  }
+
+  all.map(it => {
+    made = made_before(today, it.pot.id, earlier)
+    if it.need(today) == :check_dates {
+      Care { ..made, needs_dates_checked: true }
+    } else {
+      care_after(made, it, trip, today)
+    }
+  })
+}
+
+fn made_before(today: Day, pot_id: Int, plan: [Care]) -> Care {
+  found = plan.first_where(it => it.pot_id == pot_id) else return Care { pot_id }
+  found.before(today)
+}
+
+// The waterings that are taken as made, and then the visits from today on.
+fn care_after(made: Care, forecast: Forecast, trip: Trip, today: Day) -> Care {
+  claim result.pot_id == made.pot_id and result.water_first == made.water_first
+  claim made.visits.is_prefix_of(result.visits) and made.dry.is_prefix_of(result.dry)
+  claim are_rounds(
+    result.visits[made.visits.size..],
+    result.dry[made.dry.size..],
+    soil_given(made.last_watering(trip.leaves), forecast, today),
+    today,
+    trip,
+    forecast.estimate,
+  )
+
+  soil = soil_given(made.last_watering(trip.leaves), forecast, today)
+  (visits, dry) = rounds_for(soil, today, trip, forecast.estimate)
+  Care { ..made, visits: made.visits + visits, dry: made.dry + dry, needs_dates_checked: false }
+}
+
+// How the soil stands, given a watering that may not be in the diary. Entries of later days still
+// count.
+fn soil_given(watering: Day?, forecast: Forecast, today: Day) -> Soil {
+  known = soil_on(today, forecast, today)
+  day = watering else return known
+  is_in_new_soil = forecast.pot.entries.any(it => it.day > day and it.event is :repotted(_, _))
+  if is_in_new_soil or (known.watered is some(recorded) and recorded >= day) { return known }
+
+  checked: Check? = if known.checked is some(check) and check.day > day { check } else { none }
+  due = schedule.next_day(:water, Evidence { watered: day, checked }, forecast.estimate)
+    else panic("a watered pot has a next watering")
+  Soil { watered: day, checked, due }
 }
 
 // A pot's visits from a first day on, and the stretches for which it waits.
