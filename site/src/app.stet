@@ -55,7 +55,7 @@ view Page() {
             <div class="stack"><Shelves on.open={@open_pot = value}/></div>
           </div>
           :times => <DryingTimes on.open={@open_pot = value}/>
-          :trip => <TripPlanner on.open={@open_pot = value}/>
+          :trip => <TripPlanner on.open={@open_pot = value} on.back={@screen = :shelves}/>
         }
       </tabs.Panel>
     }

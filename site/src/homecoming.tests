@@ -2,7 +2,10 @@
 import json
 import test_tabs { BrowserTab, css, open_tab }
 import ./rules/diary { Diary }
-import ./scenes { add, check, dates, open_pot, open_with, plan, reopen_after, restore }
+import ./scenes {
+  add, away_until, check, has_reminder, marks, open_pot, open_with, plan, read_panel, reopen_after,
+  restore, winter_range,
+}
 
 with test_tabs
 
@@ -24,26 +27,6 @@ fn check_on(tab: BrowserTab, name: Str, date: Str, answer: Str) {
   check(tab, name, "It was another day")
   tab.type("Date", date)
   tab.click(answer)
-}
-
-// What a pot's panel has in these elements.
-fn read_panel(tab: BrowserTab, name: Str, selector: Str) -> List<Text> {
-  tab.click("Shelves")
-  open_pot(tab, name)
-  found = tab.texts(css(".pot-sheet {selector}"))
-  tab.click("Close")
-  found
-}
-
-fn has_reminder(tab: BrowserTab, name: Str) -> Bool {
-  read_panel(tab, name, ".alert").any(it => it.contains("while you were away"))
-}
-
-fn winter_range(tab: BrowserTab, name: Str) -> Text { read_panel(tab, name, ".season strong")[1] }
-
-// Whether each of a pot's entries is marked, from the oldest to the newest.
-fn marks(tab: BrowserTab, name: Str) -> List<Bool> {
-  read_panel(tab, name, "tbody tr").reversed().map(it => it.contains("not timed: after a trip"))
 }
 
 test "the reminder outlasts planning the next trip, and forgetting that" {
@@ -179,4 +162,28 @@ test "a mark and its entry's Delete button fit a phone" {
     bounds = tab.bounding_box(target)
     expect bounds.x + bounds.width <= 360.0
   }
+}
+
+test "after an early return, a pot that had a visit has the reminder though it isn't due" {
+  set_time_limit(120s)
+  tab = away_until(6)
+  tab.click("Trip")
+  tab.click("I'm back")
+  tab.reload()
+  expect has_reminder(tab, "Fern") and not has_reminder(tab, "Spike")
+  check(tab, "Fern", "Wet, left it")
+  expect marks(tab, "Fern") == [false, true] and winter_range(tab, "Fern") == "5–11 days"
+  expect not has_reminder(tab, "Fern")
+}
+
+test "coming back is offered from the day after leaving, and drops that day's visits" {
+  var tab = away_until(1)
+  tab.click("Trip")
+  expect not tab.is_visible("I'm back")
+  tab = reopen_after(tab, each(1, 4))
+  tab.click("Trip")
+  tab.click("I'm back")
+  expect not has_reminder(tab, "Fern")
+  tab.click("Trip")
+  expect tab.count(css(".plan")) == 0 and not tab.is_visible("I'm back")
 }

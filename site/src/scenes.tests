@@ -122,6 +122,28 @@ pub fn labels(tab: BrowserTab) -> List<Text> { tab.texts(css(".tag small")) }
 // The last watering, the next check and the next watering, for the pot that's open.
 pub fn dates(tab: BrowserTab) -> List<Text> { tab.texts(css(".dates dd")) }
 
+// What a pot's panel has in these elements.
+pub fn read_panel(tab: BrowserTab, name: Str, selector: Str) -> List<Text> {
+  tab.click("Shelves")
+  open_pot(tab, name)
+  found = tab.texts(css(".pot-sheet {selector}"))
+  tab.click("Close")
+  found
+}
+
+pub fn has_reminder(tab: BrowserTab, name: Str) -> Bool {
+  read_panel(tab, name, ".alert").any(it => it.contains("while you were away"))
+}
+
+pub fn winter_range(tab: BrowserTab, name: Str) -> Text {
+  read_panel(tab, name, ".season strong")[1]
+}
+
+// Whether each of a pot's entries is marked, from the oldest to the newest.
+pub fn marks(tab: BrowserTab, name: Str) -> List<Bool> {
+  read_panel(tab, name, "tbody tr").reversed().map(it => it.contains("not timed: after a trip"))
+}
+
 // This adds an older fern, which has been timed once. Damp after 6 days lifted its low end from
 // 60% of the guide's time to 78.3%. Dry after 7 cut its high end from 140% to 105%, and eased the
 // low end to 75.5%. So it takes 6 to 8 days in winter, and lends a middle of 90.2%.

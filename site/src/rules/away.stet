@@ -49,6 +49,23 @@ pub fn plan_trip(edit home: Diary, dates: Trip, today: Day) {
   home.set_trip(Trip { ..dates, plan }, today)
 }
 
+// Ends a trip that's under way in this settled diary.
+pub fn come_back(edit home: Diary, today: Day) {
+  claim home.differs_only_in_trip(old home)
+  claim if old home.trip is some(was) and was.is_under_way(today) {
+    home.trip is some(now)
+      and now == Trip { ..was, returns: today, plan: now.plan }
+      and now.plan.cares() == was.plan.cares().map(it => it.before(today))
+  } else {
+    home.trip == old home.trip
+  }
+
+  dates = home.trip else return
+  if not dates.is_under_way(today) { return }
+  plan = Plan.fixed(dates.plan.cares().map(it => it.before(today)))
+  home.set_trip(Trip { ..dates, returns: today, plan }, today)
+}
+
 // The plan that a settled diary's trip has today.
 pub fn plan_on(today: Day, dates: Trip, all: [Forecast]) -> List<Care> {
   claim if dates.plan is :fixed(cares) { result == cares }

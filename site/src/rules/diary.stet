@@ -19,6 +19,8 @@ pub data Trip {
   plan: Plan = :unsaved,
 } where leaves < returns <= leaves + max_trip_days
 
+pub fn Trip.is_under_way(self, today: Day) -> Bool { @leaves < today < @returns }
+
 pub fn Trip.has_sitter_on(self, day: Int) -> Bool { @sitter_days.has(weekdays.weekday_of(day)) }
 
 // The lists have no defaults, so that some other JSON file can't pass for an empty diary.

@@ -293,14 +293,28 @@ fn Soil.is_wet(self, day: Day, estimate: Estimate) -> Bool {
   @watered is some(watered) and (day - watered) * 2 < drying
 }
 
-// The pot fell due before the return, and nothing has been recorded since the day of leaving. If it
-// was watered meanwhile, a check would be timed from the wrong day.
+// The pot fell due before the return or had a visit, and nothing has been recorded since the day of
+// leaving. If it was watered meanwhile, a check would be timed from the wrong day.
 pub fn may_lack_a_watering(forecast: Forecast, trip: Trip, today: Day) -> Bool {
+  spec had_a_visit = any it in trip.plan.cares() {
+    it.pot_id == forecast.pot.id and it.visits.size > 0
+  }
+
+  claim if today >= trip.returns
+      and had_a_visit
+      and forecast.pot.entries.all(it => it.day <= trip.leaves) {
+    result
+  }
+
+  claim if result {
+    today >= trip.returns and forecast.pot.entries.all(it => it.day <= trip.leaves)
+  }
+
+  fell_due = forecast.next_watering is some(due) and due < trip.returns
   today >= trip.returns
-    and forecast.study.evidence.latest_day() is some(latest)
-    and latest <= trip.leaves
-    and forecast.next_watering is some(due)
-    and due < trip.returns
+    and (forecast.pot.entries.last()?.day else 0) <= trip.leaves
+    and (fell_due
+      or trip.plan.cares().any(it => it.pot_id == forecast.pot.id and not it.visits.is_empty()))
 }
 
 // If the pot has a reminder after any trip, this is the earliest such trip's day of leaving.

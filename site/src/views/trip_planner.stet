@@ -1,4 +1,5 @@
 // The dates of a trip, and the plan for it.
+import icons { Icon }
 import time
 import ../recording { Problem }
 import ../rules/away
@@ -11,7 +12,7 @@ import ../today
 import ./sitter_note { SitterNote }
 import ./trip_plan { TripPlan }
 
-pub view TripPlanner(on.open: Int) {
+pub view TripPlanner(on.open: Int, on.back) {
   live upcoming: Trip? = if store.home.trip is some(saved) and saved.returns > today.day {
     saved
   } else {
@@ -24,8 +25,18 @@ pub view TripPlanner(on.open: Int) {
     []
   }
 
+  fn come_back() {
+    today.refresh()
+    now = today.day
+    store.change(home => away.come_back(edit home, now))
+    on.back()
+  }
+
   <div class="with-sidebar">
     <div class="stack">
+      if @upcoming is some(dates) and dates.is_under_way(today.day) {
+        <button on.click={come_back()}><Icon name={icons.house}/>"I'm back"</button>
+      }
       <TripForm
         key={@upcoming.map(it => (it.leaves, it.returns, it.sitter_days))}
         saved={@upcoming}
