@@ -11,7 +11,7 @@ pub fn settle(edit home: Diary, today: Day) {
   claim home.differs_only_in_trip(old home)
   claim (home.trip is none) == (old home.trip is none)
   claim if old home.trip is some(was) and home.trip is some(now) {
-    now == Trip { ..was, plan: now.plan }
+    now == Trip { ..was, plan: now.plan, is_answered: now.is_answered }
       and (now.plan is :fixed(_)) == (today > was.leaves)
       and (if today > was.leaves and was.plan is :fixed(_) { now == was })
       and if today > was.leaves and was.plan is :open {

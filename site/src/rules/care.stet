@@ -19,6 +19,12 @@ pub Care is Json { omits_defaults = true }
 
 pub fn Care.needs_sitter(self) -> Bool { not @visits.is_empty() or not @dry.is_empty() }
 
+pub fn Care.has_waterings(self) -> Bool { @water_first or not @visits.is_empty() }
+
+pub fn Care.waters_on(self, day: Day, leaves: Day) -> Bool {
+  (@water_first and day == leaves) or @visits.has(day)
+}
+
 pub fn Care.longest_wait(self) -> Int? {
   claim (result is none) == @dry.is_empty()
   claim every it in @dry { result is some(days) and it.until - it.from <= days }

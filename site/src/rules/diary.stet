@@ -17,6 +17,8 @@ pub data Trip {
   returns: Day,
   sitter_days: List<Weekday> = weekdays.every_day,
   plan: Plan = :unsaved,
+  // Its “Welcome back” list has been recorded or skipped.
+  is_answered: Bool = false,
 } where leaves < returns <= leaves + max_trip_days
 
 pub fn Trip.is_under_way(self, today: Day) -> Bool { @leaves < today < @returns }
@@ -39,9 +41,9 @@ pub type Diary {
   // Only deleting or undoing an entry, or removing its pot, can lose or change it.
   claim every pub method except [erase, undo, remove_pot] { keeps_entries(old @pots, @pots) }
   // A past trip is never lost, since a pot may still be asking for a watering from it.
-  claim every pub method { (old @past_trips).is_prefix_of(@past_trips) }
+  claim every pub method { keeps_trips(old @past_trips, @past_trips) }
   // No entry or edit changes a trip, or the plan that's saved with it.
-  claim every pub method except [set_trip, set_plan] {
+  claim every pub method except [set_trip, set_plan, set_answered] {
     @trip == old @trip and @past_trips == old @past_trips
   }
   // No two pots come to share an id, so a tap can't land on the wrong one.
@@ -54,6 +56,13 @@ pub Diary is Json
 spec fn keeps_entries(before: [Pot], after: [Pot]) -> Bool {
   every was in before {
     any now in after { now.id == was.id and was.entries.is_prefix_of(now.entries) }
+  }
+}
+
+// All that can change about a past trip is whether its list has been answered.
+spec fn keeps_trips(before: [Trip], after: [Trip]) -> Bool {
+  before.size <= after.size and every at in 0..before.size {
+    after[at] == Trip { ..before[at], is_answered: after[at].is_answered }
   }
 }
 
@@ -129,11 +138,28 @@ pub fn Diary.set_trip(edit self, next: Trip?, today: Day) {
   @trip = next
 }
 
+// A new plan has a new list to answer.
 pub fn Diary.set_plan(edit self, take plan: Plan) {
   claim @differs_only_in_trip(old self)
-  claim @trip == (old @trip).map(it => Trip { ..it, plan })
+  claim @trip == (old @trip).map(it => Trip { ..it, plan, is_answered: false })
 
-  if edit @trip is some(current) { current.plan = plan }
+  if edit @trip is some(current) { (current.plan, current.is_answered) = (plan, false) }
+}
+
+// The position is the trip's in `trips`, which it keeps once it's over.
+pub fn Diary.set_answered(edit self, at: Size, is_answered: Bool) {
+  require at < @trips().size
+  claim identical(self, Diary { ..old self, trip: @trip, past_trips: @past_trips })
+  claim @trips().size == old @trips().size
+  claim every position, was in old @trips() {
+    @trips()[position] == if position == at { Trip { ..was, is_answered } } else { was }
+  }
+
+  if at < @past_trips.size {
+    @past_trips[at].is_answered = is_answered
+  } else if edit @trip is some(latest) {
+    latest.is_answered = is_answered
+  }
 }
 
 // The diary without its entries dated after an earlier day. A pot with one in the future is left

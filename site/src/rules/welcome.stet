@@ -1,0 +1,105 @@
+// The list of a trip's waterings that's offered once its owner is back, and her answer to it.
+import ./diary { Changed, Diary, Trip }
+import ./pot { Entry, Pot }
+import ./seasons { Day }
+import ./trip { NamedCare }
+
+// A trip whose list is waiting, and its position among the diary's trips.
+pub data Welcome { key at: Size, trip: Trip }
+
+// The lists that are waiting, with the oldest first.
+pub fn waiting(home: Diary, today: Day) -> List<Welcome> {
+  trips = home.trips()
+  var lists = List<Welcome>()
+  for at, trip in trips {
+    if is_waiting(home, trips, at, today) { lists.push(Welcome { at, trip }) }
+  }
+
+  lists
+}
+
+fn is_waiting(home: Diary, trips: [Trip], at: Size, today: Day) -> Bool {
+  trip = trips.get(at) else return false
+
+  // A trip that was carried on from its day back hands its waterings to the longer trip's list.
+  is_taken_over = trips[at + 1..].any(it => it.leaves == trip.leaves and it.returns <= today)
+  trip.returns <= today
+    and not trip.is_answered
+    and not is_taken_over
+    and trip.plan.cares().any(it => it.has_waterings() and home.pot_position(it.pot_id) is not none)
+}
+
+// Why a watering can't be recorded on a day.
+pub type Obstacle = watered | repotted | later_entry
+
+pub fn obstacle_on(day: Day, pot: Pot) -> Obstacle? {
+  claim (result is none) == every it in pot.entries {
+    it.day < day or (it.day == day and it.event is :checked(_, false))
+  }
+
+  if pot.entries.any(it => it.day == day and it.event.is_watering()) { return :watered }
+  if pot.entries.any(it => it.day == day and it.event is :repotted(_, _)) { return :repotted }
+  if pot.entries.any(it => it.day > day) { return :later_entry }
+  none
+}
+
+pub data Watering { pot_id: Int, day: Day }
+pub data Offer { key watering: Watering, label: Text, obstacle: Obstacle? }
+pub data DayOffers { key day: Day, offers: List<Offer> }
+
+// The plan's waterings by day, including the owner's as she left.
+pub fn offers_for(plan: [NamedCare], trip: Trip) -> List<DayOffers> {
+  var days = List<DayOffers>()
+  for day in trip.leaves..trip.returns {
+    offers = offers_on(day, plan, trip)
+    if not offers.is_empty() { days.push(DayOffers { day, offers }) }
+  }
+
+  days
+}
+
+fn offers_on(day: Day, plan: [NamedCare], trip: Trip) -> List<Offer> {
+  plan.filter_map(it => if it.care.waters_on(day, trip.leaves) {
+    watering = Watering { pot_id: it.pot.id, day }
+    some(Offer { watering, label: it.label, obstacle: obstacle_on(day, it.pot) })
+  } else {
+    none
+  })
+}
+
+pub data Written { pot_id: Int, entry: Entry }
+
+// Records the ticked waterings, which come in order of date, and ends the list. If the list is no
+// longer waiting, or any of them can no longer be recorded, nothing changes.
+pub fn answer(edit home: Diary, seen: Welcome, ticked: [Watering], today: Day) -> List<Written> {
+  trips = home.trips()
+  if trips.get(seen.at) != seen.trip or not is_waiting(home, trips, seen.at, today) {
+    fail Changed {}
+  }
+
+  var next = copy home, written = List<Written>()
+  for watering in ticked {
+    if not can_record(watering, seen.trip, next) { fail Changed {} }
+    entry = next.record(watering.pot_id, watering.day, :watered)
+    written.push(Written { pot_id: watering.pot_id, entry })
+  }
+
+  next.set_answered(seen.at, true)
+  home = next
+  written
+}
+
+fn can_record(watering: Watering, trip: Trip, home: Diary) -> Bool {
+  (pot_id, day) = (watering.pot_id, watering.day)
+  trip.plan.cares().any(it => it.pot_id == pot_id and it.waters_on(day, trip.leaves))
+    and home.pot_position(pot_id) is some(at)
+    and obstacle_on(day, home.pots[at]) is none
+}
+
+// Takes back an answer. Another tab may have restored a diary that has some other trip there.
+pub fn take_back(edit home: Diary, seen: Welcome, written: [Written]) {
+  for it in reverse written { home.undo(it.pot_id, [it.entry]) }
+  if home.trips().get(seen.at) == Trip { ..seen.trip, is_answered: true } {
+    home.set_answered(seen.at, false)
+  }
+}
