@@ -14,6 +14,7 @@ import ./views/round { Round }
 import ./views/settings { Settings }
 import ./views/shelves { Shelves }
 import ./views/trip_planner { TripPlanner }
+import ./views/welcome_back { WelcomeBack }
 
 // This lets the page be served from any folder.
 const config = site.Config { base: "./" }
@@ -51,7 +52,10 @@ view Page() {
       <tabs.Panel id="screens" class="screen">
         match @screen {
           :shelves => <div class="with-sidebar">
-            <Round on.open={@open_pot = value}/>
+            <div class="stack" tabindex="-1">
+              for list in store.welcomes { <WelcomeBack list={list}/> }
+              <Round on.open={@open_pot = value}/>
+            </div>
             <div class="stack"><Shelves on.open={@open_pot = value}/></div>
           </div>
           :times => <DryingTimes on.open={@open_pot = value}/>

@@ -4,6 +4,7 @@ import widgets/toasts
 import ./rules/diary
 import ./rules/pot { Entry, Event }
 import ./rules/seasons { Day }
+import ./rules/welcome { Watering, Welcome, Written }
 import ./store
 import ./today
 import ./words
@@ -29,19 +30,36 @@ pub fn record(pot_id: Int, day: Day, events: [Event]) {
     }
   }
 
-  offer_undo(pot_id, written, words.happening(events[0]))
-}
-
-pub action offer_undo(pot_id: Int, written: List<Entry>, happening: Text) {
-  restart if running
-
   forecast = store.forecasts.first_where(it => it.pot.id == pot_id) else return
-  var notice = "{forecast.pot.name}: {happening.lower_ascii()}."
+  var notice = "{forecast.pot.name}: {words.happening(events[0]).lower_ascii()}."
   if forecast.next_watering is some(due) {
     notice.add(" Next watering {words.relative(max(due, today.day), today.day)}.")
   }
 
+  offer_undo(notice, :entries(pot_id, written))
+}
+
+// Ends a “Welcome back” list. Skipping it is an answer with no ticks.
+pub fn answer(list: Welcome, ticked: [Watering]) {
+  today.refresh()
+  now = today.day
+  written = store.change(home => welcome.answer(edit home, list, ticked, now)) catch _ {
+    toasts.show("That list has just changed, so nothing was recorded.", kind: :error)
+    return
+  }
+
+  offer_undo("{written.size.with_noun("watering", "waterings")} recorded.", :answer(list, written))
+}
+
+pub type Recorded = entries(pot_id: Int, List<Entry>) | answer(Welcome, List<Written>)
+
+pub action offer_undo(notice: Text, recorded: Recorded) {
+  restart if running
+
   if await toasts.show_with_button(notice, "Undo") {
-    store.change(home => home.undo(pot_id, written))
+    store.change(home => match recorded {
+      :entries(pot_id, written) => home.undo(pot_id, written)
+      :answer(list, written) => welcome.take_back(edit home, list, written)
+    })
   }
 }

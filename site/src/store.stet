@@ -7,6 +7,7 @@ import ./rules/example
 import ./rules/forecast
 import ./rules/seasons { Day }
 import ./rules/trip
+import ./rules/welcome
 import ./today
 
 // This is a var so that the example isn't made again at midnight.
@@ -18,6 +19,7 @@ live slot = storage.slot(storage_key, @first_visit)
 
 pub live home = away.settled(@slot.value, today.day)
 pub live forecasts = forecast.forecasts(@home)
+pub live welcomes = welcome.waiting(@home, today.day)
 pub live is_unreadable = @slot.is_unreadable
 pub live has_save_failed = @slot.has_failed
 

@@ -35,7 +35,9 @@ pub view PotSheet(forecast: Forecast, on.close) {
       }
       if store.away_since(@pot.id) is not none {
         <p class="alert warning">
-          "If it was watered as you left or while you were away, record the last of those waterings before you check it. Use “It was another day”."
+          "If it was watered as you left or while you were away, record the last of those waterings before you check it. Use "
+          if not store.welcomes.is_empty() { "the “Welcome back” list, or " }
+          "“It was another day”."
         </p>
       }
       <CheckPad pot_id={@pot.id} on.done={on.close()}/>

@@ -39,7 +39,7 @@ pub view TripPlan(plan: [NamedCare], dates: Trip, on.open: Int) {
       }
       if not @sat.is_empty() {
         <p class="muted">
-          "When you're back, record the sitter's last watering of each pot before you check it. Tap the pot, and then “It was another day”."
+          "When you're back, “Welcome back” will list the planned waterings. Record them before you check the pots."
         </p>
       }
     </section>

@@ -1,0 +1,132 @@
+// The list that's offered once a trip is over.
+import json
+import test_tabs { BrowserTab, css, open_tab }
+import ./rules/diary { Diary }
+import ./scenes {
+  away_until, back_up_and_restore, check, four_pots, has_reminder, labels, marks, open_with, plan,
+  plan_with, read_panel, reopen_after, winter_range,
+}
+import ./rules/pot
+
+with test_tabs
+
+const six_waterings: List<Text> = [
+  "Sat, Jan 1: Pothos (Hall)",
+  "Wed, Jan 5: Basil (Hall)",
+  "Wed, Jan 5: Fern (Hall)",
+  "Sat, Jan 8: Basil (Hall)",
+  "Wed, Jan 12: Basil (Hall)",
+  "Wed, Jan 12: Fern (Hall)",
+]
+
+fn listed(tab: BrowserTab) -> Int { tab.count(css(".welcome input")) }
+
+fn saved(tab: BrowserTab) -> Diary { json.decode<Diary>(tab.stored(:local, "diary") else "") }
+
+fn entry_counts(tab: BrowserTab) -> List<Int> { saved(tab).pots.map(it => it.entries.size) }
+
+fn reminders(tab: BrowserTab) -> List<Text> {
+  four_pots().pots.map(it => it.name).filter(name => has_reminder(tab, name))
+}
+
+fn ranges(tab: BrowserTab) -> List<Text> {
+  tab.click("Drying times")
+  found = tab.texts(css(".range"))
+  tab.click("Shelves")
+  found
+}
+
+fn record_all_but_the_last(tab: BrowserTab) {
+  tab.click(six_waterings[5])
+  tab.click("Record these")
+}
+
+test "the list has the plan's waterings by day, and those that stay ticked are recorded" {
+  set_time_limit(120s)
+  var tab = away_until(14)
+  expect not tab.is_visible("Welcome back")
+  tab = reopen_after(tab, 1)
+  expect tab.texts(css(".welcome legend"))
+    == ["Sat, Jan 1, as you left", "Wed, Jan 5", "Sat, Jan 8", "Wed, Jan 12"]
+  expect listed(tab) == 6 and six_waterings.all(it => tab.is_checked(it))
+  expect tab.bounding_box(css(".welcome")).y < tab.bounding_box(css(".round")).y
+
+  before = ranges(tab)
+  record_all_but_the_last(tab)
+  expect not tab.is_visible("Welcome back") and entry_counts(tab) == [4, 2, 2, 1]
+  expect labels(tab)[..3] == ["Could be dry", "Likely dry", "Likely dry"]
+  expect ["Basil", "Fern", "Pothos"].map(name => read_panel(tab, name, ".dates dd")[0])
+    == ["Wed, Jan 12 3 days ago", "Wed, Jan 5 10 days ago", "Sat, Jan 1 14 days ago"]
+  expect before.size == 8 and ranges(tab) == before and reminders(tab) == []
+
+  expect winter_range(tab, "Basil") == "3–7 days"
+  check(tab, "Basil", "Wet, left it")
+  expect winter_range(tab, "Basil") == "4–7 days"
+}
+
+test "one Undo takes back the waterings, and brings back the list and the reminders" {
+  set_time_limit(120s)
+  tab = away_until(15)
+  record_all_but_the_last(tab)
+  expect tab.is_visible("5 waterings recorded.")
+  tab.click("Undo")
+  expect saved(tab).pots == four_pots().pots and listed(tab) == 6
+  expect reminders(tab) == ["Basil", "Fern", "Pothos"]
+}
+
+test "the list outlasts a check and the next trip, and a second tab adds nothing" {
+  set_time_limit(120s)
+  tab = away_until(15)
+  check(tab, "Basil", "Wet, left it")
+  expect marks(tab, "Basil") == [false, true]
+  plan(tab, "2028-02-01", "2028-02-08")
+  tab.click("Shelves")
+  for it in six_waterings {
+    expect tab.is_disabled(it) == it.contains("Basil")
+      and tab.is_checked(it) != it.contains("Basil")
+  }
+
+  expect tab.texts(css(".reason")) == List.filled(3, Text("It has a later entry."))
+  second = open_tab("/")
+  expect listed(second) == 6
+  tab.click("Record these")
+  expect entry_counts(tab) == [2, 3, 2, 1]
+  if second.is_visible("Record these") { second.click("Record these") }
+  expect entry_counts(second) == [2, 3, 2, 1] and listed(second) == 0
+}
+
+test "an early return lists the waterings so far, and Skip ends the list for good" {
+  tab = away_until(6)
+  tab.click("Trip")
+  tab.click("I'm back")
+  expect listed(tab) == 3 and six_waterings[..3].all(it => tab.is_checked(it))
+  tab.click("Skip")
+  tab.reload()
+  expect listed(tab) == 0 and entry_counts(tab) == [1, 1, 1, 1]
+  expect has_reminder(tab, "Fern")
+}
+
+test "the list survives a backup" {
+  tab = away_until(15)
+  back_up_and_restore(tab)
+  expect listed(tab) == 6
+}
+
+test "the plan and the list fit a phone, even with a long name" {
+  var home = four_pots()
+  basil = home.pots[0]
+  home.describe_pot(basil.id, basil.details(), pot.Details {
+    ..basil.details(),
+    name: "B".repeat(60),
+  })
+
+  var tab = open_with(home)
+  plan_with(tab, [:monday])
+  for (days, screen) in [(3, "Trip"), (11, "Shelves")] {
+    tab = reopen_after(tab, days)
+    tab.resize(360, 740)
+    tab.click(screen)
+    expect tab.is_visible(if screen == "Trip" { "I'm back" } else { "Welcome back" })
+    expect not tab.overflows_horizontally(css("html"))
+  }
+}
