@@ -39,6 +39,17 @@ pub fn settled(take home: Diary, today: Day) -> Diary {
 // A trip that has already begun is planned from today, and fixed at once. It carries on from any
 // earlier plan in this settled diary that has the same day of leaving.
 pub fn plan_trip(edit home: Diary, dates: Trip, today: Day) {
+  claim home.pots == old home.pots
+  claim home.trip is some(now)
+    and now == Trip { ..dates, plan: now.plan }
+    and if today <= dates.leaves {
+      now.plan is :open
+    } else {
+      was = (old home.trips()).last_where(it => it.leaves == dates.leaves)?.plan else :open
+      now.plan is :fixed(cares)
+        and cares == plan_again(was.cares(), forecasts(old home), dates, today)
+    }
+
   earlier = home.trips().last_where(it => it.leaves == dates.leaves)?.plan else :open
   plan: Plan = if today <= dates.leaves {
     :open

@@ -1,5 +1,6 @@
 // The rules that run all the way from a diary's entries to its forecasts. One more is in
 // timed_checks.stet.
+import ./away
 import ./diary { Diary, Trip }
 import ./estimate { Study }
 import ./evidence { gather }
@@ -9,6 +10,7 @@ import ./lemmas
 import ./pot { Entry, Event, Pot }
 import ./seasons { Day, Hemisphere, Season }
 import ./trip
+import ./welcome
 
 part proofs/independence
 
@@ -249,6 +251,33 @@ pub proof fn a_thirsty_pot_is_watered_for_a_trip(home: Diary, at: Size, dates: T
   }
 
   lemmas.evidence_ends_with_the_latest(home.pots[at].entries, made.study.evidence)
+}
+
+// Once the owner has left, the plan is the same on any later day, whatever has become of the pots.
+// The diary's own claim is that no entry or edit changes its trip.
+pub proof fn a_plan_stays_once_she_has_left(home: Diary, changed: Diary, today: Day, later: Day) {
+  require home.trip is some(dates) and dates.leaves < today <= later
+  require away.settled(home, today) returns _ and forecasts(home) returns _
+  require changed.trip == away.settled(home, today).trip and forecasts(changed) returns _
+
+  claim away.settled(home, today).trip is some(was)
+    and away.settled(changed, later).trip is some(now)
+    and away.plan_on(later, now, forecasts(changed)) == away.plan_on(today, was, forecasts(home))
+}
+
+// Recording a trip's waterings changes no pot's range, in either season.
+pub proof fn recorded_waterings_change_no_range(before: Diary, after: Diary, other: Size) {
+  require welcome.gains_only_waterings(before, after) and other < before.pots.size
+  require forecasts(before) returns _ and forecasts(after) returns _
+
+  spec from = forecasts(before)[other]
+  spec to = forecasts(after)[other]
+  claim from.estimate == to.estimate
+
+  // Neither range is shorter than the other.
+  waterings_leave_the_findings(before, after)
+  lemmas.forecast_is_no_shorter(before, after, other, studies(before), studies(after), from, to)
+  lemmas.forecast_is_no_shorter(after, before, other, studies(after), studies(before), to, from)
 }
 
 // Undo puts every pot back as it was. For a repotting, that's provided that it names the container

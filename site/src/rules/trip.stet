@@ -8,6 +8,7 @@ import ./forecast { Forecast }
 import ./pot { Pot }
 import ./schedule
 import ./seasons { Day }
+import ./weekdays
 
 // Each pot's care, in the order of the pots.
 pub fn plan_for(all: [Forecast], trip: Trip, today: Day) -> List<Care> {
@@ -43,6 +44,11 @@ pub fn care_for(forecast: Forecast, trip: Trip, today: Day) -> Care {
 
   spec first_chance = max(today, trip.leaves + 1)
   claim are_rounds(result.visits, result.dry, start, first_chance, trip, forecast.estimate)
+  claim are_harmless(result.visits, start, first_chance, trip, forecast.estimate)
+  claim is_never_dry_unsaid(result.visits, result.dry, start.due, trip.returns, forecast.estimate)
+  claim if comes_every_day(trip) {
+    are_on_due_days(result.visits, max(start.due, first_chance), trip.returns, forecast.estimate)
+  }
 
   // A pot needs a sitter just if it's expected to be dry before the day back.
   claim result.needs_sitter() == (start.due < trip.returns)
@@ -117,6 +123,13 @@ pub fn plan_again(earlier: [Care], all: [Forecast], trip: Trip, today: Day) -> L
 }
 
 fn made_before(today: Day, pot_id: Int, plan: [Care]) -> Care {
+  claim result.pot_id == pot_id
+  claim if plan.first_where(it => it.pot_id == pot_id) is some(was) {
+    result.water_first == was.water_first and result.visits == was.visits.filter(day => day < today)
+  } else {
+    not result.has_waterings()
+  }
+
   found = plan.first_where(it => it.pot_id == pot_id) else return Care { pot_id }
   found.before(today)
 }
@@ -125,14 +138,16 @@ fn made_before(today: Day, pot_id: Int, plan: [Care]) -> Care {
 fn care_after(made: Care, forecast: Forecast, trip: Trip, today: Day) -> Care {
   claim result.pot_id == made.pot_id and result.water_first == made.water_first
   claim made.visits.is_prefix_of(result.visits) and made.dry.is_prefix_of(result.dry)
-  claim are_rounds(
-    result.visits[made.visits.size..],
-    result.dry[made.dry.size..],
-    soil_given(made.last_watering(trip.leaves), forecast, today),
-    today,
-    trip,
-    forecast.estimate,
-  )
+
+  spec new_visits = result.visits[made.visits.size..]
+  spec new_dry = result.dry[made.dry.size..]
+  spec start = soil_given(made.last_watering(trip.leaves), forecast, today)
+  claim are_rounds(new_visits, new_dry, start, today, trip, forecast.estimate)
+  claim are_harmless(new_visits, start, today, trip, forecast.estimate)
+  claim is_never_dry_unsaid(new_visits, new_dry, start.due, trip.returns, forecast.estimate)
+  claim if comes_every_day(trip) {
+    are_on_due_days(new_visits, max(start.due, today), trip.returns, forecast.estimate)
+  }
 
   soil = soil_given(made.last_watering(trip.leaves), forecast, today)
   (visits, dry) = rounds_for(soil, today, trip, forecast.estimate)
@@ -142,6 +157,11 @@ fn care_after(made: Care, forecast: Forecast, trip: Trip, today: Day) -> Care {
 // How the soil stands, given a watering that may not be in the diary. Entries of later days still
 // count.
 fn soil_given(watering: Day?, forecast: Forecast, today: Day) -> Soil {
+  // The watering is taken as made, unless there's been a later one or the pot has new soil.
+  claim if watering is some(day) and not forecast.pot.entries.any(it => it.day > day) {
+    result.watered is some(last) and last >= day
+  }
+
   known = soil_on(today, forecast, today)
   day = watering else return known
   is_in_new_soil = forecast.pot.entries.any(it => it.day > day and it.event is :repotted(_, _))
@@ -162,9 +182,31 @@ fn rounds_for(
 ) -> (List<Day>, List<DryStretch>) {
   require first >= 0
   claim are_rounds(result.0, result.1, start, first, trip, estimate)
+  claim are_harmless(result.0, start, first, trip, estimate)
+  claim is_never_dry_unsaid(result.0, result.1, start.due, trip.returns, estimate)
+  claim (result.0.is_empty() and result.1.is_empty()) == (start.due >= trip.returns)
+  claim if comes_every_day(trip) {
+    are_on_due_days(result.0, max(start.due, first), trip.returns, estimate)
+  }
 
   var visits = List<Day>(), dry = List<DryStretch>(), soil = copy start, from = first
   while soil.due < trip.returns {
+    invariant soil == soil_before(visits.size, visits, start, estimate)
+    invariant from == chance_for(visits.size, visits, first) and from >= first
+    invariant every at in 0..visits.size {
+      visits[at] < trip.returns
+        and is_round(at, visits[at], visits, dry, start, first, trip, estimate)
+    }
+
+    invariant every it in dry {
+      any at in 0..visits.size {
+        it.from == soil_before(at, visits, start, estimate).due and it.until == visits[at]
+      }
+    }
+
+    invariant every day in visits { day >= first }
+    invariant is_never_dry_unsaid(visits, dry, start.due, soil.due, estimate)
+
     visit = next_visit(soil, from, trip, estimate)
     until = visit else trip.returns
     if soil.due < until { dry.push(DryStretch { from: soil.due, until }) }
@@ -173,6 +215,7 @@ fn rounds_for(
     (soil, from) = (watered_on(until, estimate), until + 1)
   }
 
+  proof a_daily_sitter_comes_on_due_days(visits, dry, start, first, trip, estimate)
   (visits, dry)
 }
 
@@ -217,24 +260,131 @@ pub spec fn are_rounds(
   trip: Trip,
   estimate: Estimate,
 ) -> Bool {
-  (every at in 0..=visits.size {
-    soil = soil_after(visits[..at], start, estimate)
-    from = if at == 0 { first } else { visits[at - 1] + 1 }
-    until = visits.get(at) else trip.returns
-    (at == visits.size or soil.due < trip.returns and until < trip.returns)
-      and (soil.due >= trip.returns or is_next_visit(until, soil, from, trip, estimate))
-      and (soil.due >= until or dry.any(it => it.from == soil.due and it.until == until))
+  (every at in 0..visits.size {
+    visits[at] < trip.returns
+      and is_round(at, visits[at], visits, dry, start, first, trip, estimate)
   })
+    and (soil_before(visits.size, visits, start, estimate).due >= trip.returns
+      or is_round(visits.size, trip.returns, visits, dry, start, first, trip, estimate))
     and every it in dry {
       any at in 0..=visits.size {
-        it.from == soil_after(visits[..at], start, estimate).due
+        it.from == soil_before(at, visits, start, estimate).due
           and it.until == (visits.get(at) else trip.returns)
       }
     }
 }
 
-pub spec fn soil_after(visits: [Day], start: Soil, estimate: Estimate) -> Soil {
-  if visits.last() is some(day) { watered_on(day, estimate) } else { start }
+// After this many visits the pot would fall due, and it's next watered on `until`.
+spec fn is_round(
+  at: Int,
+  until: Day,
+  visits: [Day],
+  dry: [DryStretch],
+  start: Soil,
+  first: Int,
+  trip: Trip,
+  estimate: Estimate,
+) -> Bool {
+  soil = soil_before(at, visits, start, estimate)
+  soil.due < trip.returns
+    and is_next_visit(until, soil, chance_for(at, visits, first), trip, estimate)
+    and (soil.due >= until or any it in dry { it.from == soil.due and it.until == until })
+}
+
+// How the soil stands before the visit at this position.
+pub spec fn soil_before(at: Int, visits: [Day], start: Soil, estimate: Estimate) -> Soil {
+  if 0 < at <= visits.size { watered_on(visits[at - 1], estimate) } else { start }
+}
+
+// The earliest day that the visit at this position could have.
+spec fn chance_for(at: Int, visits: [Day], first: Int) -> Int {
+  if 0 < at <= visits.size { visits[at - 1] + 1 } else { first }
+}
+
+// On each of these days, the pot is in a dry stretch or has had a visit within its drying time.
+spec fn is_never_dry_unsaid(
+  visits: [Day],
+  dry: [DryStretch],
+  from: Int,
+  until: Int,
+  estimate: Estimate,
+) -> Bool {
+  every day in from..until {
+    (any it in dry { it.from <= day < it.until })
+      or any visit in visits { 0 <= day - visit < estimate.on_day(day).likely }
+  }
+}
+
+// Each visit is on a ticked weekday while the owner is away, and finds soil that isn't still wet.
+spec fn are_harmless(
+  visits: [Day],
+  start: Soil,
+  first: Int,
+  trip: Trip,
+  estimate: Estimate,
+) -> Bool {
+  every at in 0..visits.size {
+    first <= visits[at] < trip.returns
+      and trip.sitter_days.has(weekdays.weekday_of(visits[at]))
+      and not soil_before(at, visits, start, estimate).is_wet(visits[at], estimate)
+  }
+}
+
+spec fn comes_every_day(trip: Trip) -> Bool {
+  every day: weekdays.Weekday { trip.sitter_days.has(day) }
+}
+
+// The sitter comes on the first day that's left on which the pot is expected to be dry, and then
+// each time that it's dry again. The last visit lasts until the owner is back.
+spec fn are_on_due_days(visits: [Day], first_dry: Int, day_back: Day, estimate: Estimate) -> Bool {
+  visits.is_empty() == (first_dry >= day_back)
+    and (if visits.first() is some(first) { first == first_dry })
+    and (every at in 1..visits.size { visits[at] == schedule.dry_again(visits[at - 1], estimate) })
+    and if visits.last() is some(last) { schedule.dry_again(last, estimate) >= day_back }
+}
+
+proof fn a_daily_sitter_comes_on_the_due_day(
+  visit: Int,
+  soil: Soil,
+  from: Int,
+  trip: Trip,
+  estimate: Estimate,
+) {
+  require from >= 0 and comes_every_day(trip) and soil.due < trip.returns
+  require is_next_visit(visit, soil, from, trip, estimate)
+  claim visit == min(max(soil.due, from), trip.returns)
+}
+
+proof fn a_daily_sitter_comes_on_due_days(
+  visits: [Day],
+  dry: [DryStretch],
+  start: Soil,
+  first: Int,
+  trip: Trip,
+  estimate: Estimate,
+) {
+  require first >= 0 and are_rounds(visits, dry, start, first, trip, estimate)
+  claim if comes_every_day(trip) {
+    are_on_due_days(visits, max(start.due, first), trip.returns, estimate)
+  }
+
+  if comes_every_day(trip) {
+    prove every at in 0..=visits.size {
+      due = max(soil_before(at, visits, start, estimate).due, chance_for(at, visits, first))
+      (visits.get(at) else trip.returns) == min(due, trip.returns)
+    } by {
+      soil = soil_before(at, visits, start, estimate)
+      if soil.due < trip.returns {
+        a_daily_sitter_comes_on_the_due_day(
+          visits.get(at) else trip.returns,
+          soil,
+          chance_for(at, visits, first),
+          trip,
+          estimate,
+        )
+      }
+    }
+  }
 }
 
 // A pot's latest watering, any check since that, and the day that it's next due for water.
@@ -355,7 +505,7 @@ pub fn with_names(plan: [Care], all: [Forecast]) -> List<NamedCare> {
   named
 }
 
-pub data Visit { key day: Int, pots: List<Text> }
+pub data Visit { key day: Day, pots: List<Text> }
 
 // The days on which the sitter has to come, each with its pots and where they stand.
 pub fn visits_for(plan: [NamedCare], trip: Trip) -> List<Visit> {

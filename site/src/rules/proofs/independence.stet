@@ -1,5 +1,5 @@
-// The steps behind the promises that old soil, marked checks and other families make no
-// difference to a forecast.
+// The steps behind the promises that old soil, marked checks, a trip's waterings and other families
+// make no difference to a forecast.
 part of promises
 
 // Each study is the same on both shelves, unless it's of another family than the borrower's.
@@ -62,6 +62,43 @@ proof fn a_marked_check_leaves_the_findings(before: Diary, after: Diary, felt: S
   claim lemmas.shelf_grows(studies(after), studies(before))
 
   a_marked_check_is_no_clue(before.pots[felt], after.pots[felt], check, before.hemisphere)
+}
+
+// A trip's waterings
+
+proof fn waterings_are_no_clues(entries: [Entry], kept: Size) {
+  require kept <= entries.size <= lemmas.max_list_size
+  require every at in kept..entries.size { entries[at].event == :watered }
+  claim gather(entries).clues == gather(entries[..kept]).clues
+
+  if kept < entries.size {
+    lemmas.gather_one_more(entries)
+    waterings_are_no_clues(entries[..entries.size - 1], kept)
+  }
+}
+
+proof fn waterings_leave_a_study(from: Pot, to: Pot, hemisphere: Hemisphere) {
+  require welcome.is_only_watered(from, to)
+
+  spec was = estimate.study_of(from, hemisphere)
+  spec now = estimate.study_of(to, hemisphere)
+  claim lemmas.study_grows(was, now) and lemmas.study_grows(now, was)
+
+  waterings_are_no_clues(to.entries, from.entries.size)
+}
+
+proof fn waterings_leave_the_findings(before: Diary, after: Diary) {
+  require welcome.gains_only_waterings(before, after)
+  claim lemmas.shelf_grows(studies(before), studies(after))
+  claim lemmas.shelf_grows(studies(after), studies(before))
+
+  prove every at in 0..before.pots.size {
+    was = estimate.study_of(before.pots[at], before.hemisphere)
+    now = estimate.study_of(after.pots[at], before.hemisphere)
+    lemmas.study_grows(was, now) and lemmas.study_grows(now, was)
+  } by {
+    waterings_leave_a_study(before.pots[at], after.pots[at], before.hemisphere)
+  }
 }
 
 // Other families
