@@ -1,14 +1,16 @@
 // Which pots need a sitter during a trip, and on which days.
 import unicode
-import ./care { Care, DryStretch }
+import ./care { Care }
 import ./diary { Diary, Trip }
-import ./estimate { Estimate }
 import ./evidence { Check, Evidence }
 import ./forecast { Forecast }
 import ./pot { Pot }
+import ./rounds {
+  Soil, are_harmless, are_on_due_days, are_rounds, comes_every_day, is_never_dry_unsaid, rounds_for,
+  watered_on,
+}
 import ./schedule
 import ./seasons { Day }
-import ./weekdays
 
 // Each pot's care, in the order of the pots.
 pub fn plan_for(all: [Forecast], trip: Trip, today: Day) -> List<Care> {
@@ -173,227 +175,6 @@ fn soil_given(watering: Day?, forecast: Forecast, today: Day) -> Soil {
   Soil { watered: day, checked, due }
 }
 
-// A pot's visits from a first day on, and the stretches for which it waits.
-fn rounds_for(
-  start: Soil,
-  first: Int,
-  trip: Trip,
-  estimate: Estimate,
-) -> (List<Day>, List<DryStretch>) {
-  require first >= 0
-  claim are_rounds(result.0, result.1, start, first, trip, estimate)
-  claim are_harmless(result.0, start, first, trip, estimate)
-  claim is_never_dry_unsaid(result.0, result.1, start.due, trip.returns, estimate)
-  claim (result.0.is_empty() and result.1.is_empty()) == (start.due >= trip.returns)
-  claim if comes_every_day(trip) {
-    are_on_due_days(result.0, max(start.due, first), trip.returns, estimate)
-  }
-
-  var visits = List<Day>(), dry = List<DryStretch>(), soil = copy start, from = first
-  while soil.due < trip.returns {
-    invariant soil == soil_before(visits.size, visits, start, estimate)
-    invariant from == chance_for(visits.size, visits, first) and from >= first
-    invariant every at in 0..visits.size {
-      visits[at] < trip.returns
-        and is_round(at, visits[at], visits, dry, start, first, trip, estimate)
-    }
-
-    invariant every it in dry {
-      any at in 0..visits.size {
-        it.from == soil_before(at, visits, start, estimate).due and it.until == visits[at]
-      }
-    }
-
-    invariant every day in visits { day >= first }
-    invariant is_never_dry_unsaid(visits, dry, start.due, soil.due, estimate)
-
-    visit = next_visit(soil, from, trip, estimate)
-    until = visit else trip.returns
-    if soil.due < until { dry.push(DryStretch { from: soil.due, until }) }
-    if visit is none { break }
-    visits.push(until)
-    (soil, from) = (watered_on(until, estimate), until + 1)
-  }
-
-  proof a_daily_sitter_comes_on_due_days(visits, dry, start, first, trip, estimate)
-  (visits, dry)
-}
-
-fn next_visit(soil: Soil, from: Int, trip: Trip, estimate: Estimate) -> Day? {
-  require from >= 0 and soil.due < trip.returns
-  claim is_next_visit(result else trip.returns, soil, from, trip, estimate)
-  claim if result is some(day) { from <= day < trip.returns }
-
-  for day in reverse from..=soil.due {
-    if trip.has_sitter_on(day) and not soil.is_wet(day, estimate) { return day }
-  }
-
-  for day in max(from, soil.due + 1)..trip.returns {
-    if trip.has_sitter_on(day) { return day }
-  }
-
-  none
-}
-
-// It's the last day that will do up to the due day, or else the first after that, or else the day
-// back.
-spec fn is_next_visit(visit: Int, soil: Soil, from: Int, trip: Trip, estimate: Estimate) -> Bool {
-  (visit == trip.returns or from <= visit < trip.returns and will_do(visit, soil, trip, estimate))
-    and if visit <= soil.due {
-      every later in visit + 1..=soil.due { not will_do(later, soil, trip, estimate) }
-    } else {
-      every earlier in from..visit { not will_do(earlier, soil, trip, estimate) }
-    }
-}
-
-spec fn will_do(day: Int, soil: Soil, trip: Trip, estimate: Estimate) -> Bool {
-  trip.has_sitter_on(day) and not soil.is_wet(day, estimate)
-}
-
-// Each time that the pot would fall due before the day back, it has its next visit or else waits,
-// and it has no other visits. The dry stretches are just its waits past a due day.
-pub spec fn are_rounds(
-  visits: [Day],
-  dry: [DryStretch],
-  start: Soil,
-  first: Int,
-  trip: Trip,
-  estimate: Estimate,
-) -> Bool {
-  (every at in 0..visits.size {
-    visits[at] < trip.returns
-      and is_round(at, visits[at], visits, dry, start, first, trip, estimate)
-  })
-    and (soil_before(visits.size, visits, start, estimate).due >= trip.returns
-      or is_round(visits.size, trip.returns, visits, dry, start, first, trip, estimate))
-    and every it in dry {
-      any at in 0..=visits.size {
-        it.from == soil_before(at, visits, start, estimate).due
-          and it.until == (visits.get(at) else trip.returns)
-      }
-    }
-}
-
-// After this many visits the pot would fall due, and it's next watered on `until`.
-spec fn is_round(
-  at: Int,
-  until: Day,
-  visits: [Day],
-  dry: [DryStretch],
-  start: Soil,
-  first: Int,
-  trip: Trip,
-  estimate: Estimate,
-) -> Bool {
-  soil = soil_before(at, visits, start, estimate)
-  soil.due < trip.returns
-    and is_next_visit(until, soil, chance_for(at, visits, first), trip, estimate)
-    and (soil.due >= until or any it in dry { it.from == soil.due and it.until == until })
-}
-
-// How the soil stands before the visit at this position.
-pub spec fn soil_before(at: Int, visits: [Day], start: Soil, estimate: Estimate) -> Soil {
-  if 0 < at <= visits.size { watered_on(visits[at - 1], estimate) } else { start }
-}
-
-// The earliest day that the visit at this position could have.
-spec fn chance_for(at: Int, visits: [Day], first: Int) -> Int {
-  if 0 < at <= visits.size { visits[at - 1] + 1 } else { first }
-}
-
-// On each of these days, the pot is in a dry stretch or has had a visit within its drying time.
-spec fn is_never_dry_unsaid(
-  visits: [Day],
-  dry: [DryStretch],
-  from: Int,
-  until: Int,
-  estimate: Estimate,
-) -> Bool {
-  every day in from..until {
-    (any it in dry { it.from <= day < it.until })
-      or any visit in visits { 0 <= day - visit < estimate.on_day(day).likely }
-  }
-}
-
-// Each visit is on a ticked weekday while the owner is away, and finds soil that isn't still wet.
-spec fn are_harmless(
-  visits: [Day],
-  start: Soil,
-  first: Int,
-  trip: Trip,
-  estimate: Estimate,
-) -> Bool {
-  every at in 0..visits.size {
-    first <= visits[at] < trip.returns
-      and trip.sitter_days.has(weekdays.weekday_of(visits[at]))
-      and not soil_before(at, visits, start, estimate).is_wet(visits[at], estimate)
-  }
-}
-
-spec fn comes_every_day(trip: Trip) -> Bool {
-  every day: weekdays.Weekday { trip.sitter_days.has(day) }
-}
-
-// The sitter comes on the first day that's left on which the pot is expected to be dry, and then
-// each time that it's dry again. The last visit lasts until the owner is back.
-spec fn are_on_due_days(visits: [Day], first_dry: Int, day_back: Day, estimate: Estimate) -> Bool {
-  visits.is_empty() == (first_dry >= day_back)
-    and (if visits.first() is some(first) { first == first_dry })
-    and (every at in 1..visits.size { visits[at] == schedule.dry_again(visits[at - 1], estimate) })
-    and if visits.last() is some(last) { schedule.dry_again(last, estimate) >= day_back }
-}
-
-proof fn a_daily_sitter_comes_on_the_due_day(
-  visit: Int,
-  soil: Soil,
-  from: Int,
-  trip: Trip,
-  estimate: Estimate,
-) {
-  require from >= 0 and comes_every_day(trip) and soil.due < trip.returns
-  require is_next_visit(visit, soil, from, trip, estimate)
-  claim visit == min(max(soil.due, from), trip.returns)
-}
-
-proof fn a_daily_sitter_comes_on_due_days(
-  visits: [Day],
-  dry: [DryStretch],
-  start: Soil,
-  first: Int,
-  trip: Trip,
-  estimate: Estimate,
-) {
-  require first >= 0 and are_rounds(visits, dry, start, first, trip, estimate)
-  claim if comes_every_day(trip) {
-    are_on_due_days(visits, max(start.due, first), trip.returns, estimate)
-  }
-
-  if comes_every_day(trip) {
-    prove every at in 0..=visits.size {
-      due = max(soil_before(at, visits, start, estimate).due, chance_for(at, visits, first))
-      (visits.get(at) else trip.returns) == min(due, trip.returns)
-    } by {
-      soil = soil_before(at, visits, start, estimate)
-      if soil.due < trip.returns {
-        a_daily_sitter_comes_on_the_due_day(
-          visits.get(at) else trip.returns,
-          soil,
-          chance_for(at, visits, first),
-          trip,
-          estimate,
-        )
-      }
-    }
-  }
-}
-
-// A pot's latest watering, any check since that, and the day that it's next due for water.
-pub data Soil { watered: Day?, checked: Check?, due: Int } where due >= 0
-
-pub fn watered_on(day: Day, estimate: Estimate) -> Soil {
-  Soil { watered: day, checked: none, due: schedule.dry_again(day, estimate) }
-}
-
 // Only this many days before a trip are played out, so that a mistyped year can't stall the page.
 const days_foreseen = 366
 
@@ -417,30 +198,6 @@ pub fn soil_on(day: Day, forecast: Forecast, today: Day) -> Soil {
   }
 
   soil
-}
-
-// Watering wet soil for the sake of a trip is how ferns are drowned.
-fn Soil.is_wet(self, day: Day, estimate: Estimate) -> Bool {
-  spec likely = estimate.on_day(day).likely
-  claim if @due <= day or @checked?.feel is some(:damp | :dry) { not result }
-
-  // Soil counts as wet for no more than half of its drying time after a watering, or a third of it
-  // after a check.
-  claim if result {
-    (@watered is some(since) and (day - since) * 2 < likely)
-      or (@checked is some(felt) and (day - felt.day) * 3 < likely)
-  }
-
-  // In autumn a drying time can grow faster than the days pass, but dry soil doesn't turn wet.
-  if @due <= day { return false }
-
-  drying = estimate.on_day(day).likely
-  if @checked is some(check) {
-    if check.feel != :wet { return false }
-    if day < check.day + schedule.days_left(:wet, drying) { return true }
-  }
-
-  @watered is some(watered) and (day - watered) * 2 < drying
 }
 
 // The pot fell due before the return or had a visit, and nothing has been recorded since the day of

@@ -1,4 +1,5 @@
 import json
+import ./estimate { Estimate }
 import ./fixtures { january, july, plain, roomy }
 import ./guide { Planting }
 import ./pot { Event }
