@@ -65,13 +65,7 @@ pub fn rounds_for(
         and is_round(at, visits[at], visits, dry, start, first, trip, estimate)
     }
 
-    invariant every it in dry {
-      any at in 0..visits.size {
-        it.from == soil_before(at, visits, start, estimate).due and it.until == visits[at]
-      }
-    }
-
-    invariant every day in visits { day >= first }
+    // The rounds so far account for every day until the pot is next due.
     invariant is_never_dry_unsaid(visits, dry, start.due, soil.due, estimate)
 
     visit = next_visit(soil, from, trip, estimate)

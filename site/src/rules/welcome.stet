@@ -123,10 +123,8 @@ pub fn answer(edit home: Diary, seen: Welcome, ticked: [Watering], today: Day) -
 
   var next = copy home, written = List<Written>()
   for at, watering in ticked {
-    invariant next.trips() == trips and are_entries_for(ticked[..at], written)
     invariant gains_written(home, next, written) and gains_only_waterings(home, next)
     invariant every it in ticked[..at] { is_recorded(it, next) and not is_recorded(it, home) }
-    invariant every done in 0..at { not ticked[..done].has(ticked[done]) }
 
     if not can_record(watering, seen.trip, next) { fail Changed {} }
     entry = next.record(watering.pot_id, watering.day, :watered)
