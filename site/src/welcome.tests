@@ -91,7 +91,6 @@ test "the list outlasts a check and the next trip, and a second tab adds nothing
   expect listed(second) == 6
   tab.click("Record these")
   expect entry_counts(tab) == [2, 3, 2, 1]
-  if second.is_visible("Record these") { second.click("Record these") }
   expect entry_counts(second) == [2, 3, 2, 1] and listed(second) == 0
 }
 
@@ -129,4 +128,16 @@ test "the plan and the list fit a phone, even with a long name" {
     expect tab.is_visible(if screen == "Trip" { "I'm back" } else { "Welcome back" })
     expect not tab.overflows_horizontally(css("html"))
   }
+}
+
+test "a tab that hasn't heard of another's answer or entry records nothing" {
+  tab = away_until(15)
+  before = json.encode(saved(tab))
+  if each(true, false) { tab.click("Record these") } else { check(tab, "Fern", "Wet, left it") }
+  after = json.encode(saved(tab))
+  tab.store(:local, "diary", before)
+  tab.store(:local, "diary", after, is_heard: false)
+  tab.click("Record these")
+  expect tab.is_visible("That list has just changed, so nothing was recorded.")
+  expect tab.stored(:local, "diary") == after
 }
