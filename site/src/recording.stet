@@ -39,16 +39,17 @@ pub fn record(pot_id: Int, day: Day, events: [Event]) {
   offer_undo(notice, :entries(pot_id, written))
 }
 
-// Ends a “Welcome back” list. Skipping it is an answer with no ticks.
-pub fn answer(list: Welcome, ticked: [Watering]) {
+// Ends a “Welcome back” list, unless this returns false. Skipping it is an answer with no ticks.
+pub fn answer(list: Welcome, ticked: [Watering]) -> Bool {
   today.refresh()
   now = today.day
   written = store.change(home => welcome.answer(edit home, list, ticked, now)) catch _ {
     toasts.show("That list has just changed, so nothing was recorded.", kind: :error)
-    return
+    return false
   }
 
   offer_undo("{written.size.with_noun("watering", "waterings")} recorded.", :answer(list, written))
+  true
 }
 
 pub type Recorded = entries(pot_id: Int, List<Entry>) | answer(Welcome, List<Written>)

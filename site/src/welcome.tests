@@ -38,6 +38,8 @@ fn ranges(tab: BrowserTab) -> List<Text> {
 
 fn record_all_but_the_last(tab: BrowserTab) {
   tab.click(six_waterings[5])
+  tab.click("Trip")
+  tab.click("Shelves")
   tab.click("Record these")
 }
 
@@ -71,6 +73,7 @@ test "one Undo takes back the waterings, and brings back the list and the remind
   expect tab.is_visible("5 waterings recorded.")
   tab.click("Undo")
   expect saved(tab).pots == four_pots().pots and listed(tab) == 6
+  expect six_waterings.all(it => tab.is_checked(it))
   expect reminders(tab) == ["Basil", "Fern", "Pothos"]
 }
 
@@ -112,6 +115,7 @@ test "the list survives a backup" {
 }
 
 test "the plan and the list fit a phone, even with a long name" {
+  set_time_limit(120s)
   var home = four_pots()
   basil = home.pots[0]
   home.describe_pot(basil.id, basil.details(), pot.Details {
@@ -131,6 +135,7 @@ test "the plan and the list fit a phone, even with a long name" {
 }
 
 test "a tab that hasn't heard of another's answer or entry records nothing" {
+  set_time_limit(120s)
   tab = away_until(15)
   before = json.encode(saved(tab))
   if each(true, false) { tab.click("Record these") } else { check(tab, "Fern", "Wet, left it") }

@@ -11,22 +11,29 @@ table reason(obstacle: Obstacle) -> Str {
   :later_entry => "It has a later entry."
 }
 
+// Each has its list's position. They're kept here so that a look at another screen can't tick them.
+var unticked = Set<(Size, Watering)>()
+
 pub view WelcomeBack(list: Welcome) {
-  var unticked = Set<Watering>()
   live days =
     welcome.offers_for(trip.with_names(list.trip.plan.cares(), store.forecasts), list.trip)
 
   fn is_ticked(offer: Offer) -> Bool {
-    offer.obstacle is none and not @unticked.has(offer.watering)
+    offer.obstacle is none and not @unticked.has((list.at, offer.watering))
   }
 
   fn tick(watering: Watering, is_wanted: Bool) {
-    if is_wanted { _ = @unticked.swap_remove(watering) } else { _ = @unticked.add(watering) }
+    line = (list.at, watering)
+    if is_wanted { _ = @unticked.swap_remove(line) } else { _ = @unticked.add(line) }
   }
 
   fn record() {
     ticked = @days.flat_map(it => it.offers).filter(it => is_ticked(it))
-    recording.answer(list, ticked.map(it => it.watering))
+    answer(ticked.map(it => it.watering))
+  }
+
+  fn answer(ticked: [Watering]) {
+    if recording.answer(list, ticked) { @unticked.retain(it => it.0 != list.at) }
   }
 
   <section class="panel welcome" aria-label="Welcome back">
@@ -64,7 +71,7 @@ pub view WelcomeBack(list: Welcome) {
     }
     <div class="row">
       <button class="primary" on.click={record()}>"Record these"</button>
-      <button class="ghost" on.click={recording.answer(list, [])}>"Skip"</button>
+      <button class="ghost" on.click={answer([])}>"Skip"</button>
     </div>
   </section>
 }
