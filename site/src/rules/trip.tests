@@ -1,4 +1,5 @@
 import json
+import ./away
 import ./estimate { Estimate }
 import ./fixtures { january, july, plain, roomy }
 import ./guide { Planting }
@@ -151,7 +152,8 @@ test "the visits and dry stretches agree with a walk through the trip" (
 type Week = Int where 0 <= it <= 7
 
 type Doing =
-  | plan(notice: Week, days_away: Week)
+  | plan(notice: Week, days_away: Week, sitter_days: List<Weekday>)
+  | come_back
   | forget
   | record(Event, days_ago: Week)
   | erase(entry: u8, is_undone: Bool)
@@ -173,25 +175,48 @@ test "the reminder and the marks agree with a plain model" (doings: Doings) {
 
   _ = home.record(id, today, :watered)
   var trips: List<Trip> = [Trip { leaves: today + 1, returns: today + 7 }], marked = Set<Int>()
-  home.set_trip(trips[0], today)
+  away.plan_trip(edit home, trips[0], today)
+
+  // These are the visits of each trip that she has left on.
+  var visits = List<List<Day>>()
   for (days_later, doing) in doings {
     today += days_later
     basil = forecast.forecasts(home)[0]
+    if trips.get(visits.size) is some(begun) and begun.leaves < today {
+      visits.push(care_for(basil, begun, begun.leaves).visits)
+    }
+
+    away.settle(edit home, today)
     entries = basil.pot.entries
     latest = entries.last()?.day else 0
-    missed = trips.filter(
-      it => it.returns <= today
-        and latest <= it.leaves
-        and (basil.next_watering else today) < it.returns
-    )
+    var missed = List<Trip>()
+    for at, it in trips {
+      if it.returns > today or latest > it.leaves { continue }
+      fell_due = (basil.next_watering else today) < it.returns
+      if fell_due or visits[at].any(day => day < it.returns) { missed.push(it) }
+    }
+
     since = away_since(basil, home, today)
     expect (since is none) == missed.is_empty()
 
-    if doing is :plan(_, _) | :forget { trips.retain(it => it.returns <= today) }
+    if doing is :plan(_, _, _) | :forget {
+      trips.retain(it => it.returns <= today)
+      visits.truncate(min(visits.size, trips.size))
+    }
+
     match doing {
-      :plan(notice, days_away) => {
-        trips.push(Trip { leaves: today + notice, returns: today + notice + days_away + 1 })
-        home.set_trip(trips.last(), today)
+      :plan(notice, days_away, sitter_days) => {
+        leaves = today + notice
+        dates = Trip { leaves, returns: leaves + days_away + 1, sitter_days }
+        trips.push(dates)
+        away.plan_trip(edit home, dates, today)
+      }
+      :come_back => {
+        for edit it in trips {
+          if it.leaves < today < it.returns { it.returns = today }
+        }
+
+        away.come_back(edit home, today)
       }
       :forget => home.set_trip(none, today)
       :record(event, days_ago) => {
