@@ -1,8 +1,9 @@
 // Planning around the days on which the sitter can come.
-import test_tabs { css }
+import test_tabs { BrowserTab, css }
+import ./rules/diary { Diary }
 import ./rules/weekdays { Weekday }
 import ./scenes {
-  four_pots, new_year, group, note, open_with, plan, plan_with, twice_a_week, waits,
+  add, four_pots, new_year, group, note, open_with, plan, plan_with, twice_a_week, waits,
 }
 
 with test_tabs
@@ -74,4 +75,41 @@ test "a pot with an entry in the future has no plan, until that's deleted" {
   tab.click("Delete it")
   tab.click("Close")
   expect tab.count(css(".unplanned")) == 0 and note(tab) == twice_a_week
+}
+
+// The note's last line, which has to be the same when it's copied.
+fn closing(tab: BrowserTab) -> Text {
+  shown = tab.texts(css(".note p"))[1]
+  tab.click("Copy the note")
+  expect (tab.copied() else "").ends_with("\n\n{shown}")
+  shown
+}
+
+test "the note doesn't say that the others need nothing while a pot gets no visit" {
+  var home = Diary()
+  _ = home.add_room("Hall", :ordinary)
+  add(edit home, "Basil", :basil, [(0, :watered)])
+  add(edit home, "Fern", :boston_fern, [(-2, :watered)])
+  tab = open_with(home)
+  plan_with(tab, [:monday], returns: "2028-01-10")
+  expect tab.texts(css(".sat small"))[0] == "No visit" and group(tab, "Need a sitter")[0] == "Basil"
+  expect note(tab) == ["Mon, Jan 3: Fern (Hall)"] and closing(tab) == "Thank you!"
+
+  plan_with(tab, weekdays.every_day, returns: "2028-01-10")
+  expect closing(tab) == "The others need nothing. Thank you!"
+}
+
+test "nor while a pot has no plan, but it does if a pot only waits for its visit" {
+  var home = four_pots()
+  _ = home.record(home.pots[3].id, new_year + 366, :watered)
+  tab = open_with(home)
+  plan_with(tab, [:monday])
+  expect group(tab, "Check its dates") == ["Spike"] and closing(tab) == "Thank you!"
+
+  tab.click(css("section[aria-label='Check its dates'] button"))
+  tab.click("Delete Jan 1, 2029: Watered")
+  tab.click("Delete it")
+  tab.click("Close")
+  expect waits(tab) == ["Dry for up to 4 days"]
+  expect closing(tab) == "The others need nothing. Thank you!"
 }

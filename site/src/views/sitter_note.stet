@@ -8,11 +8,15 @@ import ../words
 import ./pot_link { PotLink }
 
 const opening = "Please feel the soil of these pots, and water each one unless it's still wet."
-const closing = "The others need nothing. Thank you!"
 
 pub view SitterNote(plan: [NamedCare], dates: Trip, on.open: Int) {
   live visits = trip.visits_for(plan, dates)
   live shared_names = trip.shared_names(@visits, store.forecasts)
+  live closing: Text = if trip.others_need_nothing(plan) {
+    "The others need nothing. Thank you!"
+  } else {
+    "Thank you!"
+  }
 
   for named in plan.filter(it => it.care.needs_dates_checked) key named.pot.id {
     <p class="alert warning unplanned" role="alert">
@@ -30,8 +34,8 @@ pub view SitterNote(plan: [NamedCare], dates: Trip, on.open: Int) {
           <li><strong>"{words.short_date(visit.day)}: "</strong>{visit.pots.join(", ")}</li>
         }
       </ul>
-      <p>{closing}</p>
-      <button on.click={copy_note(@visits)}><Icon name={icons.clipboard}/>"Copy the note"</button>
+      <p>{@closing}</p>
+      <button on.click={copy_note(@visits, @closing)}><Icon name={icons.clipboard}/>"Copy the note"</button>
     </section>
   }
 }
@@ -47,7 +51,7 @@ view NameWarning(name: SharedName, on.open: Int) {
   </div>
 }
 
-action copy_note(visits: List<Visit>) {
+action copy_note(visits: List<Visit>, closing: Text) {
   skip if running
 
   lines = visits.map(visit => "{words.short_date(visit.day)}: {visit.pots.join(", ")}")
