@@ -2,7 +2,7 @@
 import json { Json }
 import ./care { Plan }
 import ./guide { Climate, Planting }
-import ./pot { Details, Entry, Event, Pot }
+import ./pot { Details, Entry, Event, Insertion, Pot }
 import ./seasons { Day, Hemisphere }
 import ./weekdays { Weekday }
 
@@ -38,8 +38,11 @@ pub type Diary {
   // Every pot stands in a room, so none can drop off the page.
   // allow(slow-guard): a home has only a few rooms.
   claim every pot in @pots { @rooms.any(room => room.id == pot.room_id) }
-  // Only deleting or undoing an entry, or removing its pot, can lose or change it.
-  claim every pub method except [erase, undo, remove_pot] { keeps_entries(old @pots, @pots) }
+  // Only deleting or undoing an entry, or removing its pot, can lose or change it. New entries go
+  // at the end, apart from those of `insert`, whose own claim is that it keeps all the others.
+  claim every pub method except [erase, undo, undo_insertion, remove_pot, insert] {
+    keeps_entries(old @pots, @pots)
+  }
   // A past trip is never lost, since a pot may still be asking for a watering from it.
   claim every pub method { keeps_trips(old @past_trips, @past_trips) }
   // No entry or edit changes a trip, or the plan that's saved with it.
@@ -382,6 +385,42 @@ pub fn Diary.undo(edit self, pot_id: Int, written: [Entry]) {
 
   at = @pot_position(pot_id) else return
   @pots[at].undo(written)
+}
+
+// The pot is still there, and has an entry after this day.
+pub fn Diary.has_entry_after(self, pot_id: Int, day: Day) -> Bool {
+  @pot_position(pot_id) is some(at) and @pots[at].has_entry_after(day)
+}
+
+// This pot has one more entry among its others, and nothing else has changed.
+pub spec fn gains_insertion(before: Diary, after: Diary, pot_id: Int, made: Insertion) -> Bool {
+  before.pot_position(pot_id) is some(at)
+    and after.differs_only_at(before, at)
+    and pot.gains_insertion(before.pots[at], after.pots[at], made)
+}
+
+// Puts a forgotten check or watering in its place.
+pub fn Diary.insert(edit self, pot_id: Int, day: Day, event: Event) -> Insertion {
+  require @has_entry_after(pot_id, day) and event is not :repotted(_, _)
+  claim gains_insertion(old self, self, pot_id, result) and pot.is_in_its_place(result)
+  claim result.entry().day == day and result.entry().event == event
+
+  at = @pot_position(pot_id) else panic("a pot that has an entry is still there")
+  id = @new_id()
+  @pots[at].insert(id, day, event)
+}
+
+// Takes back what insert returned.
+pub fn Diary.undo_insertion(edit self, pot_id: Int, made: Insertion) {
+  claim if old @pot_position(pot_id) is some(position) {
+    @differs_only_at(old self, position)
+      and pot.loses_insertion((old @pots)[position], @pots[position], made)
+  } else {
+    identical(self, old self)
+  }
+
+  at = @pot_position(pot_id) else return
+  @pots[at].undo_insertion(made)
 }
 
 // Whether every id is used once, and won't be given out again. A file that was edited may fail

@@ -43,6 +43,7 @@ type Step =
   | move_pot(pot: u8, room: u8, before: u8)
   | remove_pot(pot: u8)
   | record(pot: u8, days_later: u8, List<Event>, away_since: Day?, is_undone: Bool)
+  | insert(pot: u8, days_earlier: u8, Event, is_undone: Bool)
   | erase(pot: u8, entry: u8)
   | set_trip(Trip?, today: Day)
   | settle(today: Day)
@@ -77,6 +78,13 @@ fn apply(edit home: Diary, step: Step) {
         away_since,
       )
       if is_undone { home.undo(chosen.id, written) }
+    }
+    :insert(pick, days_earlier, event, is_undone) => {
+      chosen = pot_at(home, pick)
+      day = Day.of((chosen.entries.last()?.day else 0) - days_earlier - 1) else return
+      if event is :repotted(_, _) { return }
+      made = home.insert(chosen.id, day, event)
+      if is_undone { home.undo_insertion(chosen.id, made) }
     }
     :set_trip(none, today) => home.set_trip(none, today)
     :set_trip(some(trip), today) => away.plan_trip(edit home, trip, today)

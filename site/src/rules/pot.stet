@@ -87,7 +87,7 @@ pub fn Pot.would_mark(self, day: Day, event: Event, away_since: Day?) -> Bool {
     or (@entries.last() is some(latest) and latest.passes_mark_to(event))
 }
 
-// An entry can't be dated before the pot's latest one.
+// An entry can't go at the end if it's dated before the pot's latest one.
 pub data OutOfOrder { latest: Day }
 
 // Every old entry stays, even after a repotting, and only a repotting changes anything else.
@@ -122,6 +122,57 @@ pub fn Pot.record(edit self, entry: Entry) {
 
   if entry.event is :repotted(_, container) { @planting.container = container }
   @entries.push(entry)
+}
+
+pub fn Pot.has_entry_after(self, day: Day) -> Bool {
+  claim result == @entries.any(it => it.day > day)
+
+  @entries.last() is some(latest) and latest.day > day
+}
+
+// A pot's entries just after a forgotten one was added, and the position of that one.
+pub data Insertion { entries: List<Entry>, at: Size } where at < entries.size
+
+pub fn Insertion.entry(self) -> read Entry { @entries[@at] }
+
+// The pot has one more entry, and is otherwise as it was.
+pub spec fn gains_insertion(before: Pot, after: Pot, made: Insertion) -> Bool {
+  after.entries == made.entries
+    and after.entries[..made.at] + after.entries[made.at + 1..] == before.entries
+    and is_same_plant(before, after, before.planting.container)
+}
+
+// The new entry comes after just those of its own day or earlier, and takes after its neighbors.
+pub spec fn is_in_its_place(made: Insertion) -> Bool {
+  (entry, earlier, later) = (made.entry(), made.entries[..made.at], made.entries[made.at + 1..])
+  next = later.first() else return false
+  precedes_a_mark = next.is_after_trip and next.event is :checked(_, _)
+  follows_a_mark =
+    earlier.last() is some(it) and it.is_after_trip and it.event is :checked(_, false)
+  earlier.all(it => it.day <= entry.day)
+    and later.all(it => it.day > entry.day)
+    and entry.climate == (earlier.last()?.climate else next.climate)
+    and entry.is_after_trip
+      == (entry.event is :checked(_, _) and (precedes_a_mark or follows_a_mark))
+}
+
+// Puts a forgotten check or watering among the later entries.
+pub fn Pot.insert(edit self, id: Int, day: Day, event: Event) -> Insertion {
+  require @has_entry_after(day) and event is not :repotted(_, _)
+  claim gains_insertion(old self, self, result) and is_in_its_place(result)
+  claim result.entry().id == id and result.entry().day == day and result.entry().event == event
+
+  // Checking a pot without watering it leaves its last watering date alone.
+  claim if event is :checked(_, false) { @last_watered() == old @last_watered() }
+  claim if event.is_watering() { @last_watered() == max(day, old @last_watered() else day) }
+
+  at = @entries.partition_point(it => it.day <= day)
+  (previous, next) = (@entries[..at].last(), @entries[at])
+  is_after_trip = (event is :checked(_, _) and next.event is :checked(_, _) and next.is_after_trip)
+    or (previous is some(it) and it.passes_mark_to(event))
+  climate = previous?.climate else next.climate
+  @entries.insert(at, Entry { id, day, climate, event, is_after_trip })
+  Insertion { entries: @entries, at }
 }
 
 // Every other entry stays. If the lost one is a repotting, its former container passes to the next
@@ -242,5 +293,21 @@ pub fn Pot.undo(edit self, written: [Entry]) {
     invariant if ends_with(old self, written) { is_rolled_back(old self, self, written[at..]) }
 
     @erase(entry)
+  }
+}
+
+// Takes back a forgotten entry. If the entries have changed since, it's deleted as any other is.
+// Otherwise no mark is passed on, since an edited backup may have had a check without one there.
+pub fn Pot.undo_insertion(edit self, made: Insertion) {
+  claim loses_insertion(old self, self, made)
+
+  if @entries == made.entries { _ = @entries.remove(made.at) } else { @erase(made.entry()) }
+}
+
+pub spec fn loses_insertion(before: Pot, after: Pot, made: Insertion) -> Bool {
+  if before.entries == made.entries {
+    gains_insertion(after, before, made)
+  } else {
+    loses_entry(before, after, made.entry())
   }
 }
