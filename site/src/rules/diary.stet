@@ -368,7 +368,7 @@ pub fn Diary.record_all(
   written
 }
 
-spec fn gains_entries(before: Diary, after: Diary, at: Int, written: [Entry]) -> Bool {
+pub spec fn gains_entries(before: Diary, after: Diary, at: Int, written: [Entry]) -> Bool {
   0 <= at < before.pots.size
     and after.differs_only_at(before, at)
     and pot.gains_entries(before.pots[at], after.pots[at], written)
