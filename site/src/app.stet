@@ -26,6 +26,7 @@ claim before store.replace(_) { dialog.confirm returned true }
 claim before diary.Diary.remove_pot(_, _) { dialog.confirm returned true }
 claim before diary.Diary.erase(_, _, _) { dialog.confirm returned true }
 claim before diary.Diary.undo(_, _, _) { toasts.show_with_button returned true }
+claim before diary.Diary.undo_insertion(_, _, _) { toasts.show_with_button returned true }
 
 table Screen | label: Str {
   shelves    | "Shelves"

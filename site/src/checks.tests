@@ -82,14 +82,13 @@ test "undo spares an entry that has the same id in a diary that another tab has 
   expect tab.texts(css(".history .date")) == ["Dec 31, 2027", "Dec 26, 2027"]
 }
 
-test "a forgotten entry can be dated between the latest one and today" {
+test "an entry can be dated on another day, up to today" {
   tab = open_with(small_home())
   check(tab, "Basil", "It was another day")
   for (date, problem) in [
     ("", "Choose a date."),
     ("2028-01-02", "hasn't come yet"),
     ("1960-01-01", "too long ago"),
-    ("2027-12-24", "goes up to Dec 25, 2027"),
   ] {
     tab.type("Date", date)
     tab.click("Watered without feeling it")

@@ -3,7 +3,7 @@ import json
 import test_tabs { BrowserTab, css, open_tab }
 import ./rules/diary { Diary }
 import ./scenes {
-  add, away_until, check, has_reminder, marks, open_pot, open_with, plan, read_panel, reopen_after,
+  add, away_until, check, check_on, has_reminder, marks, open_pot, open_with, plan, read_panel, reopen_after,
   restore, winter_range,
 }
 
@@ -22,12 +22,6 @@ fn leave_home() -> BrowserTab {
 }
 
 fn come_home() -> BrowserTab { reopen_after(leave_home(), 12) }
-
-fn check_on(tab: BrowserTab, name: Str, date: Str, answer: Str) {
-  check(tab, name, "It was another day")
-  tab.type("Date", date)
-  tab.click(answer)
-}
 
 test "the reminder outlasts planning the next trip, and forgetting that" {
   tab = come_home()

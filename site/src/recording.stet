@@ -2,7 +2,8 @@
 import time
 import widgets/toasts
 import ./rules/diary
-import ./rules/pot { Entry, Event }
+import ./rules/entering { Added, Clash }
+import ./rules/pot { Event }
 import ./rules/seasons { Day }
 import ./rules/welcome { Watering, Welcome, Written }
 import ./store
@@ -20,12 +21,13 @@ pub fn past_day(date: time.Date?) -> Day {
 }
 
 pub fn record(pot_id: Int, day: Day, events: [Event]) {
-  away_since = store.away_since(pot_id)
-  written = store.change(home => home.record_all(pot_id, day, events, away_since)) catch error {
+  (away_since, now) = (store.away_since(pot_id), today.day)
+  added = store.change(home => entering.record(edit home, pot_id, day, events, away_since, now)) catch error {
     fail Problem {
       message: match error {
         diary.Gone(_) => "This plant has been removed."
-        pot.OutOfOrder(order) => "Its diary already goes up to {words.date_with_year(order.latest)}. Choose that day or a later one, or delete the newer entries."
+        pot.OutOfOrder(order) => why_too_early(order.latest, now)
+        Clash(clash) => "{why_it_clashes(clash)} Record it as “Watered without feeling it” instead."
       },
     }
   }
@@ -36,7 +38,24 @@ pub fn record(pot_id: Int, day: Day, events: [Event]) {
     notice.add(" Next watering {words.relative(max(due, today.day), today.day)}.")
   }
 
-  offer_undo(notice, :entries(pot_id, written))
+  offer_undo(notice, :entries(pot_id, added))
+}
+
+fn why_too_early(latest: Day, now: Day) -> Text {
+  advice = if latest > now {
+    "Delete the entries that are in the future, or correct the clock."
+  } else {
+    "Choose that day or a later one, or delete the newer entries."
+  }
+
+  "Its diary already goes up to {words.date_with_year(latest)}. {advice}"
+}
+
+fn why_it_clashes(clash: Clash) -> Text {
+  match clash {
+    :wet_soil_hastens(name) => "That would bring the next watering of {name} forward, which finding the soil wet never does."
+    :marked_check_moves_a_range => "That would change a drying time, which an untimed check after a trip never does."
+  }
 }
 
 // Ends a “Welcome back” list, unless this returns false. Skipping it is an answer with no ticks.
@@ -52,14 +71,14 @@ pub fn answer(list: Welcome, ticked: [Watering]) -> Bool {
   true
 }
 
-pub type Recorded = entries(pot_id: Int, List<Entry>) | answer(Welcome, List<Written>)
+pub type Recorded = entries(pot_id: Int, Added) | answer(Welcome, List<Written>)
 
 pub action offer_undo(notice: Text, recorded: Recorded) {
   restart if running
 
   if await toasts.show_with_button(notice, "Undo") {
     store.change(home => match recorded {
-      :entries(pot_id, written) => home.undo(pot_id, written)
+      :entries(pot_id, added) => entering.undo(edit home, pot_id, added)
       :answer(list, written) => welcome.take_back(edit home, list, written)
     })
   }

@@ -51,6 +51,12 @@ pub fn check(tab: BrowserTab, name: Str, answer: Str) {
   tab.click(answer)
 }
 
+pub fn check_on(tab: BrowserTab, name: Str, date: Str, answer: Str) {
+  check(tab, name, "It was another day")
+  tab.type("Date", date)
+  tab.click(answer)
+}
+
 pub fn plan(tab: BrowserTab, leaves: Str, returns: Str) {
   tab.click("Trip")
   tab.type("Leaving", leaves)
