@@ -3,8 +3,8 @@ import json
 import test_tabs { BrowserTab, css, open_tab }
 import ./rules/diary { Diary }
 import ./scenes {
-  add, away_until, check, check_on, has_reminder, marks, open_pot, open_with, plan, read_panel, reopen_after,
-  restore, winter_range,
+  add, away_until, check, check_on, has_reminder, marks, open_pot, open_with, plan, read_panel,
+  reopen_after, restore, winter_range,
 }
 
 with test_tabs

@@ -22,7 +22,9 @@ pub fn past_day(date: time.Date?) -> Day {
 
 pub fn record(pot_id: Int, day: Day, events: [Event]) {
   (away_since, now) = (store.away_since(pot_id), today.day)
-  added = store.change(home => entering.record(edit home, pot_id, day, events, away_since, now)) catch error {
+  added = store.change(
+    home => entering.record(edit home, pot_id, day, events, away_since, now)
+  ) catch error {
     fail Problem {
       message: match error {
         diary.Gone(_) => "This plant has been removed."
@@ -53,8 +55,10 @@ fn why_too_early(latest: Day, now: Day) -> Text {
 
 fn why_it_clashes(clash: Clash) -> Text {
   match clash {
-    :wet_soil_hastens(name) => "That would bring the next watering of {name} forward, which finding the soil wet never does."
-    :marked_check_moves_a_range => "That would change a drying time, which an untimed check after a trip never does."
+    :wet_soil_hastens(name) =>
+      "That would bring the next watering of {name} forward, which finding the soil wet never does."
+    :marked_check_moves_a_range =>
+      "That would change a drying time, which an untimed check after a trip never does."
   }
 }
 

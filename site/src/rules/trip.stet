@@ -298,14 +298,16 @@ pub spec fn is_in_note(note: [Visit], day: Int, label: Str) -> Bool {
   any visit in note { visit.day == day and visit.pots.has(label) }
 }
 
-// Whether the note can say so. It can't while a pot has no plan, or needs a sitter and gets no visit.
+// Whether the note can say so. It can't while a pot has no plan, or needs a sitter and gets no
+// visit.
 pub fn others_need_nothing(plan: [NamedCare]) -> Bool {
   claim result == every it in plan {
     not it.care.needs_dates_checked and (it.care.visits.size > 0 or it.care.dry.size == 0)
   }
 
-  not plan.any(it => it.care.needs_dates_checked
-    or (it.care.needs_sitter() and it.care.visits.is_empty()))
+  not plan.any(
+    it => it.care.needs_dates_checked or (it.care.needs_sitter() and it.care.visits.is_empty())
+  )
 }
 
 // A name as the note first spells it, and every pot that it fits.

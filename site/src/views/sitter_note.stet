@@ -35,7 +35,9 @@ pub view SitterNote(plan: [NamedCare], dates: Trip, on.open: Int) {
         }
       </ul>
       <p>{@closing}</p>
-      <button on.click={copy_note(@visits, @closing)}><Icon name={icons.clipboard}/>"Copy the note"</button>
+      <button on.click={copy_note(@visits, @closing)}>
+        <Icon name={icons.clipboard}/>"Copy the note"
+      </button>
     </section>
   }
 }
