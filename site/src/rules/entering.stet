@@ -41,10 +41,14 @@ pub fn record(
     }
   }
 
-  // Nothing else is refused, unless it's a forgotten check that clashes with a rule.
+  // Nothing else is refused, unless it's a forgotten check that's wet or could be marked.
   claim if old home.accepts(pot_id, day) { succeeds and result is :at_end(_) }
-  claim if is_earlier and not old home.has_entry_after(pot_id, today) and events == [:watered] {
-    succeeds
+  claim if is_earlier and not old home.has_entry_after(pot_id, today) {
+    has_marks =
+      (old home.pots).any(it => it.id == pot_id and it.entries.any(entry => entry.is_after_trip))
+    if events == [:watered] or (events is [:checked(:damp | :dry, _)] and not has_marks) {
+      succeeds
+    }
   }
 
   if events is [event]

@@ -54,6 +54,22 @@ pub proof fn a_check_keeps_the_watering(from: Pot, to: Pot, check: Entry) {
   gather_one_more(to.entries)
 }
 
+// The check at this position needn't be the last entry.
+pub proof fn any_check_keeps_the_watering(entries: [Entry], at: Size) {
+  require entries.get(at)?.event is some(:checked(_, false)) and entries.size <= max_list_size
+
+  spec others = entries[..at] + entries[at + 1..]
+  claim gather(entries).watered == gather(others).watered
+  claim entries.last_where(it => it.event.is_watering())
+    == others.last_where(it => it.event.is_watering())
+
+  gather_one_more(entries)
+  if at + 1 < entries.size {
+    any_check_keeps_the_watering(entries[..entries.size - 1], at)
+    gather_one_more(others)
+  }
+}
+
 pub proof fn evidence_has_the_last_watering(entries: [Entry]) {
   require entries.size <= max_list_size
   claim if gather(entries).watered is some(day) {

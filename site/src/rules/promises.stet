@@ -1,13 +1,15 @@
 // The rules that run all the way from a diary's entries to its forecasts. One more is in
-// timed_checks.stet.
+// timed_checks.stet. Those about a wet or a marked check are for one that goes at the end, and
+// entering.stet holds a forgotten one to them.
 import ./away
 import ./diary { Diary, Trip }
+import ./entering
 import ./estimate { Study }
 import ./evidence { gather }
 import ./forecast { Forecast, forecasts, is_forecast_of, studies }
 import ./guide { Climate }
 import ./lemmas
-import ./pot { Entry, Event, Pot }
+import ./pot { Entry, Event, Insertion, Pot }
 import ./seasons { Day, Hemisphere, Season }
 import ./trip
 import ./welcome
@@ -102,6 +104,28 @@ pub proof fn a_check_is_not_a_watering(
   lemmas.a_check_keeps_the_watering(before.pots[felt], after.pots[felt], check)
 }
 
+// So does a forgotten check.
+pub proof fn a_forgotten_check_is_not_a_watering(
+  before: Diary,
+  after: Diary,
+  pot_id: Int,
+  check: Insertion,
+  other: Size,
+) {
+  require diary.gains_insertion(before, after, pot_id, check)
+  require check.entry().event is :checked(_, false) and other < before.pots.size
+  require forecasts(before) returns _ and forecasts(after) returns _
+
+  spec from = forecasts(before)[other]
+  spec to = forecasts(after)[other]
+  claim to.pot.last_watered() == from.pot.last_watered()
+  claim to.study.evidence.watered == from.study.evidence.watered
+
+  lemmas.a_forecast_reads_its_pot(before, other, from)
+  lemmas.a_forecast_reads_its_pot(after, other, to)
+  lemmas.any_check_keeps_the_watering(check.entries, check.at)
+}
+
 // If a forecast counts from a watering, that's the one that's shown as the last.
 pub proof fn a_forecast_counts_from_the_last_watering(home: Diary, at: Size) {
   require at < home.pots.size and forecasts(home) returns _
@@ -177,6 +201,27 @@ pub proof fn an_entry_leaves_other_families_alone(
   claim from == to
 
   an_entry_changes_one_study(before, after, felt, entry, other)
+  forecast_is_the_same(before, after, other, studies(before), studies(after), from, to)
+}
+
+// Nor does a forgotten one.
+pub proof fn a_forgotten_entry_leaves_other_families_alone(
+  before: Diary,
+  after: Diary,
+  felt: Size,
+  entry: Insertion,
+  other: Size,
+) {
+  require felt < before.pots.size and before.pot_position(before.pots[felt].id) == felt
+  require diary.gains_insertion(before, after, before.pots[felt].id, entry)
+  require other < before.pots.size
+  require before.pots[other].planting.kind.family != before.pots[felt].planting.kind.family
+  require forecasts(before) returns _ and forecasts(after) returns _
+
+  spec from = forecasts(before)[other]
+  spec to = forecasts(after)[other]
+  claim from == to
+
   forecast_is_the_same(before, after, other, studies(before), studies(after), from, to)
 }
 
@@ -288,6 +333,7 @@ pub fn undo_restores_the_pots(
   day: Day,
   events: [Event],
   away_since: Day?,
+  today: Day,
 ) -> Bool {
   proved require home.pot_position(pot_id) is some(at) and every event in events {
     if event is :repotted(from, _) { from == home.pots[at].planting.container }
@@ -296,7 +342,7 @@ pub fn undo_restores_the_pots(
   claim if succeeds { result }
 
   var changed = copy home
-  written = changed.record_all(pot_id, day, events, away_since)
-  changed.undo(pot_id, written)
+  added = entering.record(edit changed, pot_id, day, events, away_since, today)
+  entering.undo(edit changed, pot_id, added)
   changed.pots == home.pots
 }
