@@ -66,7 +66,6 @@ pub proof fn any_check_keeps_the_watering(entries: [Entry], at: Size) {
   gather_one_more(entries)
   if at + 1 < entries.size {
     any_check_keeps_the_watering(entries[..entries.size - 1], at)
-    gather_one_more(others)
   }
 }
 
