@@ -1,41 +1,19 @@
 // Entries that are dated before a pot's latest one.
-import json
 import test_tabs { BrowserTab, css, open_tab, role }
 import ./rules/diary { Diary }
-import ./rules/guide { Kind }
 import ./rules/pot { Event }
 import ./scenes {
-  add, back_up_and_restore, check, check_on, marks, open_pot, open_with, plan, read_panel,
-  reopen_after, winter_range,
+  add, back_up_and_restore, check, check_on, home_with, marks, open_with, outlook, plan, read_panel,
+  reopen_after, saved, watered, winter_range,
 }
 
 with test_tabs
-
-const watered = "Watered without feeling it"
-
-fn home_with(name: Str, kind: Kind, events: [(Int, Event)]) -> Diary {
-  var home = Diary()
-  _ = home.add_room("Hall", :ordinary)
-  add(edit home, name, kind, events)
-  home
-}
-
-// A pot's last watering, its winter range and its next watering.
-fn outlook(tab: BrowserTab, name: Str) -> List<Text> {
-  open_pot(tab, name)
-  days = scenes.dates(tab).map(it => it.words().list()[1..3].join(" "))
-  range = tab.texts(css(".season strong"))[1]
-  tab.click("Close")
-  [days[0], range, days[2]]
-}
 
 // From the oldest to the newest.
 fn entries(tab: BrowserTab, name: Str) -> List<Text> {
   found = read_panel(tab, name, ".history :is(.date, .what)")
   found.chunks(2).map(it => it.join(": ")).reversed()
 }
-
-fn saved(tab: BrowserTab) -> Diary { json.decode<Diary>(tab.stored(:local, "diary") else "") }
 
 test "a forgotten watering mends the range, and Undo takes it back" {
   home = home_with("Basil", :basil, [(-12, :watered), (0, :checked(:wet, false))])

@@ -1,6 +1,10 @@
 import test_tabs { BrowserTab, css }
 import ./rules/diary { Diary }
-import ./scenes { add, learned_home, open_pot, open_with, small_home }
+import ./rules/pot { Event }
+import ./scenes {
+  add, check, home_with, learned_home, open_pot, open_with, outlook, reopen_after, saved,
+  small_home, winter_range,
+}
 
 with test_tabs
 
@@ -102,4 +106,33 @@ test "a pot that moves keeps what it has learned, scaled for the new room" {
   // This is 75.5% to 105% of the guide's 10 days.
   expect tab.texts(css(".season strong"))[1] == "7–11 days" and tab.count(css(".clue")) == 0
   expect tab.is_visible("Checks from a different kind of room still count, but aren't drawn.")
+}
+
+test "a wet check counts once a day, however often it's recorded" {
+  tab = open_with(home_with("Basil", :basil, [(-12, :watered)]))
+  for _ in 0..3 {
+    check(tab, "Basil", "Wet, left it")
+    expect outlook(tab, "Basil") == ["Dec 20", "4–11 days", "Jan 4"]
+  }
+
+  expect saved(tab).pots[0].entries.size == 4
+}
+
+test "it counts once a day in a saved diary too, and the next day's is timed" {
+  wet = Event.checked(:wet, false)
+  var tab = open_with(home_with("Basil", :basil, [(-12, :watered), (0, wet), (0, wet), (0, wet)]))
+  expect winter_range(tab, "Basil") == "4–11 days"
+  tab = reopen_after(tab, 1)
+  check(tab, "Basil", "Wet, left it")
+  expect winter_range(tab, "Basil") == "7–16 days"
+}
+
+test "a second check that doesn't count for the day still moves the dates, and records a watering" {
+  tab = open_with(home_with("Basil", :basil, [(-12, :watered)]))
+  check(tab, "Basil", "Damp, left it")
+  expect outlook(tab, "Basil") == ["Dec 20", "4–11 days", "Jan 2"]
+  check(tab, "Basil", "Wet, left it")
+  expect outlook(tab, "Basil") == ["Dec 20", "4–11 days", "Jan 4"]
+  check(tab, "Basil", "Damp, watered it")
+  expect outlook(tab, "Basil") == ["Jan 1", "4–11 days", "Jan 9"]
 }

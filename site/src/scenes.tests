@@ -9,11 +9,20 @@ import ./rules/weekdays { Weekday }
 // This is Saturday, January 1, 2028.
 pub const new_year = 21_184
 
+pub const watered = "Watered without feeling it"
+
 // Adds a plant in a medium plastic pot. Its events are dated in days from the new year.
 pub fn add(edit home: Diary, name: Str, kind: Kind, events: [(Int, Event)]) {
   planting = Planting { kind, container: Container { size: :medium, material: :plastic } }
   id = home.add_pot(name, home.rooms[0].id, planting)
   for (days, event) in events { _ = home.record(id, new_year + days, event) }
+}
+
+pub fn home_with(name: Str, kind: Kind, events: [(Int, Event)]) -> Diary {
+  var home = Diary()
+  _ = home.add_room("Hall", :ordinary)
+  add(edit home, name, kind, events)
+  home
 }
 
 // Nothing has been learned here yet. So the fern is expected to take 8 days (from 5 to 11), the
@@ -43,6 +52,8 @@ pub fn reopen_after(tab: BrowserTab, days: Int) -> BrowserTab {
   wait(24h * days)
   open_tab("/")
 }
+
+pub fn saved(tab: BrowserTab) -> Diary { json.decode<Diary>(tab.stored(:local, "diary") else "") }
 
 pub fn open_pot(tab: BrowserTab, name: Str) { tab.click(css(".pot[aria-label='{name}']")) }
 
@@ -143,6 +154,15 @@ pub fn has_reminder(tab: BrowserTab, name: Str) -> Bool {
 
 pub fn winter_range(tab: BrowserTab, name: Str) -> Text {
   read_panel(tab, name, ".season strong")[1]
+}
+
+// A pot's last watering, its winter range and its next watering.
+pub fn outlook(tab: BrowserTab, name: Str) -> List<Text> {
+  open_pot(tab, name)
+  days = dates(tab).map(it => it.words().list()[1..3].join(" "))
+  range = tab.texts(css(".season strong"))[1]
+  tab.click("Close")
+  [days[0], range, days[2]]
 }
 
 // Whether each of a pot's entries is marked, from the oldest to the newest.

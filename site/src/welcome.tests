@@ -1,10 +1,9 @@
 // The list that's offered once a trip is over.
 import json
 import test_tabs { BrowserTab, css, open_tab }
-import ./rules/diary { Diary }
 import ./scenes {
   away_until, back_up_and_restore, check, four_pots, has_reminder, labels, marks, open_with, plan,
-  plan_with, read_panel, reopen_after, winter_range,
+  plan_with, read_panel, reopen_after, saved, winter_range,
 }
 import ./rules/pot
 
@@ -20,8 +19,6 @@ const six_waterings: List<Text> = [
 ]
 
 fn listed(tab: BrowserTab) -> Int { tab.count(css(".welcome input")) }
-
-fn saved(tab: BrowserTab) -> Diary { json.decode<Diary>(tab.stored(:local, "diary") else "") }
 
 fn entry_counts(tab: BrowserTab) -> List<Int> { saved(tab).pots.map(it => it.entries.size) }
 
