@@ -34,6 +34,10 @@ pub spec fn is_no_newer(evidence: Evidence, day: Day) -> Bool {
   (evidence.watered else 0) <= day and (evidence.checked?.day else 0) <= day
 }
 
+pub spec fn has_check_on(entries: [Entry], day: Day) -> Bool {
+  any it in entries { it.day == day and it.event is :checked(_, _) }
+}
+
 pub proof fn evidence_ends_with_the_latest(entries: [Entry], evidence: Evidence) {
   require gather(entries) returns _ and evidence == gather(entries)
   claim if entries.last()?.event is none | some(:repotted(_, _)) { evidence.latest_day() is none }

@@ -81,6 +81,52 @@ pub proof fn a_marked_check_changes_no_range(
   lemmas.forecast_is_no_shorter(after, before, other, studies(after), studies(before), to, from)
 }
 
+// Wet or damp soil changes no pot's range, if its pot already has a check that day.
+pub proof fn a_repeated_check_changes_no_range(
+  before: Diary,
+  after: Diary,
+  felt: Size,
+  check: Entry,
+  other: Size,
+) {
+  require diary.gains_entry(before, after, felt, check) and check.event is :checked(:wet | :damp, _)
+  require lemmas.has_check_on(before.pots[felt].entries, check.day)
+  require forecasts(before) returns _ and forecasts(after) returns _
+  require other < before.pots.size
+
+  spec from = forecasts(before)[other]
+  spec to = forecasts(after)[other]
+  claim from.estimate == to.estimate
+
+  a_repeated_check_is_no_clue(before.pots[felt], after.pots[felt], check)
+  the_same_clues_give_the_same_range(before, after, felt, other)
+}
+
+// Nor does a forgotten “Wet, left it” or “Damp, left it”. If it's marked, entering.stet sees to
+// that.
+pub proof fn a_repeated_forgotten_check_changes_no_range(
+  before: Diary,
+  after: Diary,
+  felt: Size,
+  check: Insertion,
+  other: Size,
+) {
+  require felt < before.pots.size and before.pot_position(before.pots[felt].id) == felt
+  require diary.gains_insertion(before, after, before.pots[felt].id, check)
+  require pot.is_in_its_place(check) and not check.entry().is_after_trip
+  require check.entry().event is :checked(:wet | :damp, false)
+  require lemmas.has_check_on(before.pots[felt].entries, check.entry().day)
+  require forecasts(before) returns _ and forecasts(after) returns _
+  require other < before.pots.size
+
+  spec from = forecasts(before)[other]
+  spec to = forecasts(after)[other]
+  claim from.estimate == to.estimate
+
+  a_repeated_forgotten_check_is_no_clue(before.pots[felt], after.pots[felt], check)
+  the_same_clues_give_the_same_range(before, after, felt, other)
+}
+
 // Checking a pot without watering it leaves every pot's last watering date alone. That goes for the
 // date that's shown, and for the one that its forecast counts from.
 pub proof fn a_check_is_not_a_watering(

@@ -1,5 +1,5 @@
-// The steps behind the promises that old soil, marked checks, a trip's waterings and other families
-// make no difference to a forecast.
+// The steps behind the promises that old soil, marked or repeated checks, a trip's waterings and
+// other families make no difference to a forecast.
 part of promises
 
 // Each study is the same on both shelves, unless it's of another family than the borrower's.
@@ -62,6 +62,60 @@ proof fn a_marked_check_leaves_the_findings(before: Diary, after: Diary, felt: S
   claim lemmas.shelf_grows(studies(after), studies(before))
 
   a_marked_check_is_no_clue(before.pots[felt], after.pots[felt], check, before.hemisphere)
+}
+
+// Repeated checks
+
+proof fn a_repeated_check_is_no_clue(from: Pot, to: Pot, check: Entry) {
+  require check.event is :checked(:wet | :damp, _) and to.entries == from.entries + [check]
+  require lemmas.has_check_on(from.entries, check.day)
+  claim gather(to.entries).clues == gather(from.entries).clues
+
+  prove from.entries.last()?.day == check.day
+
+  lemmas.gather_one_more(from.entries)
+  lemmas.gather_one_more(to.entries)
+}
+
+// The next entry is of a later day, so it leaves no trace of the check at this position.
+proof fn gather_forgets_a_repeated_check(entries: [Entry], at: Size) {
+  require 0 < at < entries.size - 1 and entries.size <= lemmas.max_list_size
+  require entries[at].event is :checked(:wet | :damp, false) and not entries[at].is_after_trip
+  require entries[at - 1].day == entries[at].day < entries[at + 1].day
+  require entries[at - 1].climate == entries[at].climate
+  claim gather(entries) == gather(entries[..at] + entries[at + 1..])
+
+  lemmas.gather_one_more(entries)
+  lemmas.gather_one_more(entries[..at] + entries[at + 1..])
+  if at + 2 < entries.size {
+    gather_forgets_a_repeated_check(entries[..entries.size - 1], at)
+  } else {
+    lemmas.gather_one_more(entries[..at + 1])
+    lemmas.gather_one_more(entries[..at])
+  }
+}
+
+proof fn a_repeated_forgotten_check_is_no_clue(from: Pot, to: Pot, check: Insertion) {
+  require pot.gains_insertion(from, to, check) and pot.is_in_its_place(check)
+  require check.entry().event is :checked(:wet | :damp, false) and not check.entry().is_after_trip
+  require lemmas.has_check_on(from.entries, check.entry().day)
+  claim gather(to.entries).clues == gather(from.entries).clues
+
+  gather_forgets_a_repeated_check(to.entries, check.at)
+}
+
+proof fn the_same_clues_give_the_same_range(before: Diary, after: Diary, felt: Size, other: Size) {
+  require differs_only_in_entries(before, after, felt) and other < before.pots.size
+  require forecasts(before) returns _ and forecasts(after) returns _
+  require gather(after.pots[felt].entries).clues == gather(before.pots[felt].entries).clues
+
+  spec from = forecasts(before)[other]
+  spec to = forecasts(after)[other]
+  claim from.estimate == to.estimate
+
+  // Neither range is shorter than the other.
+  lemmas.forecast_is_no_shorter(before, after, other, studies(before), studies(after), from, to)
+  lemmas.forecast_is_no_shorter(after, before, other, studies(after), studies(before), to, from)
 }
 
 // A trip's waterings
