@@ -51,7 +51,10 @@ fn Evidence.after_check(take self, entry: Entry, feel: Feel) -> Evidence {
   var next = self
   (day, climate) = (entry.day, entry.climate)
   is_timed = next.drying_in == climate and not entry.is_after_trip
-  if is_timed and next.watered is some(watered) and watered < day {
+
+  // Moist soil is no news if the pot has been felt today, but the drying is still being timed.
+  is_repeat = feel != :dry and next.checked?.day == day
+  if is_timed and not is_repeat and next.watered is some(watered) and watered < day {
     next.clues.push(Clue { day, days_after: day - watered, feel, climate })
   }
 

@@ -19,6 +19,12 @@ test "a check says nothing before any watering, or on the day of one" {
   ]) == []
 }
 
+test "after a day's first check, only dry soil is timed until the next day" {
+  (wet, damp) = (Event.checked(:wet, false), Event.checked(:damp, false))
+  clues = clues_from([(0, :watered), (2, damp), (2, wet), (3, wet), (3, :checked(:dry, false))])
+  expect clues == [(2, :damp), (3, :wet), (3, :dry)]
+}
+
 test "soil that's left dry is only timed once" {
   clues = clues_from([
     (0, :watered), (4, :checked(:dry, false)), (9, :checked(:dry, false)),

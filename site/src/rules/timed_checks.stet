@@ -74,13 +74,14 @@ spec fn hours_seen(made: Forecast, check: Entry, watered: Int) -> Int {
 
 // The check comes on a later day than the watering at this position, and in the same climate. Any
 // entries between them are checks in that climate too, which found the soil moist and left it. None
-// of these checks is marked as after a trip.
+// of these checks is marked as after a trip. Unless it found the soil dry, it's the day's first.
 spec fn is_timed(entries: [Entry], watering: Size, check: Entry) -> Bool {
   watering < entries.size
     and entries[watering].event is :watered | :checked(_, true)
     and entries[watering].day < check.day
     and entries[watering].climate == check.climate
     and not check.is_after_trip
+    and (check.event is :checked(:dry, _) or not lemmas.has_check_on(entries, check.day))
     and every at in watering + 1..entries.size {
       entries[at].event is :checked(:wet | :damp, false)
         and entries[at].climate == check.climate

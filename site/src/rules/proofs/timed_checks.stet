@@ -7,6 +7,7 @@ proof fn a_drying_is_followed(entries: [Entry], watering: Size, check: Entry) {
   require is_timed(entries, watering, check) and entries.size <= lemmas.max_list_size
   claim gather(entries).watered == entries[watering].day
   claim gather(entries).drying_in == check.climate
+  claim if gather(entries).checked is some(felt) { lemmas.has_check_on(entries, felt.day) }
 
   gather_one_more(entries)
   if watering + 1 < entries.size {
