@@ -119,6 +119,14 @@ pub fn away_until(day: Int) -> BrowserTab {
   reopen_after(tab, day - 1)
 }
 
+// She waters a basil on January 1 and leaves, and next opens the page on this day of that month.
+// Its visits are on the 6th and the 11th.
+pub fn basil_left_until(day: Int, returns: Str = "2028-01-15") -> BrowserTab {
+  tab = open_with(home_with("Basil", :basil, [(0, :watered)]))
+  plan(tab, "2028-01-01", returns)
+  reopen_after(tab, day - 1)
+}
+
 pub fn back_up_and_restore(tab: BrowserTab) {
   tab.click("Help and settings")
   tab.click("Download a backup")
