@@ -1,10 +1,12 @@
 import json
 import ./away
+import ./entering
 import ./estimate { Estimate }
 import ./fixtures { january, july, plain, roomy }
-import ./guide { Planting }
+import ./guide { Kind, Planting }
 import ./pot { Event }
 import ./weekdays { Weekday }
+import ./welcome
 
 // The care for a fern that's expected to take 8 days. All days are counted from January 1.
 fn fern_care(events: [(Int, Event)], today: Int, leaves: Int, returns: Int) -> (Bool, List<Int>) {
@@ -166,6 +168,30 @@ fn follows_a_mark(entries: [pot.Entry], at: Size, marked: Set<Int>) -> Bool {
   entries[at].event is :checked(_, _) and entries[start + 1..at].any(it => marked.has(it.id))
 }
 
+// Whether a plan waters this pot between the watering that a check would be timed from and its day.
+fn crosses_a_plan(home: Diary, felt: Pot, day: Day) -> Bool {
+  var timed_from: Day? = none
+  for entry in felt.entries.filter(it => it.day <= day) {
+    if entry.event is :repotted(_, _) { timed_from = none }
+    if entry.event is :watered | :checked(_, true) { timed_from = entry.day }
+  }
+
+  from = timed_from else return false
+  var planned = List<Day>(), answered = List<Day>()
+  for trip in home.trips() {
+    care = trip.plan.cares().first_where(it => it.pot_id == felt.id) else continue
+    var days = copy care.visits
+    if care.water_first { days.push(trip.leaves) }
+    if trip.is_answered and from > trip.leaves {
+      answered.append(days)
+    } else {
+      planned.append(days)
+    }
+  }
+
+  planned.any(it => from < it < day and not answered.has(it))
+}
+
 test "the reminder and the marks agree with a plain model" (doings: Doings) {
   var home = Diary(), today = january
   id = home.add_pot("Basil", home.add_room("Hall", :ordinary), Planting {
@@ -221,10 +247,9 @@ test "the reminder and the marks agree with a plain model" (doings: Doings) {
       :forget => home.set_trip(none, today)
       :record(event, days_ago) => {
         day = max(latest, today - days_ago)
+        is_after_trip = missed.any(it => it.leaves < day) or crosses_a_plan(home, basil.pot, day)
         written = home.record_all(id, day, [event], since)[0]
-        if event is :checked(_, _) and missed.any(it => it.leaves < day) {
-          _ = marked.add(written.id)
-        }
+        if event is :checked(_, _) and is_after_trip { _ = marked.add(written.id) }
       }
       :erase(pick, is_undone) => if entries.size > 0 {
         entry = entries[pick % entries.size]
@@ -237,6 +262,75 @@ test "the reminder and the marks agree with a plain model" (doings: Doings) {
     for at, entry in kept {
       if follows_a_mark(kept, at, marked) { _ = marked.add(entry.id) }
       expect entry.is_after_trip == marked.has(entry.id)
+    }
+  }
+}
+
+type Happening =
+  | enter(is_fern: Bool, Event, days_ago: Week)
+  | plan(is_same_trip: Bool, days_away: Week)
+  | come_back
+  | answer(unticked: u8)
+
+type Happenings = List<(Week, Happening)> where it.size <= 30
+
+// Answers the oldest list. Each bit of `unticked` stands for one of its first waterings.
+fn answer_a_list(edit home: Diary, unticked: u8, today: Day) {
+  list = welcome.waiting(home, today).first() else return
+  plan = with_names(list.trip.plan.cares(), forecast.forecasts(home))
+  var ticked = List<welcome.Watering>()
+  for at, offer in welcome.offers_for(plan, list.trip).flat_map(it => it.offers) {
+    if offer.obstacle is none and (unticked >> (at % 8)) & 1 == 0 { ticked.push(offer.watering) }
+  }
+
+  _ = welcome.answer(edit home, list, ticked, today)
+}
+
+test "a new check of any date is marked just if it crosses a plan or had a mark already" (
+  happenings: Happenings,
+) {
+  var home = Diary(), today = january, leaves = january
+  hall = home.add_room("Hall", :ordinary)
+  for (kind, days) in [(Kind.basil, 0), (:boston_fern, -6)] {
+    id = home.add_pot(kind.label, hall, Planting { kind, container: plain })
+    _ = home.record(id, january + days, :watered)
+  }
+
+  away.plan_trip(edit home, Trip { leaves, returns: leaves + 14 }, today)
+  for (days_later, happening) in happenings {
+    today += days_later
+    away.settle(edit home, today)
+    match happening {
+      :enter(is_fern, event, days_ago) => {
+        made = forecast.forecasts(home)[if is_fern { 1 } else { 0 }]
+        (day, since) = (today - days_ago, away_since(made, home, today))
+        previous = made.pot.entries.last_where(it => it.day <= day)
+        had_a_mark = (previous is some(it) and it.is_after_trip and it.event is :checked(_, false))
+          or match made.pot.entries.first_where(it => it.day > day) {
+            some(next) => next.is_after_trip
+            none => since is some(left) and left < day
+          }
+
+        is_due_a_mark = had_a_mark or crosses_a_plan(home, made.pot, day)
+        added = entering.record(edit home, made.pot.id, day, [event], since, today) catch _ {
+          expect made.pot.has_entry_after(day)
+          expect event is :repotted(_, _) | :checked(:wet, true) or is_due_a_mark
+          continue
+        }
+
+        is_marked = match added {
+          :at_end(written) => written[0].is_after_trip
+          :forgotten(among) => among.entry().is_after_trip
+        }
+
+        expect is_marked == (event is :checked(_, _) and is_due_a_mark)
+      }
+      :plan(is_same_trip, days_away) => {
+        if not is_same_trip or today - leaves > 100 { leaves = today }
+        away.plan_trip(edit home, Trip { leaves, returns: today + 2 * days_away + 1 }, today)
+      }
+      :come_back => away.come_back(edit home, today)
+      :answer(unticked) => answer_a_list(edit home, unticked, today)
     }
   }
 }
