@@ -3,8 +3,8 @@ import json
 import test_tabs { BrowserTab, css, open_tab }
 import ./rules/diary { Diary }
 import ./scenes {
-  add, away_until, check, check_on, has_reminder, marks, open_pot, open_with, plan, read_panel,
-  reopen_after, restore, winter_range,
+  add, away_until, check, check_on, has_reminder, marks, open_pot, open_with, plan, plan_with,
+  read_panel, reopen_after, restore, winter_range,
 }
 
 with test_tabs
@@ -45,8 +45,9 @@ test "whatever is done about trips, the reminder stays just if its trip reached 
   for change in changes.words() {
     tab.click("Trip")
     match change {
-      // This begins before the basil's last watering, so it brings no reminder of its own.
-      "plan" => plan(tab, "2027-12-31", "2028-01-{day + 1}")
+      // This begins before the basil's last watering and has no visits, so it brings no reminder of
+      // its own.
+      "plan" => plan_with(tab, [], leaves: "2027-12-31", returns: "2028-01-{day + 1}")
       "go" => (tab, day) = (reopen_after(tab, 1), day + 1)
       else => if tab.is_visible("Forget it") { tab.click("Forget it") }
     }
@@ -97,10 +98,10 @@ test "an untimed check still moves the dates, and a pot with no reminder is time
   expect winter_range(tab, "Spike") == "36–57 days" and marks(tab, "Spike") == [false, false]
 }
 
-test "a check is timed from the sitter's watering, once that's recorded" {
+test "a check is timed from the sitter's last watering, once that's recorded" {
   (answer, is_marked) = each(("Watered without feeling it", false), ("Dry, watered it", true))
-  tab = come_home()
-  check_on(tab, "Basil", "2028-01-09", answer)
+  tab = reopen_after(leave_home(), 13)
+  check_on(tab, "Basil", "2028-01-11", answer)
   expect not has_reminder(tab, "Basil")
   check(tab, "Basil", "Wet, left it")
   expect winter_range(tab, "Basil") == "4–7 days"
@@ -111,7 +112,7 @@ test "a panel that's open goes by what another tab has recorded meanwhile" {
   (answer, is_marked) = each(("Watered without feeling it", false), ("Damp, left it", true))
   tab = come_home()
   open_pot(tab, "Basil")
-  check_on(open_tab("/"), "Basil", "2028-01-09", answer)
+  check_on(open_tab("/"), "Basil", "2028-01-11", answer)
   tab.click("Wet, left it")
   expect marks(tab, "Basil") == [false, is_marked, is_marked]
 }

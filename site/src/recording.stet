@@ -29,7 +29,7 @@ pub fn record(pot_id: Int, day: Day, events: [Event]) {
       message: match error {
         diary.Gone(_) => "This plant has been removed."
         pot.OutOfOrder(order) => why_too_early(order.latest, now)
-        Clash(clash) => "{why_it_clashes(clash)} Record it as “Watered without feeling it” instead."
+        Clash(clash) => "{why_it_clashes(clash)} {way_around_a_clash(events[0])}"
       },
     }
   }
@@ -59,6 +59,14 @@ fn why_it_clashes(clash: Clash) -> Text {
       "That would bring the next watering of {name} forward, which finding the soil wet never does."
     :marked_check_moves_a_range =>
       "That would change a drying time, which an untimed check after a trip never does."
+  }
+}
+
+fn way_around_a_clash(refused: Event) -> Str {
+  if refused.is_watering() {
+    "Record it as “Watered without feeling it” instead."
+  } else {
+    "If it was watered while you were away, record that first."
   }
 }
 

@@ -75,14 +75,19 @@ pub fn plan(tab: BrowserTab, leaves: Str, returns: Str) {
   tab.click("Plan the trip")
 }
 
-// Ticks just these days for the sitter, and plans a trip that leaves on January 1.
-pub fn plan_with(tab: BrowserTab, sitter_days: [Weekday], returns: Str = "2028-01-15") {
+// Ticks just these days for the sitter, and plans a trip.
+pub fn plan_with(
+  tab: BrowserTab,
+  sitter_days: [Weekday],
+  leaves: Str = "2028-01-01",
+  returns: Str = "2028-01-15",
+) {
   tab.click("Trip")
   for day in Weekday.all {
     if tab.is_checked(day.label) != sitter_days.has(day) { tab.click(day.label) }
   }
 
-  plan(tab, "2028-01-01", returns)
+  plan(tab, leaves, returns)
 }
 
 // The pots under one of the plan's headings.

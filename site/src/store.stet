@@ -23,7 +23,6 @@ pub live welcomes = welcome.waiting(@home, today.day)
 pub live is_unreadable = @slot.is_unreadable
 pub live has_save_failed = @slot.has_failed
 
-// A pot's panel and its new checks both go by this, so they agree on whether it has a reminder.
 pub fn away_since(pot_id: Int) -> Day? {
   trip.away_since(try @forecasts.first_where(it => it.pot.id == pot_id), @home, today.day)
 }

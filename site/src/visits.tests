@@ -1,7 +1,11 @@
 // How the sitter's visits and the checks around them bear on each other.
-import test_tabs { BrowserTab }
+import json
+import test_tabs { BrowserTab, role }
+import ./rules/care { Care }
+import ./rules/diary { Diary, Trip }
 import ./scenes {
-  basil_left_until, check, check_on, has_reminder, marks, plan, reopen_after, watered, winter_range,
+  basil_left_until, check, check_on, has_reminder, home_with, marks, new_year, open_with, plan,
+  reopen_after, watered, winter_range,
 }
 
 with test_tabs
@@ -54,4 +58,22 @@ test "a check isn't timed across the later visits of a trip that was extended" {
   expect has_reminder(tab, "Basil")
   check(tab, "Basil", "Wet, left it")
   expect timing(tab) == ([false, false, true], "3–7 days")
+}
+
+test "an old check keeps its timing, and a forgotten one that would undo that is refused" {
+  var home = home_with("Basil", :basil, [(0, :watered), (12, :checked(:wet, false))])
+  care = Care { pot_id: home.pots[0].id, visits: [new_year + 5, new_year + 10] }
+  home.set_trip(Trip { leaves: new_year, returns: new_year + 14, plan: :fixed([care]) }, new_year)
+  tab = reopen_after(open_with(Diary()), 12)
+  tab.store(:local, "diary", json.encode(home))
+  expect timing(tab) == ([false, false], "4–11 days")
+  check_on(tab, "Basil", "2028-01-12", "Damp, left it")
+  expect tab.texts(role(:alert)) == [
+    "That would change a drying time, which an untimed check after a trip never does. If it was watered while you were away, record that first.",
+  ]
+
+  tab.click("Close")
+  check_on(tab, "Basil", "2028-01-11", watered)
+  check_on(tab, "Basil", "2028-01-12", "Damp, left it")
+  expect timing(tab) == ([false, false, false, false], "3–7 days")
 }

@@ -1,6 +1,7 @@
 // The whole diary, and the only ways in which it can change.
 import json { Json }
 import ./care { Plan }
+import ./evidence
 import ./guide { Climate, Planting }
 import ./pot { Details, Entry, Event, Insertion, Pot }
 import ./seasons { Day, Hemisphere }
@@ -24,6 +25,10 @@ pub data Trip {
 pub fn Trip.is_under_way(self, today: Day) -> Bool { @leaves < today < @returns }
 
 pub fn Trip.has_sitter_on(self, day: Int) -> Bool { @sitter_days.has(weekdays.weekday_of(day)) }
+
+pub fn Trip.waters(self, pot_id: Int, day: Day) -> Bool {
+  @plan.cares().any(it => it.pot_id == pot_id and it.waters_on(day, @leaves))
+}
 
 // The lists have no defaults, so that some other JSON file can't pass for an empty diary.
 pub type Diary {
@@ -294,7 +299,50 @@ pub spec fn Diary.accepts(self, pot_id: Int, day: Day) -> Bool {
   @pot_position(pot_id) is some(at) and (@pots[at].entries.last()?.day else 0) <= day
 }
 
-// While the pot has a reminder after a trip, `away_since` is the day of leaving.
+// Whether a new check on this day would be timed across a watering in a trip's plan.
+pub fn Diary.crosses_a_plan(self, pot_id: Int, day: Day) -> Bool {
+  claim never panics
+  claim terminates
+
+  claim result
+    == (@pot_position(pot_id) is some(position)
+      and evidence.timed_from(@pots[position].entries, day) is some(watered)
+      and any it in @trips() {
+        any between in it.leaves..it.returns {
+          watered < between < day
+            and it.waters(pot_id, between)
+            and not is_answered_for(@trips(), pot_id, between, watered)
+        }
+      })
+
+  at = @pot_position(pot_id) else return false
+  from = evidence.timed_from(@pots[at].entries, day) else return false
+  trips = @trips()
+  for trip in trips {
+    for planned in max(from + 1, trip.leaves)..min(day, trip.returns) {
+      if trip.waters(pot_id, planned) and not is_answered_for(trips, pot_id, planned, from) {
+        return true
+      }
+    }
+  }
+
+  false
+}
+
+// An answered list is believed, for a check that's timed from after its day of leaving. A trip that
+// was extended has the same watering in two plans, and an answer to either list will do.
+fn is_answered_for(trips: [Trip], pot_id: Int, planned: Day, timed_from: Day) -> Bool {
+  trips.any(it => it.is_answered and it.leaves < timed_from and it.waters(pot_id, planned))
+}
+
+// Whether a check that's added at the end gets the mark. While the pot has had no entry since a
+// trip that may have watered it, `away_since` is the day of leaving.
+pub fn Diary.would_mark(self, pot: Pot, day: Day, away_since: Day?) -> Bool {
+  (away_since is some(left) and day > left)
+    or pot.passes_on_a_mark()
+    or @crosses_a_plan(pot.id, day)
+}
+
 pub fn Diary.record(
   edit self,
   pot_id: Int,
@@ -310,12 +358,12 @@ pub fn Diary.record(
       day,
       climate: old @room_of(@pots[position]).climate,
       event,
-      is_after_trip: (old @pots)[position].would_mark(day, event, away_since),
+      is_after_trip: event is :checked(_, _) and old @would_mark(@pots[position], day, away_since),
     } and gains_entry(old self, self, position, result)
   }
 
   at = @pot_position(pot_id) else fail Gone {}
-  is_after_trip = @pots[at].would_mark(day, event, away_since)
+  is_after_trip = event is :checked(_, _) and @would_mark(@pots[at], day, away_since)
   entry = Entry { id: @next_id, day, climate: @room_of(@pots[at]).climate, event, is_after_trip }
   @pots[at].record(entry)
   @next_id += 1
@@ -351,11 +399,12 @@ pub fn Diary.record_all(
   claim if succeeds and old @pot_position(pot_id) is some(position) {
     gains_entries(old self, self, position, result)
       and if result.first() is some(first) {
-        first.is_after_trip == (old @pots)[position].would_mark(day, first.event, away_since)
+        first.is_after_trip
+          == (first.event is :checked(_, _) and old @would_mark(@pots[position], day, away_since))
       }
   }
 
-  // No check is timed across a trip that the pot has a reminder about.
+  // No check is timed across a trip that the pot has had no entry since.
   claim if succeeds and away_since is some(left) and left < day {
     result.all(it => it.is_after_trip == (it.event is :checked(_, _)))
   }
@@ -402,12 +451,14 @@ pub spec fn gains_insertion(before: Diary, after: Diary, pot_id: Int, made: Inse
 // Puts a forgotten check or watering in its place.
 pub fn Diary.insert(edit self, pot_id: Int, day: Day, event: Event) -> Insertion {
   require @has_entry_after(pot_id, day) and event is not :repotted(_, _)
-  claim gains_insertion(old self, self, pot_id, result) and pot.is_in_its_place(result)
+  claim gains_insertion(old self, self, pot_id, result)
+  claim pot.is_in_its_place(result, old @crosses_a_plan(pot_id, day))
   claim result.entry().day == day and result.entry().event == event
 
   at = @pot_position(pot_id) else panic("a pot that has an entry is still there")
+  crosses_a_plan = @crosses_a_plan(pot_id, day)
   id = @new_id()
-  @pots[at].insert(id, day, event)
+  @pots[at].insert(id, day, event, crosses_a_plan)
 }
 
 // Takes back what insert returned.

@@ -10,7 +10,7 @@ pub type Added = at_end(List<Entry>) | forgotten(Insertion)
 // could break a rule that always holds at the end of a diary.
 pub type Clash = wet_soil_hastens(name: Text) | marked_check_moves_a_range
 
-// While the pot has a reminder after a trip, `away_since` is the day of leaving.
+// `away_since` is as for Diary.would_mark.
 pub fn record(
   edit home: Diary,
   pot_id: Int,
@@ -36,17 +36,25 @@ pub fn record(
       :forgotten(made) => [made.entry().event] == events
         and made.entry().day == day
         and diary.gains_insertion(old home, home, pot_id, made)
-        and pot.is_in_its_place(made)
+        and pot.is_in_its_place(made, old home.crosses_a_plan(pot_id, day))
         and keeps_the_rules(made.entry(), forecasts(old home), forecasts(home))
+    }
+  }
+
+  // No new check is timed across a watering in a trip's plan.
+  claim if succeeds and events is [:checked(_, _)] and old home.crosses_a_plan(pot_id, day) {
+    match result {
+      :at_end(written) => written.all(it => it.is_after_trip)
+      :forgotten(made) => made.entry().is_after_trip
     }
   }
 
   // Nothing else is refused, unless it's a forgotten check that's wet or could be marked.
   claim if old home.accepts(pot_id, day) { succeeds and result is :at_end(_) }
   claim if is_earlier and not old home.has_entry_after(pot_id, today) {
-    has_marks =
-      (old home.pots).any(it => it.id == pot_id and it.entries.any(entry => entry.is_after_trip))
-    if events == [:watered] or (events is [:checked(:damp | :dry, _)] and not has_marks) {
+    could_be_marked = old home.crosses_a_plan(pot_id, day)
+      or (old home.pots).any(it => it.id == pot_id and it.entries.any(entry => entry.is_after_trip))
+    if events == [:watered] or (events is [:checked(:damp | :dry, _)] and not could_be_marked) {
       succeeds
     }
   }

@@ -37,6 +37,11 @@ pub fn gather(entries: [Entry]) -> Evidence {
   evidence
 }
 
+// The day of the watering that a new check on this day would be timed from.
+pub fn timed_from(entries: [Entry], day: Day) -> Day? {
+  gather(entries.filter(it => it.day <= day)).watered
+}
+
 pub fn Evidence.after(take self, entry: Entry) -> Evidence {
   match entry.event {
     :checked(feel, false) => @after_check(entry, feel)

@@ -80,11 +80,9 @@ pub fn Pot.last_watered(self) -> Day? {
   @entries.last_where(entry => entry.event.is_watering())?.day
 }
 
-// Whether a new entry gets the mark. While the pot has a reminder after a trip, `away_since` is the
-// day of leaving.
-pub fn Pot.would_mark(self, day: Day, event: Event, away_since: Day?) -> Bool {
-  (event is :checked(_, _) and away_since is some(left) and day > left)
-    or (@entries.last() is some(latest) and latest.passes_mark_to(event))
+// Whether a check that's added at the end would follow on from a marked one.
+pub fn Pot.passes_on_a_mark(self) -> Bool {
+  @entries.last() is some(latest) and latest.is_after_trip and latest.event is :checked(_, false)
 }
 
 // An entry can't go at the end if it's dated before the pot's latest one.
@@ -143,7 +141,8 @@ pub spec fn gains_insertion(before: Pot, after: Pot, made: Insertion) -> Bool {
 }
 
 // The new entry comes after just those of its own day or earlier, and takes after its neighbors.
-pub spec fn is_in_its_place(made: Insertion) -> Bool {
+// A check is also marked if it would be timed across a trip's plan.
+pub spec fn is_in_its_place(made: Insertion, crosses_a_plan: Bool) -> Bool {
   (entry, earlier, later) = (made.entry(), made.entries[..made.at], made.entries[made.at + 1..])
   next = later.first() else return false
   precedes_a_mark = next.is_after_trip and next.event is :checked(_, _)
@@ -153,13 +152,13 @@ pub spec fn is_in_its_place(made: Insertion) -> Bool {
     and later.all(it => it.day > entry.day)
     and entry.climate == (earlier.last()?.climate else next.climate)
     and entry.is_after_trip
-      == (entry.event is :checked(_, _) and (precedes_a_mark or follows_a_mark))
+      == (entry.event is :checked(_, _) and (precedes_a_mark or follows_a_mark or crosses_a_plan))
 }
 
 // Puts a forgotten check or watering among the later entries.
-pub fn Pot.insert(edit self, id: Int, day: Day, event: Event) -> Insertion {
+pub fn Pot.insert(edit self, id: Int, day: Day, event: Event, crosses_a_plan: Bool) -> Insertion {
   require @has_entry_after(day) and event is not :repotted(_, _)
-  claim gains_insertion(old self, self, result) and is_in_its_place(result)
+  claim gains_insertion(old self, self, result) and is_in_its_place(result, crosses_a_plan)
   claim result.entry().id == id and result.entry().day == day and result.entry().event == event
 
   // Checking a pot without watering it leaves its last watering date alone.
@@ -168,7 +167,8 @@ pub fn Pot.insert(edit self, id: Int, day: Day, event: Event) -> Insertion {
 
   at = @entries.partition_point(it => it.day <= day)
   (previous, next) = (@entries[..at].last(), @entries[at])
-  is_after_trip = (event is :checked(_, _) and next.event is :checked(_, _) and next.is_after_trip)
+  precedes_a_mark = next.event is :checked(_, _) and next.is_after_trip
+  is_after_trip = (event is :checked(_, _) and (precedes_a_mark or crosses_a_plan))
     or (previous is some(it) and it.passes_mark_to(event))
   climate = previous?.climate else next.climate
   @entries.insert(at, Entry { id, day, climate, event, is_after_trip })

@@ -224,7 +224,7 @@ pub fn may_lack_a_watering(forecast: Forecast, trip: Trip, today: Day) -> Bool {
       or trip.plan.cares().any(it => it.pot_id == forecast.pot.id and not it.visits.is_empty()))
 }
 
-// If the pot has a reminder after any trip, this is the earliest such trip's day of leaving.
+// If the pot may lack a watering from any trip, this is the earliest such trip's day of leaving.
 pub fn away_since(forecast: Forecast, home: Diary, today: Day) -> Day? {
   claim every it in home.trips() {
     if may_lack_a_watering(forecast, it, today) { result is some(left) and left <= it.leaves }
@@ -237,6 +237,20 @@ pub fn away_since(forecast: Forecast, home: Diary, today: Day) -> Day? {
   }
 
   home.trips().filter(it => may_lack_a_watering(forecast, it, today)).map(it => it.leaves).min()
+}
+
+// Whether the pot's panel asks for a trip's last watering to be recorded before any check.
+pub fn has_reminder(forecast: Forecast, home: Diary, today: Day) -> Bool {
+  // It does just if it may lack one, or a check today would be the first to be marked.
+  spec since = away_since(forecast, home, today)
+  spec is_first_mark = not forecast.pot.passes_on_a_mark()
+    and not forecast.pot.entries.any(it => it.day > today)
+    and home.would_mark(forecast.pot, today, since)
+  claim result == (since is not none or is_first_mark)
+
+  if away_since(forecast, home, today) is not none { return true }
+  if forecast.pot.passes_on_a_mark() or forecast.pot.has_entry_after(today) { return false }
+  home.crosses_a_plan(forecast.pot.id, today)
 }
 
 // How the sitter's note names a pot.

@@ -224,6 +224,9 @@ test "the reminder and the marks agree with a plain model" (doings: Doings) {
 
     since = away_since(basil, home, today)
     expect (since is none) == missed.is_empty()
+    is_in_a_run = entries.last() is some(it) and marked.has(it.id) and not it.event.is_watering()
+    expect has_reminder(basil, home, today)
+      == (not missed.is_empty() or (crosses_a_plan(home, basil.pot, today) and not is_in_a_run))
 
     if doing is :plan(_, _, _) | :forget {
       trips.retain(it => it.returns <= today)

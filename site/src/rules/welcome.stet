@@ -172,7 +172,7 @@ spec fn is_recorded(watering: Watering, home: Diary) -> Bool {
 
 fn can_record(watering: Watering, trip: Trip, home: Diary) -> Bool {
   (pot_id, day) = (watering.pot_id, watering.day)
-  trip.plan.cares().any(it => it.pot_id == pot_id and it.waters_on(day, trip.leaves))
+  trip.waters(pot_id, day)
     and home.pot_position(pot_id) is some(at)
     and obstacle_on(day, home.pots[at]) is none
 }

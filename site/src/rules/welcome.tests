@@ -132,3 +132,18 @@ test "any ticks are recorded once, change no range, and can be taken back" (
   take_back(edit home, list, written)
   expect home.pots == before.pots and waiting(home, january + 14) == [list]
 }
+
+test "a watering that's unticked in either list of an extended trip marks no check" {
+  var home = leave(14)
+  basil = home.pots[0].id
+  away.plan_trip(edit home, Trip { leaves: january, returns: january + 15 }, january + 14)
+  today = january + each(14, 15)
+  expect home.crosses_a_plan(basil, today)
+  _ = answer(
+    edit home,
+    waiting(home, today)[0],
+    [Watering { pot_id: basil, day: january + 5 }],
+    today,
+  )
+  expect not home.crosses_a_plan(basil, today)
+}
