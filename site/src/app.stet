@@ -28,6 +28,13 @@ claim before diary.Diary.erase(_, _, _) { dialog.confirm returned true }
 claim before diary.Diary.undo(_, _, _) { toasts.show_with_button returned true }
 claim before diary.Diary.undo_insertion(_, _, _) { toasts.show_with_button returned true }
 
+// A trip that's under way is never forgotten, or replaced by another, without a yes.
+claim before diary.Diary.set_trip(home, next, today) {
+  if home.trip is some(was) and was.leaves < today < was.returns and next?.leaves != was.leaves {
+    dialog.confirm returned true
+  }
+}
+
 table Screen | label: Str {
   shelves    | "Shelves"
   times      | "Drying times"
