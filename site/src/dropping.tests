@@ -1,6 +1,6 @@
 // Forgetting or replacing a trip that's under way.
 import json
-import test_tabs { BrowserTab, css }
+import test_tabs { BrowserTab, css, open_tab }
 import ./scenes { basil_left_until, note, plan, reopen_after, saved }
 
 with test_tabs
@@ -61,4 +61,15 @@ test "a tab that hasn't heard of the trip asks too" {
   tab.store(:local, "diary", json.encode(away), is_heard: false)
   plan(tab, "2028-02-05", "2028-02-12")
   expect is_asking(tab) and saved(tab) == away
+}
+
+test "a yes doesn't drop some other trip that another tab has begun meanwhile" {
+  tab = basil_left_until(14)
+  press(tab, is_forgetting: true)
+  other = open_tab("/")
+  plan(other, "2028-01-10", "2028-01-20")
+  other.click("Drop it")
+  tab.click("Drop it")
+  expect tab.is_visible("The trip has just changed, so nothing was dropped.")
+  expect saved(tab).trip?.leaves == scenes.new_year + 9
 }

@@ -51,6 +51,8 @@ test "whatever is done about trips, the reminder stays just if its trip reached 
       "go" => (tab, day) = (reopen_after(tab, 1), day + 1)
       else => if tab.is_visible("Forget it") { tab.click("Forget it") }
     }
+
+    if tab.is_visible("Drop it") { tab.click("Drop it") }
   }
 
   was_over = days == 12
@@ -121,6 +123,7 @@ test "a trip that's forgotten before its day back never happened" {
   var tab = reopen_after(leave_home(), 1)
   tab.click("Trip")
   tab.click("Forget it")
+  tab.click("Drop it")
   tab = reopen_after(tab, 11)
   expect not has_reminder(tab, "Basil")
   check(tab, "Basil", "Wet, left it")

@@ -60,6 +60,31 @@ pub fn plan_trip(edit home: Diary, dates: Trip, today: Day) {
   home.set_trip(Trip { ..dates, plan }, today)
 }
 
+// The change would drop the trip that's under way, which began on this day.
+pub data UnderWay { leaves: Day }
+
+// Plans a trip in this settled diary, or forgets the one that's planned. If its owner has agreed to
+// drop a trip that's under way, `agreed` is that one's day of leaving.
+pub fn change_trip(edit home: Diary, next: Trip?, agreed: Day?, today: Day) {
+  claim fails
+    == (old home.trip is some(was)
+      and was.leaves < today < was.returns
+      and next?.leaves != was.leaves
+      and agreed != was.leaves)
+  claim if fails { identical(home, old home) } else { home.trip?.leaves == next?.leaves }
+
+  if home.trip is some(current) and current.is_under_way(today) {
+    if next?.leaves != current.leaves and agreed != current.leaves {
+      fail UnderWay { leaves: current.leaves }
+    }
+  }
+
+  match next {
+    some(dates) => plan_trip(edit home, dates, today)
+    none => home.set_trip(none, today)
+  }
+}
+
 // Ends a trip that's under way in this settled diary.
 pub fn come_back(edit home: Diary, today: Day) {
   claim home.differs_only_in_trip(old home)

@@ -1,6 +1,8 @@
 // The dates of a trip, and the plan for it.
 import icons { Icon }
 import time
+import widgets/dialog
+import widgets/toasts
 import ../recording { Problem }
 import ../rules/away
 import ../rules/diary { Trip, max_trip_days }
@@ -79,7 +81,6 @@ view TripForm(saved: Trip?) {
     }
 
     set_trip(Trip { ..dates, sitter_days: @sitter_days })
-    Window.focus("plan-trip")
   }
 
   <form class="panel" on.submit={save()} on.input={@problem = none}>
@@ -114,13 +115,32 @@ view TripForm(saved: Trip?) {
   </form>
 }
 
-fn set_trip(dates: Trip?) {
+action set_trip(dates: Trip?) {
+  skip if running
+
+  change_trip(dates, agreed: none) catch under_way {
+    is_agreed = await dialog.confirm(
+      "Drop the trip that you're on?",
+      detail: "This trip's waterings will be lost. If you're home, “I'm back” keeps them.",
+      accept: "Drop it",
+      is_destructive: true,
+    )
+
+    if not is_agreed { return }
+
+    // Another tab may have begun some other trip meanwhile, and the yes wasn't for that one.
+    change_trip(dates, agreed: under_way.leaves) catch _ {
+      toasts.show("The trip has just changed, so nothing was dropped.", kind: :error)
+    }
+  }
+
+  if dates is not none { Window.focus("plan-trip") }
+}
+
+fn change_trip(dates: Trip?, agreed: Day?) {
   today.refresh()
   now = today.day
-  store.change(home => match dates {
-    some(chosen) => away.plan_trip(edit home, chosen, now)
-    none => home.set_trip(none, now)
-  })
+  store.change(home => away.change_trip(edit home, dates, agreed, now))
 }
 
 fn trip_between(first: time.Date?, last: time.Date?, now: Day) -> Trip {
