@@ -80,6 +80,16 @@ pub fn Pot.last_watered(self) -> Day? {
   @entries.last_where(entry => entry.event.is_watering())?.day
 }
 
+// The pot was felt on this day and not watered, so a sitter's visit on it counts as not made.
+pub fn Pot.was_left_on(self, day: Day) -> Bool {
+  claim result
+    == (@entries.any(it => it.day == day and it.event is :checked(_, false))
+      and @entries.all(it => it.day != day or it.event is not :watered | :checked(_, true)))
+
+  events = @entries.filter(it => it.day == day).map(it => it.event)
+  events.any(it => it is :checked(_, false)) and not events.any(it => it.is_watering())
+}
+
 // Whether a check that's added at the end would follow on from a marked one.
 pub fn Pot.passes_on_a_mark(self) -> Bool {
   @entries.last() is some(latest) and latest.is_after_trip and latest.event is :checked(_, false)

@@ -114,6 +114,11 @@ pub fn plan_again(earlier: [Care], all: [Forecast], trip: Trip, today: Day) -> L
     }
   }
 
+  // The plan never counts on a past visit that the diary says left the pot alone.
+  claim every at in 0..all.size {
+    every day in result[at].visits { day >= today or not all[at].pot.was_left_on(day) }
+  }
+
   all.map(it => {
     made = made_before(today, it.pot.id, earlier)
     if it.need(today) == :check_dates {

@@ -180,7 +180,11 @@ fn crosses_a_plan(home: Diary, felt: Pot, day: Day) -> Bool {
   var planned = List<Day>(), answered = List<Day>()
   for trip in home.trips() {
     care = trip.plan.cares().first_where(it => it.pot_id == felt.id) else continue
-    var days = copy care.visits
+    var days = care.visits.filter(visit => {
+      events = felt.entries.filter(it => it.day == visit).map(it => it.event)
+      events.all(it => it is not :checked(_, false)) or events.any(it => it.is_watering())
+    })
+
     if care.water_first { days.push(trip.leaves) }
     if trip.is_answered and from > trip.leaves {
       answered.append(days)
@@ -270,7 +274,8 @@ test "the reminder and the marks agree with a plain model" (doings: Doings) {
 }
 
 type Happening =
-  | enter(is_fern: Bool, Event, days_ago: Week)
+  // With no `days_ago`, it's dated on the pot's latest visit.
+  | enter(is_fern: Bool, Event, days_ago: Week?)
   | plan(is_same_trip: Bool, days_away: Week)
   | come_back
   | answer(unticked: u8)
@@ -306,7 +311,10 @@ test "a new check of any date is marked just if it crosses a plan or had a mark 
     match happening {
       :enter(is_fern, event, days_ago) => {
         made = forecast.forecasts(home)[if is_fern { 1 } else { 0 }]
-        (day, since) = (today - days_ago, away_since(made, home, today))
+        care = home.trip?.plan.cares().first_where(it => it.pot_id == made.pot.id)
+        visit = care?.visits.last_where(it => it <= today) else today
+        day = if days_ago is some(days) { today - days } else { visit }
+        since = away_since(made, home, today)
         previous = made.pot.entries.last_where(it => it.day <= day)
         had_a_mark = (previous is some(it) and it.is_after_trip and it.event is :checked(_, false))
           or match made.pot.entries.first_where(it => it.day > day) {
