@@ -40,11 +40,21 @@ fn extended(events: [(Int, Event)], today: Int) -> (List<Int>, Int?) {
 test "planning again goes by entries after the last visit, and not by those up to it" {
   expect extended([], 10) == ([8, 16], none)
   expect extended([(7, :watered)], 10) == ([8, 16], none)
-  expect extended([(8, :repotted(plain, plain)), (8, :checked(:dry, false))], 10) == ([8, 16], none)
+  expect extended([(8, :repotted(plain, plain))], 10) == ([8, 16], none)
   expect extended([(10, :watered)], 10) == ([8, 18], none)
   expect extended([(9, :checked(:dry, false))], 10).0[..2] == [8, 10]
   expect extended([(9, :repotted(plain, plain))], 10) == ([8, 10, 18], none)
   expect extended([(400, :watered)], 10) == ([8], none)
+}
+
+test "planning again drops a visit if the pot was checked and not watered that day" {
+  dry = Event.checked(:dry, false)
+
+  // Wet after 8 days, the fern is taken to need 10. Dry after 8, it's taken to need 7.
+  expect extended([(8, :repotted(plain, plain)), (8, dry)], 10) == ([10, 18], 2)
+  expect extended([(8, :checked(:wet, false))], 10) == ([12, 22], none)
+  expect extended([(8, dry), (8, :watered)], 10) == ([8, 15, 22], none)
+  expect extended([(8, :watered), (8, :checked(:wet, false))], 10) == ([8, 16], none)
 }
 
 test "a trip can be carried on from its day back, or later" {

@@ -30,6 +30,12 @@ pub fn Trip.waters(self, pot_id: Int, day: Day) -> Bool {
   @plan.cares().any(it => it.pot_id == pot_id and it.waters_on(day, @leaves))
 }
 
+// Whether the plan's watering on this day counts as not made. The owner's own always counts, since
+// she may feel the soil earlier on the day that she leaves.
+pub fn Trip.skipped_visit(self, pot: Pot, day: Day) -> Bool {
+  day > @leaves and pot.was_left_on(day)
+}
+
 // The lists have no defaults, so that some other JSON file can't pass for an empty diary.
 pub type Diary {
   pub readonly rooms: List<Room>,
@@ -304,26 +310,30 @@ pub fn Diary.crosses_a_plan(self, pot_id: Int, day: Day) -> Bool {
   claim never panics
   claim terminates
 
-  claim result
-    == (@pot_position(pot_id) is some(position)
-      and evidence.timed_from(@pots[position].entries, day) is some(watered)
-      and any it in @trips() {
-        any between in it.leaves..it.returns {
-          watered < between < day
-            and it.waters(pot_id, between)
-            and not is_answered_for(@trips(), pot_id, between, watered)
-        }
-      })
+  // Every kept trip counts, including one that's under way.
+  claim if @pot_position(pot_id) is some(position)
+      and evidence.timed_from(@pots[position].entries, day) is some(watered) {
+    result == any it in @trips() { waters_between(it, @pots[position], watered, day, @trips()) }
+  }
 
   at = @pot_position(pot_id) else return false
   from = evidence.timed_from(@pots[at].entries, day) else return false
   trips = @trips()
-  for trip in trips {
-    for planned in max(from + 1, trip.leaves)..min(day, trip.returns) {
-      if trip.waters(pot_id, planned) and not is_answered_for(trips, pot_id, planned, from) {
-        return true
-      }
-    }
+  trips.any(it => waters_between(it, @pots[at], from, day, trips))
+}
+
+// Whether the trip's plan waters the pot between a watering and a check, for all that's known.
+fn waters_between(trip: Trip, pot: Pot, watered: Day, checked: Day, all: [Trip]) -> Bool {
+  claim result == any day in trip.leaves..trip.returns {
+    watered < day < checked
+      and trip.waters(pot.id, day)
+      and (day == trip.leaves or not pot.was_left_on(day))
+      and not is_answered_for(all, pot.id, day, watered)
+  }
+
+  for day in max(watered + 1, trip.leaves)..min(checked, trip.returns) {
+    if not trip.waters(pot.id, day) or trip.skipped_visit(pot, day) { continue }
+    if not is_answered_for(all, pot.id, day, watered) { return true }
   }
 
   false

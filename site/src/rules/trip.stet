@@ -99,14 +99,14 @@ pub fn care_for(forecast: Forecast, trip: Trip, today: Day) -> Care {
   Care { pot_id: forecast.pot.id, water_first, visits, dry }
 }
 
-// Plans a trip that has begun, keeping what an earlier plan has before today.
+// Plans a trip that has begun, keeping an earlier plan's waterings that count as made by today.
 pub fn plan_again(earlier: [Care], all: [Forecast], trip: Trip, today: Day) -> List<Care> {
   claim never panics
   claim terminates
 
   claim result.size == all.size
   claim every at in 0..all.size {
-    made = made_before(today, all[at].pot.id, earlier)
+    made = made_before(today, all[at].pot, earlier)
     if forecast.has_future_entry(all[at].pot, today) {
       result[at] == Care { ..made, needs_dates_checked: true }
     } else {
@@ -120,7 +120,7 @@ pub fn plan_again(earlier: [Care], all: [Forecast], trip: Trip, today: Day) -> L
   }
 
   all.map(it => {
-    made = made_before(today, it.pot.id, earlier)
+    made = made_before(today, it.pot, earlier)
     if it.need(today) == :check_dates {
       Care { ..made, needs_dates_checked: true }
     } else {
@@ -129,16 +129,18 @@ pub fn plan_again(earlier: [Care], all: [Forecast], trip: Trip, today: Day) -> L
   })
 }
 
-fn made_before(today: Day, pot_id: Int, plan: [Care]) -> Care {
-  claim result.pot_id == pot_id
-  claim if plan.first_where(it => it.pot_id == pot_id) is some(was) {
-    result.water_first == was.water_first and result.visits == was.visits.filter(day => day < today)
+fn made_before(today: Day, pot: Pot, plan: [Care]) -> Care {
+  claim result.pot_id == pot.id
+  claim if plan.first_where(it => it.pot_id == pot.id) is some(was) {
+    result.water_first == was.water_first
+      and result.visits
+        == was.visits.filter(day => not pot.was_left_on(day)).filter(day => day < today)
   } else {
     not result.has_waterings()
   }
 
-  found = plan.first_where(it => it.pot_id == pot_id) else return Care { pot_id }
-  found.before(today)
+  found = plan.first_where(it => it.pot_id == pot.id) else return Care { pot_id: pot.id }
+  Care { ..found, visits: found.visits.filter(day => not pot.was_left_on(day)) }.before(today)
 }
 
 // The waterings that are taken as made, and then the visits from today on.

@@ -52,7 +52,10 @@ pub fn obstacle_on(day: Day, pot: Pot) -> Obstacle? {
 }
 
 pub data Watering { pot_id: Int, day: Day }
-pub data Offer { key watering: Watering, label: Text, obstacle: Obstacle? }
+
+// A visit that was skipped starts unticked, and one with an obstacle can't be ticked.
+pub data Offer { key watering: Watering, label: Text, was_skipped: Bool, obstacle: Obstacle? }
+
 pub data DayOffers { key day: Day, offers: List<Offer> }
 
 // The plan's waterings by day, including the owner's as she left.
@@ -79,10 +82,17 @@ fn offers_on(day: Day, plan: [NamedCare], trip: Trip) -> List<Offer> {
       .filter(it => it.care.visits.has(day) or (it.care.water_first and day == trip.leaves))
       .map(it => it.pot.id)
   claim every it in result { it.watering.day == day }
+  claim every it in result {
+    any named in plan {
+      named.pot.id == it.watering.pot_id
+        and it.was_skipped == (day > trip.leaves and named.pot.was_left_on(day))
+    }
+  }
 
   plan.filter_map(it => if it.care.waters_on(day, trip.leaves) {
     watering = Watering { pot_id: it.pot.id, day }
-    some(Offer { watering, label: it.label, obstacle: obstacle_on(day, it.pot) })
+    was_skipped = trip.skipped_visit(it.pot, day)
+    some(Offer { watering, label: it.label, was_skipped, obstacle: obstacle_on(day, it.pot) })
   } else {
     none
   })

@@ -84,6 +84,17 @@ test "an entry of the same day is only in the way if it's a watering or a repott
     == [:later_entry, obstacle, none, none]
 }
 
+test "a check that left the pot skips that day's visit, but not the watering on leaving" {
+  var home = leave(14)
+  (basil, left) = (home.pots[0].id, Event.checked(each(pot.Feel.wet, :damp, :dry), false))
+  for (days, event) in [(0, left), (5, left), (10, left), (10, :watered)] {
+    _ = home.record(basil, january + days, event)
+  }
+
+  expect offers(home, waiting(home, january + 14)[0]).map(it => it.was_skipped)
+    == [false, true, false, false]
+}
+
 test "an answer to a list that has changed records nothing" {
   var home = leave(14)
   list = waiting(home, january + 14)[0]

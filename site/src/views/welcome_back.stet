@@ -11,20 +11,36 @@ table reason(obstacle: Obstacle) -> Str {
   :later_entry => "It has a later entry."
 }
 
-// Each has its list's position. They're kept here so that a look at another screen can't tick them.
-var unticked = Set<(Size, Watering)>()
+fn reasons_for(offer: Offer) -> List<Text> {
+  var reasons = List<Text>()
+  if offer.was_skipped { reasons.push("It was checked and left on that day.") }
+  if offer.obstacle is some(obstacle) { reasons.push(reason(obstacle)) }
+  reasons
+}
+
+// The ticks that have been changed, each with its list's position and how it started. They're kept
+// here so that a look at another screen can't put them back.
+var changed = Set<(Size, Watering, Bool)>()
 
 pub view WelcomeBack(list: Welcome) {
   live days =
     welcome.offers_for(trip.with_names(list.trip.plan.cares(), store.forecasts), list.trip)
 
   fn is_ticked(offer: Offer) -> Bool {
-    offer.obstacle is none and not @unticked.has((list.at, offer.watering))
+    offer.obstacle is none and offer.was_skipped == @changed.has(line_of(offer))
   }
 
-  fn tick(watering: Watering, is_wanted: Bool) {
-    line = (list.at, watering)
-    if is_wanted { _ = @unticked.swap_remove(line) } else { _ = @unticked.add(line) }
+  fn line_of(offer: Offer) -> (Size, Watering, Bool) {
+    (list.at, offer.watering, offer.was_skipped)
+  }
+
+  fn tick(offer: Offer, is_wanted: Bool) {
+    line = line_of(offer)
+    if is_wanted == offer.was_skipped {
+      _ = @changed.add(line)
+    } else {
+      _ = @changed.swap_remove(line)
+    }
   }
 
   fn record() {
@@ -33,7 +49,7 @@ pub view WelcomeBack(list: Welcome) {
   }
 
   fn answer(ticked: [Watering]) {
-    if recording.answer(list, ticked) { @unticked.retain(it => it.0 != list.at) }
+    if recording.answer(list, ticked) { @changed.retain(it => it.0 != list.at) }
   }
 
   <section class="panel welcome" aria-label="Welcome back">
@@ -50,20 +66,19 @@ pub view WelcomeBack(list: Welcome) {
           {date} if one.day == list.trip.leaves { ", as you left" }
         </legend>
         for offer in one.offers {
+          reasons = reasons_for(offer)
           <label>
             <input
               type="checkbox"
               aria-label="{date}: {offer.label}"
-              aria-description={offer.obstacle.map(it => reason(it))}
+              aria-description={if reasons.is_empty() { none } else { some(reasons.join(" ")) }}
               checked={is_ticked(offer)}
               disabled={offer.obstacle is not none}
-              on.change={tick(offer.watering, checked)}
+              on.change={tick(offer, checked)}
             />
             <span>
               {offer.label}
-              if offer.obstacle is some(obstacle) {
-                <small class="reason">{reason(obstacle)}</small>
-              }
+              for why in reasons { <small class="reason">{why}</small> }
             </span>
           </label>
         }
