@@ -3,7 +3,10 @@ import test_tabs { BrowserTab, css, role, wait }
 import unicode
 import ./rules/diary { Diary, Trip }
 import ./rules/guide { Kind }
-import ./scenes { add, check, dates, group, new_year, open_pot, open_with, plan, small_home }
+import ./scenes {
+  add, check, dates, group, home_with, new_year, open_pot, open_with, plan, reopen_after,
+  small_home,
+}
 
 with test_tabs
 
@@ -56,6 +59,16 @@ test "a pot that's found wet on leaving is left to the sitter, and the plan then
   wait(48h)
   expect tab.texts(css(".note li")) == ["Tue, Jan 4: Fern (Hall)"]
   expect group(tab, "Will last") == ["Basil"]
+}
+
+test "a pot that's found damp after its watering isn't watered again on leaving" {
+  var tab = open_with(home_with("Fern", :boston_fern, [(-8, :watered)]))
+  check(tab, "Fern", "Dry, watered it")
+  check(tab, "Fern", "Damp, left it")
+  plan(tab, "2028-01-01", "2028-01-15")
+  expect tab.texts(css(".sat small")) == ["Sitter: Sat, Jan 8"]
+  tab = reopen_after(tab, 14)
+  expect tab.texts(css(".welcome legend")) == ["Sat, Jan 8"]
 }
 
 test "a note that's written ahead allows for a watering that's due before leaving" {
