@@ -50,6 +50,29 @@ pub proof fn evidence_ends_with_the_latest(entries: [Entry], evidence: Evidence)
   }
 }
 
+// The entry at this position is a watering on this day, and none since is a repotting or left the
+// pot dry.
+pub spec fn is_freshly_watered(entries: [Entry], watering: Size, day: Day) -> Bool {
+  watering < entries.size
+    and entries[watering].day == day
+    and entries[watering].event is :watered | :checked(_, true)
+    and every at in watering + 1..entries.size {
+      entries[at].event is not :repotted(_, _) | :checked(:dry, false)
+    }
+}
+
+pub proof fn evidence_has_a_fresh_watering(entries: [Entry], watering: Size, day: Day) {
+  require is_freshly_watered(entries, watering, day) and entries.size <= max_list_size
+  require every at in watering..entries.size { entries[at].day == day }
+  claim gather(entries).watered == day and gather(entries).latest_day() == day
+  claim gather(entries).checked?.feel != :dry
+
+  gather_one_more(entries)
+  if watering + 1 < entries.size {
+    evidence_has_a_fresh_watering(entries[..entries.size - 1], watering, day)
+  }
+}
+
 pub proof fn a_check_keeps_the_watering(from: Pot, to: Pot, check: Entry) {
   require check.event is :checked(_, false) and to.entries == from.entries + [check]
   claim to.last_watered() == from.last_watered()

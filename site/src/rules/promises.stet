@@ -325,6 +325,25 @@ pub proof fn a_wet_pot_is_not_watered_for_a_trip(
   lemmas.evidence_ends_with_the_latest(home.pots[at].entries, made.study.evidence)
 }
 
+// Nor is she told to water one that was watered that day, unless it has since been found dry or
+// repotted.
+pub proof fn no_pot_is_watered_twice_for_a_trip(
+  home: Diary,
+  at: Size,
+  watering: Size,
+  dates: Trip,
+  today: Day,
+) {
+  require at < home.pots.size and forecasts(home) returns _
+  require lemmas.is_freshly_watered(home.pots[at].entries, watering, dates.leaves)
+  claim not trip.plan_for(forecasts(home), dates, today)[at].water_first
+
+  lemmas.a_forecast_reads_its_pot(home, at, forecasts(home)[at])
+  if not forecast.has_future_entry(home.pots[at], dates.leaves) {
+    lemmas.evidence_has_a_fresh_watering(home.pots[at].entries, watering, dates.leaves)
+  }
+}
+
 // A pot that's due for water when the owner leaves is watered as she goes. So is one that wouldn't
 // last the trip and was last found damp or dry, unless it's to be watered on an earlier day.
 pub proof fn a_thirsty_pot_is_watered_for_a_trip(home: Diary, at: Size, dates: Trip, today: Day) {

@@ -84,9 +84,11 @@ pub fn care_for(forecast: Forecast, trip: Trip, today: Day) -> Care {
     not result.water_first
   }
 
-  // Nor is one watered twice on that day, unless it has been checked in between.
+  // Nor is one watered twice on that day, unless it has since been found dry. A check on a
+  // later day is in the future, so that pot gets no plan.
   claim if forecast.study.evidence.watered == trip.leaves
-      and forecast.study.evidence.checked is none {
+      and forecast.study.evidence.latest_day() == trip.leaves
+      and forecast.study.evidence.checked?.feel != :dry {
     not result.water_first
   }
 

@@ -153,6 +153,24 @@ test "the visits and dry stretches agree with a walk through the trip" (
 
 type Week = Int where 0 <= it <= 7
 
+test "a damp check on the day of a watering changes no plan, whenever the trip is" (
+  planting: Planting,
+  start: u16,
+  days: (Week, Week, FewDays),
+  sitter_days: List<Weekday>,
+) {
+  var home = Diary()
+  id = home.add_pot("Pot", home.add_room("Hall", :ordinary), planting)
+  _ = home.record(id, start, :watered)
+  just_watered = forecast.forecasts(home)
+  _ = home.record(id, start, :checked(:damp, false))
+  (today, leaves) = (Int(start) + days.0, Int(start) + days.1)
+  trip = Trip { leaves, returns: max(today, leaves) + days.2 + 1, sitter_days }
+  felt = forecast.forecasts(home)
+  expect plan_for(felt, trip, today) == plan_for(just_watered, trip, today)
+  expect plan_again([], felt, trip, today) == plan_again([], just_watered, trip, today)
+}
+
 type Doing =
   | plan(notice: Week, days_away: Week, sitter_days: List<Weekday>)
   | come_back
