@@ -345,7 +345,8 @@ pub proof fn no_pot_is_watered_twice_for_a_trip(
 }
 
 // A pot that's due for water when the owner leaves is watered as she goes. So is one that wouldn't
-// last the trip and was last found damp or dry, unless it's to be watered on an earlier day.
+// last the trip and was last found damp or dry, unless it's to be watered on an earlier day, or
+// was found damp on the day of its watering.
 pub proof fn a_thirsty_pot_is_watered_for_a_trip(home: Diary, at: Size, dates: Trip, today: Day) {
   require at < home.pots.size and forecasts(home) returns _ and today <= dates.leaves
 
@@ -356,7 +357,9 @@ pub proof fn a_thirsty_pot_is_watered_for_a_trip(home: Diary, at: Size, dates: T
   }
 
   claim if dates.leaves <= max(due, today) < dates.returns
-      and home.pots[at].entries.last()?.event is some(:checked(:damp | :dry, false)) {
+      and home.pots[at].entries.last() is some(latest)
+      and latest.event is :checked(feel, false)
+      and (feel == :dry or (feel == :damp and made.study.evidence.watered != latest.day)) {
     trip.care_for(made, dates, today).water_first
   }
 

@@ -19,7 +19,12 @@ pub fn watered_on(day: Day, estimate: Estimate) -> Soil {
 // Watering wet soil for the sake of a trip is how ferns are drowned.
 pub fn Soil.is_wet(self, day: Day, estimate: Estimate) -> Bool {
   spec likely = estimate.on_day(day).likely
-  claim if @due <= day or @checked?.feel is some(:damp | :dry) { not result }
+  claim if @due <= day or @checked?.feel == :dry { not result }
+
+  // Damp soil isn't wet, unless it was felt on the day of its watering. Then it's as just watered.
+  claim if @checked is some(felt) and felt.feel == :damp {
+    result == (@watered == felt.day and day < @due and (day - felt.day) * 2 < likely)
+  }
 
   // Soil counts as wet for no more than half of its drying time after a watering, or a third of it
   // after a check.
@@ -33,8 +38,11 @@ pub fn Soil.is_wet(self, day: Day, estimate: Estimate) -> Bool {
 
   drying = estimate.on_day(day).likely
   if @checked is some(check) {
-    if check.feel != :wet { return false }
-    if day < check.day + schedule.days_left(:wet, drying) { return true }
+    match check.feel {
+      :wet => if day < check.day + schedule.days_left(:wet, drying) { return true }
+      :damp => if @watered != check.day { return false }
+      :dry => return false
+    }
   }
 
   @watered is some(watered) and (day - watered) * 2 < drying
