@@ -338,7 +338,6 @@ pub proof fn no_pot_is_watered_twice_for_a_trip(
   require lemmas.is_freshly_watered(home.pots[at].entries, watering, dates.leaves)
   claim not trip.plan_for(forecasts(home), dates, today)[at].water_first
 
-  lemmas.a_forecast_reads_its_pot(home, at, forecasts(home)[at])
   if not forecast.has_future_entry(home.pots[at], dates.leaves) {
     lemmas.evidence_has_a_fresh_watering(home.pots[at].entries, watering, dates.leaves)
   }

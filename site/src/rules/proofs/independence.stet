@@ -74,7 +74,6 @@ proof fn a_repeated_check_is_no_clue(from: Pot, to: Pot, check: Entry) {
   prove from.entries.last()?.day == check.day
 
   lemmas.gather_one_more(from.entries)
-  lemmas.gather_one_more(to.entries)
 }
 
 // The next entry is of a later day, so it leaves no trace of the check at this position.
