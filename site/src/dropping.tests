@@ -1,7 +1,9 @@
 // Forgetting or replacing a trip that's under way.
 import json
-import test_tabs { BrowserTab, css, open_tab }
-import ./scenes { basil_left_until, note, plan, reopen_after, saved }
+import test_tabs { BrowserTab, css, open_tab, wait }
+import ./scenes {
+  basil_left_until, has_reminder, home_with, labels, note, open_with, plan, reopen_after, saved,
+}
 
 with test_tabs
 
@@ -72,4 +74,17 @@ test "a yes doesn't drop some other trip that another tab has begun meanwhile" {
   tab.click("Drop it")
   expect tab.is_visible("The trip has just changed, so nothing was dropped.")
   expect saved(tab).trip?.leaves == scenes.new_year + 9
+}
+
+test "a trip is under way once midnight passes, on a Trip screen that's left open" {
+  tab = open_with(home_with("Basil", :basil, [(0, :watered)]))
+  plan(tab, "2028-01-01", "2028-01-15")
+  expect not tab.is_visible("I'm back")
+  wait(16h)
+  tab.click("Forget it")
+  expect is_asking(tab)
+  tab.click("Cancel")
+  tab.click("I'm back")
+  expect not tab.is_visible("Welcome back") and not has_reminder(tab, "Basil")
+  expect labels(tab) == ["Water in 4 days"]
 }

@@ -2,8 +2,8 @@ import test_tabs { BrowserTab, css }
 import ./rules/diary { Diary }
 import ./rules/pot { Event }
 import ./scenes {
-  add, check, home_with, learned_home, open_pot, open_with, outlook, reopen_after, saved,
-  small_home, winter_range,
+  add, check, home_with, learned_home, open_pot, open_with, outlook, read_panel, reopen_after,
+  saved, small_home, winter_range,
 }
 
 with test_tabs
@@ -135,4 +135,13 @@ test "a second check that doesn't count for the day still moves the dates, and r
   expect outlook(tab, "Basil") == ["Dec 20", "4–11 days", "Jan 4"]
   check(tab, "Basil", "Damp, watered it")
   expect outlook(tab, "Basil") == ["Jan 1", "4–11 days", "Jan 9"]
+}
+
+test "a dry check is timed even if the pot was found wet earlier that day" {
+  tab = open_with(home_with("Basil", :basil, [(-5, :watered)]))
+  check(tab, "Basil", "Wet, left it")
+  expect outlook(tab, "Basil") == ["Dec 27", "4–7 days", "Jan 3"]
+  check(tab, "Basil", "Dry, watered it")
+  expect outlook(tab, "Basil") == ["Jan 1", "4–6 days", "Jan 6"]
+  expect read_panel(tab, "Basil", ".season small")[1] == "From 2 timed checks."
 }

@@ -132,6 +132,10 @@ pub fn basil_left_until(day: Int, returns: Str = "2028-01-15") -> BrowserTab {
   reopen_after(tab, day - 1)
 }
 
+// Its visits, as the note and the “Welcome back” list give them.
+pub const first_visit = "Thu, Jan 6: Basil (Hall)"
+pub const second_visit = "Tue, Jan 11: Basil (Hall)"
+
 pub fn back_up_and_restore(tab: BrowserTab) {
   tab.click("Help and settings")
   tab.click("Download a backup")

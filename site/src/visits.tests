@@ -4,14 +4,12 @@ import test_tabs { BrowserTab, css, role }
 import ./rules/care { Care }
 import ./rules/diary { Diary, Trip }
 import ./scenes {
-  basil_left_until, check, check_on, has_reminder, home_with, marks, new_year, note, open_with,
-  plan, saved, waits, reopen_after, watered, winter_range,
+  back_up_and_restore, first_visit, second_visit, group, outlook, basil_left_until, check, check_on,
+  has_reminder, home_with, marks, new_year, note, open_with, plan, saved, waits, reopen_after,
+  watered, winter_range,
 }
 
 with test_tabs
-
-const first_visit = "Thu, Jan 6: Basil (Hall)"
-const second_visit = "Tue, Jan 11: Basil (Hall)"
 
 // The basil's marks, and its range.
 fn timing(tab: BrowserTab) -> (List<Bool>, Text) {
@@ -137,4 +135,43 @@ test "planning again drops a visit that left the pot alone" {
     expect note(tab) == ["Fri, Jan 7: Basil (Hall)", second_visit]
     expect waits(tab) == ["Dry for up to 1 day"]
   }
+}
+
+test "a check isn't timed across the owner's own watering on leaving" {
+  var tab = open_with(home_with("Basil", :basil, [(-4, :watered)]))
+  plan(tab, "2028-01-01", "2028-01-05")
+  expect group(tab, "Will last if you water them as you leave") == ["Basil"]
+  tab = reopen_after(tab, 2)
+  expect has_reminder(tab, "Basil")
+  check(tab, "Basil", "Wet, left it")
+  expect timing(tab) == ([false, true], "3–7 days") and outlook(tab, "Basil")[2] == "Jan 5"
+  expect not has_reminder(tab, "Basil")
+}
+
+test "a mark outlasts an early return, a backup and the forgotten watering before it" {
+  set_time_limit(120s)
+  tab = basil_left_until(13)
+  check(tab, "Basil", "Damp, left it")
+  tab.click("Trip")
+  tab.click("I'm back")
+  back_up_and_restore(tab)
+  expect tab.texts(css(".welcome legend")) == ["Thu, Jan 6", "Tue, Jan 11"]
+  expect tab.texts(css(".reason")) == ["It has a later entry.", "It has a later entry."]
+
+  check_on(tab, "Basil", "2028-01-11", watered)
+  expect timing(tab) == ([false, false, true], "3–7 days") and outlook(tab, "Basil")[2] == "Jan 16"
+  expect tab.texts(css(".reason"))
+    == ["It has a later entry.", "It already has a watering on that day."]
+}
+
+test "a check is marked under the reminder that its tab shows, even if another tab has ended it" {
+  tab = basil_left_until(15)
+  before = json.encode(saved(tab))
+  tab.click("Record these")
+  after = json.encode(saved(tab))
+  tab.store(:local, "diary", before)
+  tab.store(:local, "diary", after, is_heard: false)
+  expect has_reminder(tab, "Basil")
+  check(tab, "Basil", "Wet, left it")
+  expect marks(tab, "Basil") == [false, false, false, true]
 }

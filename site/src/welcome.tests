@@ -2,8 +2,9 @@
 import json
 import test_tabs { BrowserTab, css, open_tab }
 import ./scenes {
-  away_until, back_up_and_restore, check, four_pots, has_reminder, labels, marks, open_with, plan,
-  plan_with, read_panel, reopen_after, saved, winter_range,
+  away_until, back_up_and_restore, basil_left_until, check, first_visit, home_with, outlook,
+  second_visit, four_pots, has_reminder, labels, marks, open_with, plan, plan_with, read_panel,
+  reopen_after, saved, winter_range,
 }
 import ./rules/pot
 
@@ -142,4 +143,56 @@ test "a tab that hasn't heard of another's answer or entry records nothing" {
   tab.click("Record these")
   expect tab.is_visible("That list has just changed, so nothing was recorded.")
   expect tab.stored(:local, "diary") == after
+}
+
+test "a pot that's left dry or repotted after its watering is watered on leaving, but not twice in the diary" {
+  var tab = open_with(home_with("Fern", :boston_fern, [(0, :watered)]))
+  plan(tab, "2028-01-01", "2028-01-15")
+  expect tab.texts(css(".sat small")) == ["Sitter: Sun, Jan 9"]
+  tab.click("Shelves")
+  if each(true, false) {
+    check(tab, "Fern", "Dry, left it")
+  } else {
+    check(tab, "Fern", "Repot")
+    tab.click("I watered it afterward")
+    tab.click("Record it")
+    tab.click("Close")
+  }
+
+  tab.click("Trip")
+  expect tab.texts(css(".sat small")) == ["Water it as you leave. Sitter: Sun, Jan 9"]
+  tab = reopen_after(tab, 14)
+  expect not tab.is_checked("Sat, Jan 1: Fern (Hall)") and tab.is_checked("Sun, Jan 9: Fern (Hall)")
+  expect tab.texts(css(".reason")) == ["It already has a watering on that day."]
+}
+
+test "changed ticks outlast a look at another screen, and Undo puts them back as they started" {
+  set_time_limit(120s)
+  var tab = basil_left_until(6)
+  check(tab, "Basil", "Wet, left it")
+  tab = reopen_after(tab, 9)
+  for label in [first_visit, second_visit, "Trip", "Shelves"] { tab.click(label) }
+  expect tab.is_checked(first_visit) and not tab.is_checked(second_visit)
+  tab.click("Record these")
+  expect tab.is_visible("1 watering recorded.") and outlook(tab, "Basil")[2] == "Jan 12"
+  tab.click("Undo")
+  expect not tab.is_checked(first_visit) and tab.is_checked(second_visit)
+  expect outlook(tab, "Basil")[2] == "Jan 8"
+}
+
+test "answering one of two lists leaves the other's ticks as they were" {
+  set_time_limit(120s)
+  var tab = basil_left_until(10, returns: "2028-01-10")
+  plan(tab, "2028-01-10", "2028-01-20")
+  tab = reopen_after(tab, 10)
+  expect tab.texts(css(".welcome:nth-child(1) legend")) == ["Thu, Jan 6"]
+  expect tab.texts(css(".welcome:nth-child(2) legend"))
+    == ["Mon, Jan 10, as you left", "Sat, Jan 15"]
+  tab.click("Sat, Jan 15: Basil (Hall)")
+  tab.click(css(".welcome:nth-child(1) button", text: "Record these"))
+  expect tab.is_checked("Mon, Jan 10: Basil (Hall)")
+    and not tab.is_checked("Sat, Jan 15: Basil (Hall)")
+  tab.click("Record these")
+  expect read_panel(tab, "Basil", ".history .date")
+    == ["Jan 10, 2028", "Jan 6, 2028", "Jan 1, 2028"]
 }
