@@ -1,17 +1,7 @@
-import ./fixtures { january, plain }
+import ./fixtures { enter, home_with, january, leave, plain }
 import ./guide { Planting }
 import ./pot { Event }
 import ./weekdays { Weekday }
-
-// The fern takes 8 days, and its owner is away from January 1 to 15.
-fn leave_a_fern() -> (Diary, Int) {
-  var home = Diary()
-  hall = home.add_room("Hall", :ordinary)
-  id = home.add_pot("Fern", hall, Planting { kind: :boston_fern, container: plain })
-  _ = home.record(id, january, :watered)
-  plan_trip(edit home, Trip { leaves: january, returns: january + 14 }, january)
-  (home, id)
-}
 
 fn plan_of(home: Diary, today: Day) -> List<Care> {
   dates = settled(home, today).trip else panic("there's a trip")
@@ -19,19 +9,21 @@ fn plan_of(home: Diary, today: Day) -> List<Care> {
 }
 
 test "a clock that ran ahead doesn't leave the plan fixed before the trip" {
-  (start, id) = leave_a_fern()
-  var home = settled(start, january + 365)
-  _ = home.record(id, january + 365, :watered)
+  var (home, id) = home_with(:boston_fern, [(0, :watered)])
+  leave(edit home)
+  settle(edit home, january + 365)
+  enter(edit home, id, [(365, :watered)])
   expect plan_of(home, january + 365) == [Care { pot_id: id, visits: [january + 8] }]
   expect plan_of(home, january) == [Care { pot_id: id, needs_dates_checked: true }]
 }
 
-// The fern's visits and waits, in days from January 1, after the trip is made ten days longer. Its
-// visit of day 8 has been and gone.
+// The visits and waits of a fern that takes 8 days, counted from January 1, after the trip is made
+// ten days longer. Its visit of day 8 has been and gone.
 fn extended(events: [(Int, Event)], today: Int) -> (List<Int>, Int?) {
-  (start, id) = leave_a_fern()
-  var home = settled(start, january + today)
-  for (days, event) in events { _ = home.record(id, january + days, event) }
+  var (home, id) = home_with(:boston_fern, [(0, :watered)])
+  leave(edit home)
+  settle(edit home, january + today)
+  enter(edit home, id, events)
   plan_trip(edit home, Trip { leaves: january, returns: january + 24 }, january + today)
   care = plan_of(home, january + today)[0]
   (care.visits.map(day => day - january), care.longest_wait())
@@ -62,21 +54,17 @@ test "a trip can be carried on from its day back, or later" {
   expect extended([], 19) == ([8, 19], 3)
 }
 
-type FewDays = Int where 1 <= it <= 40
+type AtLeastADay = Int where 1 <= it <= 40
 
 test "planning again with nothing new changes no visit, and no pot's dry stretches" (
   planting: Planting,
   first_entry: Event,
   start: u16,
-  days: (FewDays, FewDays, FewDays),
+  days: (AtLeastADay, AtLeastADay, AtLeastADay),
   sitter_days: List<Weekday>,
 ) {
-  var home = Diary()
-  _ = home.record(
-    home.add_pot("Pot", home.add_room("Hall", :ordinary), planting),
-    start,
-    first_entry,
-  )
+  var (home, _) =
+    home_with(planting.kind, [(0, first_entry)], start: start, container: planting.container)
   leaves = Int(start) + days.0 / 4
   (today, returns) = (leaves + days.1, leaves + days.1 + days.2)
   plan_trip(edit home, Trip { leaves, returns, sitter_days }, leaves)

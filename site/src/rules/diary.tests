@@ -1,6 +1,6 @@
 import json
 import ./away
-import ./fixtures { plain }
+import ./fixtures { add, home_with, plain }
 
 const ivy = Planting { kind: :ivy, container: plain }
 
@@ -22,9 +22,7 @@ test "a pot moves along its shelf and between rooms, and keeps its room from bei
 
 test "an entry keeps the climate that it was written in" {
   var home = Diary()
-  hall = home.add_room("Hall", :shady)
-  id = home.add_pot("Ivy", hall, ivy)
-  _ = home.record(id, 10, :watered)
+  id = add(edit home, :ivy, [(10, :watered)], start: 0, climate: :shady)
   home.change_room(copy home.rooms[0], "Hall", :heated)
   _ = home.record(id, 11, :watered)
   expect home.pots[0].entries.map(it => it.climate) == [:shady, :heated]
@@ -101,7 +99,7 @@ fn apply(edit home: Diary, step: Step) {
 test "whatever is done to a diary, its backup is sound and reads back the same" (steps: Steps) {
   var home = Diary()
   for step in steps {
-    if home.pots.is_empty() { _ = home.add_pot("Ivy", home.add_room("Hall", :shady), ivy) }
+    if home.pots.is_empty() { _ = add(edit home, :ivy, [], climate: :shady) }
     apply(edit home, step)
     expect home.has_sound_ids()
     expect json.try_decode<Diary>(json.encode(home)) == home
@@ -109,24 +107,21 @@ test "whatever is done to a diary, its backup is sound and reads back the same" 
 }
 
 test "a backup isn't sound if it uses an id twice, or would give one out again" {
-  var home = Diary()
-  id = home.add_pot("Ivy", home.add_room("Hall", :shady), ivy)
+  var (home, id) = home_with(:ivy, [])
   _ = home.record_all(id, 10, [:watered, :watered], none)
   (good, bad) = each((`"id":4`, `"id":3`), (`"id":3`, `"id":2`), (`"next_id":5`, `"next_id":4`))
   expect not json.decode<Diary>(json.encode(home).replace(good, bad)).has_sound_ids()
 }
 
-test "nor is one whose plan has a pot twice, or one that's yet to be added" {
-  var home = Diary()
-  id = home.add_pot("Ivy", home.add_room("Hall", :shady), ivy)
+test "a backup isn't sound if its plan has a pot twice, or a pot that's yet to be added" {
+  var (home, id) = home_with(:ivy, [])
   cares = [id, id + each(0, 1)].map(pot_id => care.Care { pot_id })
   home.set_trip(Trip { leaves: 10, returns: 20, plan: :fixed(cares) }, 11)
   expect not home.has_sound_ids()
 }
 
 test "a check on the day of leaving isn't marked, and a repotting ends the marks" {
-  var home = Diary()
-  id = home.add_pot("Ivy", home.add_room("Hall", :shady), ivy)
+  var (home, id) = home_with(:ivy, [])
   wet = Event.checked(:wet, false)
   _ = home.record_all(id, 10, [:watered, wet], 10)
   _ = home.record_all(id, 11, [wet], 10)
@@ -136,8 +131,7 @@ test "a check on the day of leaving isn't marked, and a repotting ends the marks
 }
 
 test "deleting the watering after a marked check marks the next checks for good" {
-  var home = Diary()
-  id = home.add_pot("Ivy", home.add_room("Hall", :shady), ivy)
+  var (home, id) = home_with(:ivy, [])
   (wet, dry) = (Event.checked(:wet, false), Event.checked(:dry, true))
   _ = home.record(id, 10, :watered)
   homecoming = home.record_all(id, 30, [wet, :watered], 10)

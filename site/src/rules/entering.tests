@@ -1,25 +1,16 @@
 import json
-import ./fixtures { january, plain, roomy }
-import ./guide { Climate, Planting }
+import ./fixtures { add, home_with, january, plain, roomy }
+import ./guide { Climate }
 import ./pot { Feel, OutOfOrder }
 
 const today = january + 30
-const fern = Planting { kind: :boston_fern, container: plain }
-
-// Each event has the number of days after January 1 on which it happened.
-fn add_fern(edit home: Diary, name: Str, events: [(Int, Event)]) -> Int {
-  id = home.add_pot(name, home.add_room("Hall", :ordinary), fern)
-  for (days, event) in events { _ = home.record(id, january + days, event) }
-  id
-}
 
 test "a repotting can't go before the latest entry, and nothing can while that's in the future" {
   (latest, first) =
     each((30, Event.repotted(plain, roomy)), (31, :watered), (31, :checked(:damp, false)))
   var events: List<Event> = [first]
   if each(false, true) { events.push(:watered) }
-  var home = Diary()
-  id = add_fern(edit home, "Fern", [(0, :watered), (latest, :watered)])
+  var (home, id) = home_with(:boston_fern, [(0, :watered), (latest, :watered)])
   before = copy home
   expect record(edit home, id, january + 5, events, none, today) fails OutOfOrder {
     latest: january + latest,
@@ -29,8 +20,7 @@ test "a repotting can't go before the latest entry, and nothing can while that's
 }
 
 test "a forgotten wet check is refused if its watering would bring the next one forward" {
-  var home = Diary()
-  id = add_fern(edit home, "Fern", [(0, :watered), (8, :checked(:dry, true))])
+  var (home, id) = home_with(:boston_fern, [(0, :watered), (8, :checked(:dry, true))])
   before = copy home
   expect record(
     edit home,
@@ -39,7 +29,7 @@ test "a forgotten wet check is refused if its watering would bring the next one 
     [:checked(:wet, true)],
     none,
     today,
-  ) fails Clash.wet_soil_hastens("Fern")
+  ) fails Clash.wet_soil_hastens("Boston fern")
   expect home == before
 
   // Each of its halves is taken.
@@ -48,12 +38,10 @@ test "a forgotten wet check is refused if its watering would bring the next one 
   }
 }
 
-test "it's refused too if that would happen only to a pot that borrows from it" {
-  var home = Diary()
-  id = add_fern(edit home, "Fern", [
-    (0, :watered), (8, :checked(:dry, true)), (9, :checked(:dry, false)),
-  ])
-  _ = add_fern(edit home, "Sprout", [(9, :watered)])
+test "a forgotten wet check is refused if it would only bring a borrowing pot's watering forward" {
+  var (home, id) =
+    home_with(:boston_fern, [(0, :watered), (8, :checked(:dry, true)), (9, :checked(:dry, false))])
+  _ = add(edit home, :other_fern, [(9, :watered)])
   expect record(
     edit home,
     id,
@@ -61,12 +49,11 @@ test "it's refused too if that would happen only to a pot that borrows from it" 
     [:checked(:wet, true)],
     none,
     today,
-  ) fails Clash.wet_soil_hastens("Sprout")
+  ) fails Clash.wet_soil_hastens("Other fern")
 }
 
 test "a marked check is refused if its watering would time a check that has lost its mark" {
-  var home = Diary()
-  id = add_fern(edit home, "Fern", [(0, :watered)])
+  var (home, id) = home_with(:boston_fern, [(0, :watered)])
   _ = home.record(id, january + 10, :checked(:wet, false), away_since: january)
   _ = home.record(id, january + 20, :checked(:wet, false))
   home = json.decode<Diary>(json.encode(home).replace(`,"is_after_trip":true}]`, `}]`))
@@ -87,7 +74,7 @@ type Lines = List<Line> where it.size <= 16
 // Two ferns, which borrow from each other.
 fn two_ferns(lines: Lines, start: Day) -> Diary {
   var home = Diary(), day = start
-  (first, second) = (add_fern(edit home, "Fern", []), add_fern(edit home, "Sprout", []))
+  (first, second) = (add(edit home, :boston_fern, []), add(edit home, :other_fern, []))
   for line in lines {
     day += line.gap
     if line.climate is some(climate) { home.change_room(copy home.rooms[0], "Hall", climate) }
@@ -103,7 +90,7 @@ fn two_ferns(lines: Lines, start: Day) -> Diary {
   home
 }
 
-// The ticket's rules, in its own order.
+// A plain model of a forgotten entry's place, kind of room and mark, in a diary with no trips.
 fn with_forgotten(entries: [Entry], id: Int, day: Day, event: Event) -> List<Entry> {
   (earlier, later) = (entries.filter(it => it.day <= day), entries.filter(it => it.day > day))
   climate = if earlier.is_empty() { later[0].climate } else { earlier[earlier.size - 1].climate }

@@ -70,7 +70,7 @@ test "a repotted plant is estimated like a new one in its container" {
   expect days_in(:winter, [fern]) == Days { least: 6, likely: 11, most: 15 }
 }
 
-// This is the exception that timed_checks.stet allows, and an open question in README.md.
+// This is the exception that timed_checks.stet allows, and README.md gives under “How it learns”.
 test "a third drying ends the borrowing, even where that lengthens the range" {
   quick = timed(:boston_fern, january, 2, 6, id: 2)
   var fern = pot_with(:boston_fern, january - 20, [

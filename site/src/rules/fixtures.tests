@@ -1,4 +1,6 @@
 // Values that the tests of the rules share.
+import ./away
+import ./diary { Diary, Trip }
 import ./estimate { Estimate, Hours }
 import ./guide { Climate, Container, Kind, Planting }
 import ./pot { Entry, Event, Pot }
@@ -9,6 +11,9 @@ pub const july = 21_000
 
 pub const plain = Container { size: :medium, material: :plastic }
 pub const roomy = Container { size: :large, material: :plastic }
+
+pub type Week = Int where 0 <= it <= 7
+pub type FewDays = Int where 0 <= it <= 40
 
 pub fn entry_on(day: Int, event: Event, climate: Climate = :ordinary) -> Entry {
   Entry { id: day, day, climate, event }
@@ -22,6 +27,42 @@ pub fn pot_with(kind: Kind, start: Int, events: [(Int, Event)], id: Int = 1) -> 
   }
 
   made
+}
+
+// Records events that are dated as for pot_with.
+pub fn enter(edit home: Diary, id: Int, events: [(Int, Event)], start: Int = january) {
+  for (days, event) in events { _ = home.record(id, start + days, event) }
+}
+
+// Adds a pot that's named for its kind, in a room of its own, and returns its id.
+pub fn add(
+  edit home: Diary,
+  kind: Kind,
+  events: [(Int, Event)],
+  start: Int = january,
+  container: Container = plain,
+  climate: Climate = :ordinary,
+) -> Int {
+  id = home.add_pot(kind.label, home.add_room("Hall", climate), Planting { kind, container })
+  enter(edit home, id, events, start: start)
+  id
+}
+
+// A diary with one such pot, and that pot's id.
+pub fn home_with(
+  kind: Kind,
+  events: [(Int, Event)],
+  start: Int = january,
+  container: Container = plain,
+) -> (Diary, Int) {
+  var home = Diary()
+  id = add(edit home, kind, events, start: start, container: container)
+  (home, id)
+}
+
+// On January 1, the owner plans to be away from then until the 15th.
+pub fn leave(edit home: Diary) {
+  away.plan_trip(edit home, Trip { leaves: january, returns: january + 14 }, january)
 }
 
 // This is 4 to 6 days in summer, and 10 to 14 in winter.

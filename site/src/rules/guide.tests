@@ -1,4 +1,4 @@
-const plain = Container { size: :medium, material: :plastic }
+import ./fixtures { plain }
 
 test "the guide adjusts for the season, the room and the pot" {
   fern = Planting { kind: :boston_fern, container: plain }

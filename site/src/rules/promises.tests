@@ -1,5 +1,5 @@
-import ./fixtures { january }
-import ./guide { Climate, Container, Planting }
+import ./fixtures { add, january }
+import ./guide { Climate, Container }
 import ./pot { Event }
 
 data Step { is_aloe: Bool, days_later: u8, event: Event, climate: Climate? }
@@ -12,12 +12,14 @@ test "any history has a forecast, which a wet check never brings forward" (
 ) {
   var home = Diary(), day = each(0, january, 2_800_000)
   home.hemisphere = hemisphere
-  room = home.add_room("Hall", :ordinary)
-  aloe = home.add_pot("Aloe", room, Planting { kind: :aloe, container })
-  cactus = home.add_pot("Cactus", room, Planting { kind: :cactus, container })
+  aloe = add(edit home, :aloe, [], container: container)
+  cactus = add(edit home, :cactus, [], container: container)
   for step in steps[..min(steps.size, 60)] {
     day += step.days_later
-    if step.climate is some(climate) { home.change_room(copy home.rooms[0], "Hall", climate) }
+    if step.climate is some(climate) {
+      for room in copy home.rooms { home.change_room(room, "Hall", climate) }
+    }
+
     before = forecasts(home)
     _ = home.record(if step.is_aloe { aloe } else { cactus }, day, step.event)
     for at, after in forecasts(home) {

@@ -1,15 +1,8 @@
-import ./fixtures { january, plain }
-import ./guide { Planting }
+import ./fixtures { home_with, january }
 
 // A proof would pass if no diary could meet its conditions, so this shows one that does.
 test "an ordinary round of checks is timed, and narrows the range from both ends" {
-  var home = Diary()
-  id = home.add_pot("Fern", home.add_room("Hall", :ordinary), Planting {
-    kind: :boston_fern,
-    container: plain,
-  })
-
-  _ = home.record(id, january, :watered)
+  var (home, id) = home_with(:boston_fern, [(0, :watered)])
   expect forecasts(home)[0].estimate.winter == Hours { least: 115, most: 268 }
 
   // Damp after 6 days means at least 168 hours, and dry after 7 means at most that.

@@ -2,21 +2,15 @@ import json
 import ./away
 import ./entering
 import ./estimate { Estimate }
-import ./fixtures { january, july, plain, roomy }
-import ./guide { Kind, Planting }
+import ./fixtures { FewDays, Week, add, home_with, january, july, leave, roomy }
+import ./guide { Planting }
 import ./pot { Event }
 import ./weekdays { Weekday }
 import ./welcome
 
 // The care for a fern that's expected to take 8 days. All days are counted from January 1.
 fn fern_care(events: [(Int, Event)], today: Int, leaves: Int, returns: Int) -> (Bool, List<Int>) {
-  var home = Diary()
-  id = home.add_pot("Fern", home.add_room("Hall", :ordinary), Planting {
-    kind: :boston_fern,
-    container: plain,
-  })
-
-  for (days, event) in events { _ = home.record(id, january + days, event) }
+  (home, _) = home_with(:boston_fern, events)
   trip = Trip { leaves: january + leaves, returns: january + returns }
   care = care_for(forecast.forecasts(home)[0], trip, january + today)
   (care.water_first, care.visits.map(day => day - january))
@@ -57,10 +51,7 @@ test "once the trip has begun, it's too late to water first" {
 
 test "an overdue pot is watered on leaving, however much slower the season has become" {
   var home = Diary()
-  id = home.add_pot("Spike", home.add_room("Porch", :shady), Planting {
-    kind: :cactus,
-    container: roomy,
-  })
+  id = add(edit home, :cactus, [], container: roomy, climate: :shady)
 
   // It's found wet all winter, and dry within days in summer.
   _ = home.record(id, january - 200, :watered)
@@ -73,8 +64,6 @@ test "an overdue pot is watered on leaving, however much slower the season has b
   expect care.water_first and care.visits == []
 }
 
-type FewDays = Int where 0 <= it <= 40
-
 test "watering a pot whenever it's due until the trip never changes its plan" (
   planting: Planting,
   first_entry: Event,
@@ -83,9 +72,8 @@ test "watering a pot whenever it's due until the trip never changes its plan" (
   notice: FewDays,
   days_away: FewDays,
 ) {
-  var home = Diary()
-  id = home.add_pot("Pot", home.add_room("Hall", :ordinary), planting)
-  _ = home.record(id, start, first_entry)
+  var (home, id) =
+    home_with(planting.kind, [(0, first_entry)], start: start, container: planting.container)
   planned_on = Int(start) + age
   trip = Trip { leaves: planned_on + notice, returns: planned_on + notice + days_away + 1 }
   planned = care_for(forecast.forecasts(home)[0], trip, planned_on)
@@ -130,9 +118,8 @@ test "the visits and dry stretches agree with a walk through the trip" (
   days: (Week, FewDays, FewDays, FewDays),
   sitter_days: List<Weekday>,
 ) {
-  var home = Diary()
-  id = home.add_pot("Pot", home.add_room("Hall", :ordinary), planting)
-  _ = home.record(id, start, history.0)
+  var (home, id) =
+    home_with(planting.kind, [(0, history.0)], start: start, container: planting.container)
   latest = home.record(id, Int(start) + days.0, history.1).day
   (today, leaves) = (latest + days.1 / 4, latest + days.2 / 4)
   trip = Trip { leaves, returns: max(today, leaves) + days.3 + 1, sitter_days }
@@ -151,17 +138,14 @@ test "the visits and dry stretches agree with a walk through the trip" (
     == walk_through(soil, max(today, leaves + 1), trip, made.estimate)
 }
 
-type Week = Int where 0 <= it <= 7
-
 test "a damp check on the day of a watering changes no plan, whenever the trip is" (
   planting: Planting,
   start: u16,
   days: (Week, Week, FewDays),
   sitter_days: List<Weekday>,
 ) {
-  var home = Diary()
-  id = home.add_pot("Pot", home.add_room("Hall", :ordinary), planting)
-  _ = home.record(id, start, :watered)
+  var (home, id) =
+    home_with(planting.kind, [(0, :watered)], start: start, container: planting.container)
   just_watered = forecast.forecasts(home)
   _ = home.record(id, start, :checked(:damp, false))
   (today, leaves) = (Int(start) + days.0, Int(start) + days.1)
@@ -215,13 +199,8 @@ fn crosses_a_plan(home: Diary, felt: Pot, day: Day) -> Bool {
 }
 
 test "the reminder and the marks agree with a plain model" (doings: Doings) {
-  var home = Diary(), today = january
-  id = home.add_pot("Basil", home.add_room("Hall", :ordinary), Planting {
-    kind: :basil,
-    container: plain,
-  })
-
-  _ = home.record(id, today, :watered)
+  var (home, id) = home_with(:basil, [(0, :watered)])
+  var today = january
   var trips: List<Trip> = [Trip { leaves: today + 1, returns: today + 7 }], marked = Set<Int>()
   away.plan_trip(edit home, trips[0], today)
 
@@ -316,13 +295,9 @@ test "a new check of any date is marked just if it crosses a plan or had a mark 
   happenings: Happenings,
 ) {
   var home = Diary(), today = january, leaves = january
-  hall = home.add_room("Hall", :ordinary)
-  for (kind, days) in [(Kind.basil, 0), (:boston_fern, -6)] {
-    id = home.add_pot(kind.label, hall, Planting { kind, container: plain })
-    _ = home.record(id, january + days, :watered)
-  }
-
-  away.plan_trip(edit home, Trip { leaves, returns: leaves + 14 }, today)
+  _ = add(edit home, :basil, [(0, :watered)])
+  _ = add(edit home, :boston_fern, [(-6, :watered)])
+  leave(edit home)
   for (days_later, happening) in happenings {
     today += days_later
     away.settle(edit home, today)

@@ -1,21 +1,16 @@
 import json
 import ./away
-import ./fixtures { january, plain }
+import ./fixtures { add, enter, january, leave, plain }
 import ./forecast { forecasts }
-import ./guide { Kind, Planting }
 import ./pot { Event }
 
 // She's away from January 1 to 15. The basil is to be watered as she leaves and on days 5 and 10,
 // and the fern on day 8.
-fn leave(today: Int) -> Diary {
+fn home_on(today: Int) -> Diary {
   var home = Diary()
-  hall = home.add_room("Hall", :ordinary)
-  for (kind, days) in [(Kind.basil, -5), (:boston_fern, 0)] {
-    id = home.add_pot(kind.label, hall, Planting { kind, container: plain })
-    _ = home.record(id, january + days, :watered)
-  }
-
-  away.plan_trip(edit home, Trip { leaves: january, returns: january + 14 }, january)
+  _ = add(edit home, :basil, [(-5, :watered)])
+  _ = add(edit home, :boston_fern, [(0, :watered)])
+  leave(edit home)
   away.settled(home, january + today)
 }
 
@@ -35,7 +30,7 @@ fn lists_on(home: Diary, today: Int) -> List<List<Int>> {
 }
 
 test "a list waits from the day back, through later trips, while it has a pot" {
-  var home = leave(14)
+  var home = home_on(14)
   expect lists_on(home, 13) == [] and lists_on(home, 14) == [[0, 5, 8, 10]]
   away.plan_trip(edit home, Trip { leaves: january + 20, returns: january + 21 }, january + 14)
   home.set_trip(none, january + 14)
@@ -48,7 +43,7 @@ test "a list waits from the day back, through later trips, while it has a pot" {
 }
 
 test "a trip that's forgotten while away has no list, and nor has one with no waterings" {
-  var home = leave(13)
+  var home = home_on(13)
   home.set_trip(none, january + 13)
   away.plan_trip(
     edit home,
@@ -59,14 +54,14 @@ test "a trip that's forgotten while away has no list, and nor has one with no wa
 }
 
 test "a trip that's carried on from its day back ends with one list" {
-  var home = leave(6)
+  var home = home_on(6)
   away.come_back(edit home, january + 6)
   away.plan_trip(edit home, Trip { leaves: january, returns: january + 14 }, january + 6)
   expect lists_on(home, 6) == [[0, 5]] and lists_on(home, 14) == [[0, 5, 8, 10]]
 }
 
 test "an answer under a clock that ran ahead doesn't cost the real trip its list" {
-  var home = leave(400)
+  var home = home_on(400)
   _ = answer(edit home, waiting(home, january + 400)[0], [], january + 400)
   expect lists_on(away.settled(away.settled(home, january), january + 14), 14) == [[0, 5, 8, 10]]
 }
@@ -78,25 +73,22 @@ test "an entry of the same day is only in the way if it's a watering or a repott
     (:watered, :watered),
     (:repotted(plain, plain), :repotted),
   )
-  var home = leave(14)
-  _ = home.record(home.pots[0].id, january + 5, event)
+  var home = home_on(14)
+  enter(edit home, home.pots[0].id, [(5, event)])
   expect offers(home, waiting(home, january + 14)[0]).map(it => it.obstacle)
     == [:later_entry, obstacle, none, none]
 }
 
 test "a check that left the pot skips that day's visit, but not the watering on leaving" {
-  var home = leave(14)
+  var home = home_on(14)
   (basil, left) = (home.pots[0].id, Event.checked(each(pot.Feel.wet, :damp, :dry), false))
-  for (days, event) in [(0, left), (5, left), (10, left), (10, :watered)] {
-    _ = home.record(basil, january + days, event)
-  }
-
+  enter(edit home, basil, [(0, left), (5, left), (10, left), (10, :watered)])
   expect offers(home, waiting(home, january + 14)[0]).map(it => it.was_skipped)
     == [false, true, false, false]
 }
 
 test "an answer to a list that has changed records nothing" {
-  var home = leave(14)
+  var home = home_on(14)
   list = waiting(home, january + 14)[0]
   var ticked = tickable(home, list)
   match each(0..5) {
@@ -118,9 +110,9 @@ test "any ticks are recorded once, change no range, and can be taken back" (
   entries: List<(Bool, Fortnight, Event)>,
   unticked: u8,
 ) {
-  var home = leave(14)
+  var home = home_on(14)
   for (is_fern, days, event) in entries[..min(entries.size, 3)].sorted_by(it => it.1) {
-    _ = home.record(home.pots[if is_fern { 1 } else { 0 }].id, january + days, event)
+    enter(edit home, home.pots[if is_fern { 1 } else { 0 }].id, [(days, event)])
   }
 
   (before, list) = (copy home, waiting(home, january + 14)[0])
@@ -145,7 +137,7 @@ test "any ticks are recorded once, change no range, and can be taken back" (
 }
 
 test "a watering that's unticked in either list of an extended trip marks no check" {
-  var home = leave(14)
+  var home = home_on(14)
   basil = home.pots[0].id
   away.plan_trip(edit home, Trip { leaves: january, returns: january + 15 }, january + 14)
   today = january + each(14, 15)
