@@ -7,6 +7,9 @@ import widgets/toasts
 import widgets/tooltips
 import ./backups
 import ./rules/diary
+import ./rules/entering
+import ./rules/example
+import ./rules/welcome
 import ./store
 import ./views/drying_times { DryingTimes }
 import ./views/pot_sheet { PotSheet }
@@ -27,6 +30,10 @@ claim before diary.Diary.remove_pot(_, _) { dialog.confirm returned true }
 claim before diary.Diary.erase(_, _, _) { dialog.confirm returned true }
 claim before diary.Diary.undo(_, _, _) { toasts.show_with_button returned true }
 claim before diary.Diary.undo_insertion(_, _, _) { toasts.show_with_button returned true }
+
+// No check can get around marks.stet. A “Welcome back” list adds only waterings.
+claim never uses diary.Diary.record except [entering.record, welcome.answer, example.diary_until]
+claim never uses diary.Diary.insert except [entering.record]
 
 // A trip that's under way is never forgotten, or replaced by another, without a yes.
 claim before diary.Diary.set_trip(home, next, today) {

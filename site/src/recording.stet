@@ -3,6 +3,7 @@ import time
 import widgets/toasts
 import ./rules/diary
 import ./rules/entering { Added, Clash }
+import ./rules/marks
 import ./rules/pot { Event }
 import ./rules/seasons { Day }
 import ./rules/welcome { Watering, Welcome, Written }
@@ -21,7 +22,9 @@ pub fn past_day(date: time.Date?) -> Day {
 }
 
 pub fn record(pot_id: Int, day: Day, events: [Event]) {
-  (away_since, now) = (store.away_since(pot_id), today.day)
+  now = today.day
+  shown = store.forecast_of(pot_id)
+  away_since = if shown is some(it) { marks.away_since(it, store.home, now) } else { none }
   added = store.change(
     home => entering.record(edit home, pot_id, day, events, away_since, now)
   ) catch error {
@@ -34,7 +37,7 @@ pub fn record(pot_id: Int, day: Day, events: [Event]) {
     }
   }
 
-  forecast = store.forecasts.first_where(it => it.pot.id == pot_id) else return
+  forecast = store.forecast_of(pot_id) else return
   var notice = "{forecast.pot.name}: {words.happening(events[0]).lower_ascii()}."
   if forecast.next_watering is some(due) {
     notice.add(" Next watering {words.relative(max(due, today.day), today.day)}.")

@@ -4,9 +4,7 @@ import storage
 import ./rules/away
 import ./rules/diary { Diary }
 import ./rules/example
-import ./rules/forecast
-import ./rules/seasons { Day }
-import ./rules/trip
+import ./rules/forecast { Forecast }
 import ./rules/welcome
 import ./today
 
@@ -23,9 +21,7 @@ pub live welcomes = welcome.waiting(@home, today.day)
 pub live is_unreadable = @slot.is_unreadable
 pub live has_save_failed = @slot.has_failed
 
-pub fn away_since(pot_id: Int) -> Day? {
-  trip.away_since(try @forecasts.first_where(it => it.pot.id == pot_id), @home, today.day)
-}
+pub fn forecast_of(pot_id: Int) -> Forecast? { @forecasts.first_where(it => it.pot.id == pot_id) }
 
 pub fn change<R: Owned, E>(make_change: pure fn(edit Diary) -> R fails E) -> R fails E {
   // A diary that can't be read may be the only copy, so the change goes to one that isn't kept.

@@ -1,9 +1,8 @@
 // The whole diary, and the only ways in which it can change.
 import json { Json }
 import ./care { Plan }
-import ./evidence
 import ./guide { Climate, Planting }
-import ./pot { Details, Entry, Event, Insertion, Pot }
+import ./pot { Details, Entry, Event, Insertion, Mark, Pot }
 import ./seasons { Day, Hemisphere }
 import ./weekdays { Weekday }
 
@@ -305,60 +304,13 @@ pub spec fn Diary.accepts(self, pot_id: Int, day: Day) -> Bool {
   @pot_position(pot_id) is some(at) and (@pots[at].entries.last()?.day else 0) <= day
 }
 
-// Whether a new check on this day would be timed across a watering in a trip's plan.
-pub fn Diary.crosses_a_plan(self, pot_id: Int, day: Day) -> Bool {
-  claim never panics
-  claim terminates
-
-  // Every kept trip counts, including one that's under way.
-  claim if @pot_position(pot_id) is some(position)
-      and evidence.timed_from(@pots[position].entries, day) is some(watered) {
-    result == any it in @trips() { waters_between(it, @pots[position], watered, day, @trips()) }
-  }
-
-  at = @pot_position(pot_id) else return false
-  from = evidence.timed_from(@pots[at].entries, day) else return false
-  trips = @trips()
-  trips.any(it => waters_between(it, @pots[at], from, day, trips))
-}
-
-// Whether the trip's plan waters the pot between a watering and a check, for all that's known.
-fn waters_between(trip: Trip, pot: Pot, watered: Day, checked: Day, all: [Trip]) -> Bool {
-  claim result == any day in trip.leaves..trip.returns {
-    watered < day < checked
-      and trip.waters(pot.id, day)
-      and (day == trip.leaves or not pot.was_left_on(day))
-      and not is_answered_for(all, pot.id, day, watered)
-  }
-
-  for day in max(watered + 1, trip.leaves)..min(checked, trip.returns) {
-    if not trip.waters(pot.id, day) or trip.skipped_visit(pot, day) { continue }
-    if not is_answered_for(all, pot.id, day, watered) { return true }
-  }
-
-  false
-}
-
-// An answered list is believed, for a check that's timed from after its day of leaving. A trip that
-// was extended has the same watering in two plans, and an answer to either list will do.
-fn is_answered_for(trips: [Trip], pot_id: Int, planned: Day, timed_from: Day) -> Bool {
-  trips.any(it => it.is_answered and it.leaves < timed_from and it.waters(pot_id, planned))
-}
-
-// Whether a check that's added at the end gets the mark. While the pot has had no entry since a
-// trip that may have watered it, `away_since` is the day of leaving.
-pub fn Diary.would_mark(self, pot: Pot, day: Day, away_since: Day?) -> Bool {
-  (away_since is some(left) and day > left)
-    or pot.passes_on_a_mark()
-    or @crosses_a_plan(pot.id, day)
-}
-
+// Adds an entry at the end. If it's a check, it gets the mark, which marks.stet decides.
 pub fn Diary.record(
   edit self,
   pot_id: Int,
   day: Day,
   event: Event,
-  away_since: Day? = none,
+  mark: Mark = :unmarked,
 ) -> Entry {
   claim succeeds == old @accepts(pot_id, day)
   claim if fails { identical(self, old self) }
@@ -368,13 +320,12 @@ pub fn Diary.record(
       day,
       climate: old @room_of(@pots[position]).climate,
       event,
-      is_after_trip: event is :checked(_, _) and old @would_mark(@pots[position], day, away_since),
+      is_after_trip: event is :checked(_, _) and mark == :after_trip,
     } and gains_entry(old self, self, position, result)
   }
 
   at = @pot_position(pot_id) else fail Gone {}
-  is_after_trip = event is :checked(_, _) and @would_mark(@pots[at], day, away_since)
-  entry = Entry { id: @next_id, day, climate: @room_of(@pots[at]).climate, event, is_after_trip }
+  entry = Entry(@next_id, day, @room_of(@pots[at]).climate, event, mark)
   @pots[at].record(entry)
   @next_id += 1
   entry
@@ -398,7 +349,7 @@ pub fn Diary.record_all(
   pot_id: Int,
   day: Day,
   events: [Event],
-  away_since: Day?,
+  mark: Mark = :unmarked,
 ) -> List<Entry> {
   claim succeeds == (events.is_empty() or old @accepts(pot_id, day))
   claim if fails { identical(self, old self) }
@@ -408,21 +359,14 @@ pub fn Diary.record_all(
 
   claim if succeeds and old @pot_position(pot_id) is some(position) {
     gains_entries(old self, self, position, result)
-      and if result.first() is some(first) {
-        first.is_after_trip
-          == (first.event is :checked(_, _) and old @would_mark(@pots[position], day, away_since))
-      }
   }
 
-  // No check is timed across a trip that the pot has had no entry since.
-  claim if succeeds and away_since is some(left) and left < day {
-    result.all(it => it.is_after_trip == (it.event is :checked(_, _)))
+  claim if succeeds {
+    result.all(it => it.is_after_trip == (it.event is :checked(_, _) and mark == :after_trip))
   }
 
   var written = List<Entry>()
-  for event in events {
-    written.push(@record(pot_id, day, event, away_since: away_since))
-  }
+  for event in events { written.push(@record(pot_id, day, event, mark: mark)) }
 
   written
 }
@@ -459,16 +403,16 @@ pub spec fn gains_insertion(before: Diary, after: Diary, pot_id: Int, made: Inse
 }
 
 // Puts a forgotten check or watering in its place.
-pub fn Diary.insert(edit self, pot_id: Int, day: Day, event: Event) -> Insertion {
+pub fn Diary.insert(edit self, pot_id: Int, day: Day, event: Event, mark: Mark) -> Insertion {
   require @has_entry_after(pot_id, day) and event is not :repotted(_, _)
   claim gains_insertion(old self, self, pot_id, result)
-  claim pot.is_in_its_place(result, old @crosses_a_plan(pot_id, day))
+  claim pot.is_in_its_place(result)
   claim result.entry().day == day and result.entry().event == event
+  claim result.entry().is_after_trip == (event is :checked(_, _) and mark == :after_trip)
 
   at = @pot_position(pot_id) else panic("a pot that has an entry is still there")
-  crosses_a_plan = @crosses_a_plan(pot_id, day)
   id = @new_id()
-  @pots[at].insert(id, day, event, crosses_a_plan)
+  @pots[at].insert(id, day, event, mark)
 }
 
 // Takes back what insert returned.

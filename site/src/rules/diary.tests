@@ -40,8 +40,8 @@ type Step =
   | describe_pot(pot: u8, Text, room: u8, Planting)
   | move_pot(pot: u8, room: u8, before: u8)
   | remove_pot(pot: u8)
-  | record(pot: u8, days_later: u8, List<Event>, away_since: Day?, is_undone: Bool)
-  | insert(pot: u8, days_earlier: u8, Event, is_undone: Bool)
+  | record(pot: u8, days_later: u8, List<Event>, Mark, is_undone: Bool)
+  | insert(pot: u8, days_earlier: u8, Event, Mark, is_undone: Bool)
   | erase(pot: u8, entry: u8)
   | set_trip(Trip?, today: Day)
   | settle(today: Day)
@@ -67,21 +67,21 @@ fn apply(edit home: Diary, step: Step) {
       home.move_pot(pot_at(home, pick).id, room_at(home, room), before: pot_at(home, next).id)
     }
     :remove_pot(pick) => home.remove_pot(pot_at(home, pick).id)
-    :record(pick, days_later, events, away_since, is_undone) => {
+    :record(pick, days_later, events, mark, is_undone) => {
       chosen = pot_at(home, pick)
       written = home.record_all(
         chosen.id,
         (chosen.entries.last()?.day else 0) + days_later,
         events,
-        away_since,
+        mark: mark,
       )
       if is_undone { home.undo(chosen.id, written) }
     }
-    :insert(pick, days_earlier, event, is_undone) => {
+    :insert(pick, days_earlier, event, mark, is_undone) => {
       chosen = pot_at(home, pick)
       day = Day.of((chosen.entries.last()?.day else 0) - days_earlier - 1) else return
       if event is :repotted(_, _) { return }
-      made = home.insert(chosen.id, day, event)
+      made = home.insert(chosen.id, day, event, mark)
       if is_undone { home.undo_insertion(chosen.id, made) }
     }
     :set_trip(none, today) => home.set_trip(none, today)
@@ -108,7 +108,7 @@ test "whatever is done to a diary, its backup is sound and reads back the same" 
 
 test "a backup isn't sound if it uses an id twice, or would give one out again" {
   var (home, id) = home_with(:ivy, [])
-  _ = home.record_all(id, 10, [:watered, :watered], none)
+  _ = home.record_all(id, 10, [:watered, :watered])
   (good, bad) = each((`"id":4`, `"id":3`), (`"id":3`, `"id":2`), (`"next_id":5`, `"next_id":4`))
   expect not json.decode<Diary>(json.encode(home).replace(good, bad)).has_sound_ids()
 }
@@ -118,26 +118,6 @@ test "a backup isn't sound if its plan has a pot twice, or a pot that's yet to b
   cares = [id, id + each(0, 1)].map(pot_id => care.Care { pot_id })
   home.set_trip(Trip { leaves: 10, returns: 20, plan: :fixed(cares) }, 11)
   expect not home.has_sound_ids()
-}
-
-test "a check on the day of leaving isn't marked, and a repotting ends the marks" {
-  var (home, id) = home_with(:ivy, [])
-  wet = Event.checked(:wet, false)
-  _ = home.record_all(id, 10, [:watered, wet], 10)
-  _ = home.record_all(id, 11, [wet], 10)
-  _ = home.record_all(id, 30, [wet, :repotted(plain, plain), wet], none)
-  expect home.pots[0].entries.map(it => it.is_after_trip)
-    == [false, false, true, true, false, false]
-}
-
-test "deleting the watering after a marked check marks the next checks for good" {
-  var (home, id) = home_with(:ivy, [])
-  (wet, dry) = (Event.checked(:wet, false), Event.checked(:dry, true))
-  _ = home.record(id, 10, :watered)
-  homecoming = home.record_all(id, 30, [wet, :watered], 10)
-  _ = home.record_all(id, 35, [wet, dry, wet], none)
-  for entry in reverse homecoming { home.erase(id, entry) }
-  expect home.pots[0].entries.map(it => it.is_after_trip) == [false, true, true, false]
 }
 
 test "a diary from before there were marks opens with none, and its entries take no more room" {

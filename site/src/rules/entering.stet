@@ -1,7 +1,8 @@
 // What one press of a button adds to a pot's entries, whatever its date, and how that's undone.
 import ./diary { Diary }
 import ./forecast { Forecast, forecasts }
-import ./pot { Entry, Event, Insertion }
+import ./marks
+import ./pot { Entry, Event, Insertion, Mark }
 import ./seasons { Day }
 
 pub type Added = at_end(List<Entry>) | forgotten(Insertion)
@@ -10,7 +11,7 @@ pub type Added = at_end(List<Entry>) | forgotten(Insertion)
 // could break a rule that always holds at the end of a diary.
 pub type Clash = wet_soil_hastens(name: Text) | marked_check_moves_a_range
 
-// `away_since` is as for Diary.would_mark.
+// A press has at most one check among its events. `away_since` is as for marks.for_check.
 pub fn record(
   edit home: Diary,
   pot_id: Int,
@@ -36,13 +37,30 @@ pub fn record(
       :forgotten(made) => [made.entry().event] == events
         and made.entry().day == day
         and diary.gains_insertion(old home, home, pot_id, made)
-        and pot.is_in_its_place(made, old home.crosses_a_plan(pot_id, day))
+        and pot.is_in_its_place(made)
         and keeps_the_rules(made.entry(), forecasts(old home), forecasts(home))
     }
   }
 
+  // A check is marked just if that's due, and no other entry is.
+  claim if succeeds and old home.pot_position(pot_id) is some(at) {
+    match result {
+      :at_end(written) => every it in written {
+        is_due = marks.is_due_at_the_end(old home, (old home.pots)[at], day, away_since)
+        it.is_after_trip == (it.event is :checked(_, _) and is_due)
+      }
+      :forgotten(made) => made.entry().is_after_trip
+        == (events is [:checked(_, _)] and marks.is_due_if_forgotten(old home, pot_id, made))
+    }
+  }
+
+  // No check is timed across a trip that the pot has had no entry since.
+  claim if succeeds and result is :at_end(written) and away_since is some(left) and left < day {
+    written.all(it => it.is_after_trip == (it.event is :checked(_, _)))
+  }
+
   // No new check is timed across a watering in a trip's plan.
-  claim if succeeds and events is [:checked(_, _)] and old home.crosses_a_plan(pot_id, day) {
+  claim if succeeds and events is [:checked(_, _)] and marks.crosses_a_plan(old home, pot_id, day) {
     match result {
       :at_end(written) => written.all(it => it.is_after_trip)
       :forgotten(made) => made.entry().is_after_trip
@@ -52,25 +70,27 @@ pub fn record(
   // Nothing else is refused, unless it's a forgotten check that's wet or could be marked.
   claim if old home.accepts(pot_id, day) { succeeds and result is :at_end(_) }
   claim if is_earlier and not old home.has_entry_after(pot_id, today) {
-    could_be_marked = old home.crosses_a_plan(pot_id, day)
+    could_be_marked = marks.crosses_a_plan(old home, pot_id, day)
       or (old home.pots).any(it => it.id == pot_id and it.entries.any(entry => entry.is_after_trip))
     if events == [:watered] or (events is [:checked(:damp | :dry, _)] and not could_be_marked) {
       succeeds
     }
   }
 
+  is_check = events.any(it => it is :checked(_, _))
+  mark: Mark = if is_check { marks.for_check(home, pot_id, day, away_since) } else { :unmarked }
   if events is [event]
       and event is not :repotted(_, _)
       and home.has_entry_after(pot_id, day)
       and not home.has_entry_after(pot_id, today) {
     var next = copy home
-    made = next.insert(pot_id, day, event)
+    made = next.insert(pot_id, day, event, mark)
     refuse_any_clash(made.entry(), forecasts(home), forecasts(next))
     home = next
     return :forgotten(made)
   }
 
-  :at_end(home.record_all(pot_id, day, events, away_since))
+  :at_end(home.record_all(pot_id, day, events, mark: mark))
 }
 
 // Finding the soil still wet brings no pot's next watering forward, and a check that's untimed

@@ -1,5 +1,5 @@
 import json
-import ./fixtures { add, home_with, january, plain, roomy }
+import ./fixtures { add, enter, home_with, january, plain, roomy }
 import ./guide { Climate }
 import ./pot { Feel, OutOfOrder }
 
@@ -54,8 +54,8 @@ test "a forgotten wet check is refused if it would only bring a borrowing pot's 
 
 test "a marked check is refused if its watering would time a check that has lost its mark" {
   var (home, id) = home_with(:boston_fern, [(0, :watered)])
-  _ = home.record(id, january + 10, :checked(:wet, false), away_since: january)
-  _ = home.record(id, january + 20, :checked(:wet, false))
+  enter(edit home, id, [(10, :checked(:wet, false))], away_since: january)
+  enter(edit home, id, [(20, :checked(:wet, false))])
   home = json.decode<Diary>(json.encode(home).replace(`,"is_after_trip":true}]`, `}]`))
   expect record(
     edit home,
@@ -79,12 +79,8 @@ fn two_ferns(lines: Lines, start: Day) -> Diary {
     day += line.gap
     if line.climate is some(climate) { home.change_room(copy home.rooms[0], "Hall", climate) }
     away_since: Day? = if line.has_reminder { 0 } else { none }
-    _ = home.record(
-      if line.is_relative { second } else { first },
-      day,
-      line.event,
-      away_since: away_since,
-    )
+    id = if line.is_relative { second } else { first }
+    enter(edit home, id, [(0, line.event)], start: day, away_since: away_since)
   }
 
   home

@@ -1,9 +1,11 @@
 // Values that the tests of the rules share.
 import ./away
 import ./diary { Diary, Trip }
+import ./entering
 import ./estimate { Estimate, Hours }
 import ./guide { Climate, Container, Kind, Planting }
 import ./pot { Entry, Event, Pot }
+import ./seasons { Day }
 
 // These are January 1 and July 1, 2027. The month after each is wholly in its season.
 pub const january = 20_819
@@ -29,9 +31,18 @@ pub fn pot_with(kind: Kind, start: Int, events: [(Int, Event)], id: Int = 1) -> 
   made
 }
 
-// Records events that are dated as for pot_with.
-pub fn enter(edit home: Diary, id: Int, events: [(Int, Event)], start: Int = january) {
-  for (days, event) in events { _ = home.record(id, start + days, event) }
+// Records events at the end of a pot's entries, a press at a time, so that checks get their marks.
+// They're dated as for pot_with.
+pub fn enter(
+  edit home: Diary,
+  id: Int,
+  events: [(Int, Event)],
+  start: Int = january,
+  away_since: Day? = none,
+) {
+  for (days, event) in events {
+    _ = entering.record(edit home, id, start + days, [event], away_since, start + days)
+  }
 }
 
 // Adds a pot that's named for its kind, in a room of its own, and returns its id.

@@ -31,10 +31,16 @@ pub data Entry {
 // Few entries are marked, and the browser's storage is small.
 pub Entry is Json { omits_defaults = true }
 
-// A mark passes from one check to the next, until the pot is watered or repotted.
-pub fn Entry.passes_mark_to(self, next: Event) -> Bool {
-  @is_after_trip and @event is :checked(_, false) and next is :checked(_, _)
+// Whether a new check is to be marked. marks.stet has the reasons.
+pub type Mark = unmarked | after_trip
+
+// Only a check takes a mark.
+pub fn Entry.new(id: Int, day: Day, climate: Climate, event: Event, mark: Mark) -> Entry {
+  Entry { id, day, climate, event, is_after_trip: event is :checked(_, _) and mark == :after_trip }
 }
+
+// A mark passes from one check to the next, until the pot is watered or repotted.
+pub fn Entry.passes_on_a_mark(self) -> Bool { @is_after_trip and @event is :checked(_, false) }
 
 // This leaves out what deleting another entry can change: a check's mark, and a repotting's former
 // container.
@@ -88,11 +94,6 @@ pub fn Pot.was_left_on(self, day: Day) -> Bool {
 
   events = @entries.filter(it => it.day == day).map(it => it.event)
   events.any(it => it is :checked(_, false)) and not events.any(it => it.is_watering())
-}
-
-// Whether a check that's added at the end would follow on from a marked one.
-pub fn Pot.passes_on_a_mark(self) -> Bool {
-  @entries.last() is some(latest) and latest.is_after_trip and latest.event is :checked(_, false)
 }
 
 // An entry can't go at the end if it's dated before the pot's latest one.
@@ -150,38 +151,32 @@ pub spec fn gains_insertion(before: Pot, after: Pot, made: Insertion) -> Bool {
     and is_same_plant(before, after, before.planting.container)
 }
 
-// The new entry comes after just those of its own day or earlier, and takes after its neighbors.
-// A check is also marked if it would be timed across a trip's plan.
-pub spec fn is_in_its_place(made: Insertion, crosses_a_plan: Bool) -> Bool {
+// The new entry comes after just those of its own day or earlier, in its neighbor's kind of room.
+pub spec fn is_in_its_place(made: Insertion) -> Bool {
   (entry, earlier, later) = (made.entry(), made.entries[..made.at], made.entries[made.at + 1..])
   next = later.first() else return false
-  precedes_a_mark = next.is_after_trip and next.event is :checked(_, _)
-  follows_a_mark =
-    earlier.last() is some(it) and it.is_after_trip and it.event is :checked(_, false)
   earlier.all(it => it.day <= entry.day)
     and later.all(it => it.day > entry.day)
     and entry.climate == (earlier.last()?.climate else next.climate)
-    and entry.is_after_trip
-      == (entry.event is :checked(_, _) and (precedes_a_mark or follows_a_mark or crosses_a_plan))
 }
 
+// The position for a new entry on this day.
+pub fn Pot.place_for(self, day: Day) -> Size { @entries.partition_point(it => it.day <= day) }
+
 // Puts a forgotten check or watering among the later entries.
-pub fn Pot.insert(edit self, id: Int, day: Day, event: Event, crosses_a_plan: Bool) -> Insertion {
+pub fn Pot.insert(edit self, id: Int, day: Day, event: Event, mark: Mark) -> Insertion {
   require @has_entry_after(day) and event is not :repotted(_, _)
-  claim gains_insertion(old self, self, result) and is_in_its_place(result, crosses_a_plan)
+  claim gains_insertion(old self, self, result) and is_in_its_place(result)
   claim result.entry().id == id and result.entry().day == day and result.entry().event == event
+  claim result.entry().is_after_trip == (event is :checked(_, _) and mark == :after_trip)
 
   // Checking a pot without watering it leaves its last watering date alone.
   claim if event is :checked(_, false) { @last_watered() == old @last_watered() }
   claim if event.is_watering() { @last_watered() == max(day, old @last_watered() else day) }
 
-  at = @entries.partition_point(it => it.day <= day)
-  (previous, next) = (@entries[..at].last(), @entries[at])
-  precedes_a_mark = next.event is :checked(_, _) and next.is_after_trip
-  is_after_trip = (event is :checked(_, _) and (precedes_a_mark or crosses_a_plan))
-    or (previous is some(it) and it.passes_mark_to(event))
-  climate = previous?.climate else next.climate
-  @entries.insert(at, Entry { id, day, climate, event, is_after_trip })
+  at = @place_for(day)
+  climate = @entries[..at].last()?.climate else @entries[at].climate
+  @entries.insert(at, Entry(id, day, climate, event, mark))
   Insertion { entries: @entries, at }
 }
 
@@ -213,7 +208,8 @@ pub spec fn loses_entry(before: Pot, after: Pot, entry: Entry) -> Bool {
 // it.
 spec fn are_marked_on(before: [Entry], after: [Entry], from: Int) -> Bool {
   after.size == before.size and every at in 0..after.size {
-    is_passed = at >= max(from, 1) and after[at - 1].passes_mark_to(before[at].event)
+    is_passed =
+      at >= max(from, 1) and after[at - 1].passes_on_a_mark() and before[at].event is :checked(_, _)
     after[at] == Entry { ..before[at], is_after_trip: before[at].is_after_trip or is_passed }
   }
 }
@@ -248,7 +244,9 @@ fn pass_marks_on(edit entries: List<Entry>, from: Size) {
   claim entered(entries) == entered(old entries)
 
   for at in max(from, 1)..entries.size {
-    if entries[at - 1].passes_mark_to(entries[at].event) { entries[at].is_after_trip = true }
+    if entries[at - 1].passes_on_a_mark() and entries[at].event is :checked(_, _) {
+      entries[at].is_after_trip = true
+    }
   }
 }
 

@@ -59,45 +59,9 @@ test "a forgotten entry goes after those of its own day, in the room of the one 
   (day, at, climate) =
     each((1, 0, Climate.humid), (2, 1, :humid), (3, 1, :humid), (4, 3, :sunny), (5, 3, :sunny))
   before = copy fern
-  made = fern.insert(99, day, :watered, crosses_a_plan: false)
+  made = fern.insert(99, day, :watered, :unmarked)
   entry = Entry { id: 99, day, climate, event: :watered }
   expect fern.entries == before.entries[..at] + [entry] + before.entries[at..]
   fern.undo_insertion(made)
   expect fern == before
-}
-
-fn marked_on(day: Int, event: Event) -> Entry {
-  Entry { ..entry_on(day, event), is_after_trip: true }
-}
-
-test "a forgotten check is marked just before a marked one, or if it follows on from one" {
-  (wet, dry) = (Event.checked(:wet, false), Event.checked(:dry, true))
-  (previous, next, is_marked) = each(
-    (entry_on(1, :watered), entry_on(3, wet), false),
-    (entry_on(1, :watered), marked_on(3, wet), true),
-    (entry_on(1, wet), marked_on(3, dry), true),
-    (marked_on(1, wet), entry_on(3, :watered), true),
-    (marked_on(1, dry), entry_on(3, wet), false),
-    // Only an edited backup has these.
-    (marked_on(1, wet), entry_on(3, wet), true),
-    (entry_on(1, :watered), marked_on(3, :watered), false),
-  )
-  event = each(wet, dry, :watered)
-  var fern = pot_with(:boston_fern, 0, [])
-  for entry in [previous, next] { fern.record(entry) }
-  made = fern.insert(2, 2, event, crosses_a_plan: false)
-  expected = Entry { ..entry_on(2, event), is_after_trip: is_marked and event != :watered }
-  expect fern.entries == [previous, expected, next]
-  fern.undo_insertion(made)
-  expect fern.entries == [previous, next]
-}
-
-test "undoing a forgotten watering keeps a check that was added since, and passes it a mark" {
-  wet = Event.checked(:wet, false)
-  var fern = pot_with(:boston_fern, 0, [])
-  for entry in [marked_on(1, wet), entry_on(4, :watered)] { fern.record(entry) }
-  watering = fern.insert(2, 2, :watered, crosses_a_plan: false)
-  expect not fern.insert(3, 3, wet, crosses_a_plan: false).entry().is_after_trip
-  fern.undo_insertion(watering)
-  expect fern.entries == [marked_on(1, wet), marked_on(3, wet), entry_on(4, :watered)]
 }

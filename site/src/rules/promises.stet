@@ -113,7 +113,7 @@ pub proof fn a_repeated_forgotten_check_changes_no_range(
 ) {
   require felt < before.pots.size and before.pot_position(before.pots[felt].id) == felt
   require diary.gains_insertion(before, after, before.pots[felt].id, check)
-  require pot.is_in_its_place(check, false) and not check.entry().is_after_trip
+  require pot.is_in_its_place(check) and not check.entry().is_after_trip
   require check.entry().event is :checked(:wet | :damp, false)
   require lemmas.has_check_on(before.pots[felt].entries, check.entry().day)
   require forecasts(before) returns _ and forecasts(after) returns _

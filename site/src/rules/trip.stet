@@ -1,7 +1,7 @@
 // Which pots need a sitter during a trip, and on which days.
 import unicode
 import ./care { Care }
-import ./diary { Diary, Trip }
+import ./diary { Trip }
 import ./evidence { Check, Evidence }
 import ./forecast { Forecast }
 import ./pot { Pot }
@@ -207,59 +207,6 @@ pub fn soil_on(day: Day, forecast: Forecast, today: Day) -> Soil {
   }
 
   soil
-}
-
-// The pot fell due before the return or had a visit, and nothing has been recorded since the day of
-// leaving. If it was watered meanwhile, a check would be timed from the wrong day.
-pub fn may_lack_a_watering(forecast: Forecast, trip: Trip, today: Day) -> Bool {
-  spec had_a_visit = any it in trip.plan.cares() {
-    it.pot_id == forecast.pot.id and it.visits.size > 0
-  }
-
-  claim if today >= trip.returns
-      and had_a_visit
-      and forecast.pot.entries.all(it => it.day <= trip.leaves) {
-    result
-  }
-
-  claim if result {
-    today >= trip.returns and forecast.pot.entries.all(it => it.day <= trip.leaves)
-  }
-
-  fell_due = forecast.next_watering is some(due) and due < trip.returns
-  today >= trip.returns
-    and (forecast.pot.entries.last()?.day else 0) <= trip.leaves
-    and (fell_due
-      or trip.plan.cares().any(it => it.pot_id == forecast.pot.id and not it.visits.is_empty()))
-}
-
-// If the pot may lack a watering from any trip, this is the earliest such trip's day of leaving.
-pub fn away_since(forecast: Forecast, home: Diary, today: Day) -> Day? {
-  claim every it in home.trips() {
-    if may_lack_a_watering(forecast, it, today) { result is some(left) and left <= it.leaves }
-  }
-
-  claim if result is some(left) {
-    any it in home.trips() {
-      it.leaves == left and may_lack_a_watering(forecast, it, today)
-    }
-  }
-
-  home.trips().filter(it => may_lack_a_watering(forecast, it, today)).map(it => it.leaves).min()
-}
-
-// Whether the pot's panel asks for a trip's last watering to be recorded before any check.
-pub fn has_reminder(forecast: Forecast, home: Diary, today: Day) -> Bool {
-  // It does just if it may lack one, or a check today would be the first to be marked.
-  spec since = away_since(forecast, home, today)
-  spec is_first_mark = not forecast.pot.passes_on_a_mark()
-    and not forecast.pot.entries.any(it => it.day > today)
-    and home.would_mark(forecast.pot, today, since)
-  claim result == (since is not none or is_first_mark)
-
-  if away_since(forecast, home, today) is not none { return true }
-  if forecast.pot.passes_on_a_mark() or forecast.pot.has_entry_after(today) { return false }
-  home.crosses_a_plan(forecast.pot.id, today)
 }
 
 // How the sitter's note names a pot.

@@ -2,6 +2,7 @@ import json
 import ./away
 import ./fixtures { add, enter, january, leave, plain }
 import ./forecast { forecasts }
+import ./marks
 import ./pot { Event }
 
 // She's away from January 1 to 15. The basil is to be watered as she leaves and on days 5 and 10,
@@ -141,12 +142,12 @@ test "a watering that's unticked in either list of an extended trip marks no che
   basil = home.pots[0].id
   away.plan_trip(edit home, Trip { leaves: january, returns: january + 15 }, january + 14)
   today = january + each(14, 15)
-  expect home.crosses_a_plan(basil, today)
+  expect marks.crosses_a_plan(home, basil, today)
   _ = answer(
     edit home,
     waiting(home, today)[0],
     [Watering { pot_id: basil, day: january + 5 }],
     today,
   )
-  expect not home.crosses_a_plan(basil, today)
+  expect not marks.crosses_a_plan(home, basil, today)
 }

@@ -3,7 +3,7 @@ import icons { Icon }
 import widgets/dialog
 import ../art/plant { Plant }
 import ../rules/forecast { Forecast }
-import ../rules/trip
+import ../rules/marks
 import ../store
 import ../today
 import ../words
@@ -34,7 +34,7 @@ pub view PotSheet(forecast: Forecast, on.close) {
           "Its latest entry is dated {words.date_with_year(latest.day)}. Delete the entries that are in the future, or correct the clock."
         </p>
       }
-      if trip.has_reminder(forecast, store.home, today.day) {
+      if marks.has_reminder(forecast, store.home, today.day) {
         <p class="alert warning">
           "If it was watered as you left or while you were away, record the last of those waterings before you check it. Use "
           if not store.welcomes.is_empty() { "the “Welcome back” list, or " }

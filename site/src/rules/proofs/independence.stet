@@ -95,7 +95,7 @@ proof fn gather_forgets_a_repeated_check(entries: [Entry], at: Size) {
 }
 
 proof fn a_repeated_forgotten_check_is_no_clue(from: Pot, to: Pot, check: Insertion) {
-  require pot.gains_insertion(from, to, check) and pot.is_in_its_place(check, false)
+  require pot.gains_insertion(from, to, check) and pot.is_in_its_place(check)
   require check.entry().event is :checked(:wet | :damp, false) and not check.entry().is_after_trip
   require lemmas.has_check_on(from.entries, check.entry().day)
   claim gather(to.entries).clues == gather(from.entries).clues
