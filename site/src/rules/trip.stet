@@ -1,5 +1,4 @@
-// Which pots need a sitter during a trip, and on which days.
-import unicode
+// A trip's plan: which pots to water on leaving, and which need a sitter on which days.
 import ./care { Care }
 import ./diary { Trip }
 import ./evidence { Check, Evidence }
@@ -209,8 +208,8 @@ pub fn soil_on(day: Day, forecast: Forecast, today: Day) -> Soil {
   soil
 }
 
-// How the sitter's note names a pot.
-fn label_of(forecast: Forecast) -> Text { "{forecast.pot.name} ({forecast.room.name})" }
+// How the sitter's note and the “Welcome back” list name a pot.
+pub fn label_of(forecast: Forecast) -> Text { "{forecast.pot.name} ({forecast.room.name})" }
 
 // A pot's care, with the pot and its name as they are now.
 pub data NamedCare { pot: Pot, label: Text, care: Care }
@@ -230,114 +229,4 @@ pub fn with_names(plan: [Care], all: [Forecast]) -> List<NamedCare> {
   }
 
   named
-}
-
-pub data Visit { key day: Day, pots: List<Text> }
-
-// The days on which the sitter has to come, each with its pots and where they stand.
-pub fn visits_for(plan: [NamedCare], trip: Trip) -> List<Visit> {
-  claim never panics
-  claim terminates
-
-  // Every visit that the plan has during the trip is in the note.
-  claim every it in plan {
-    every day in it.care.visits {
-      if trip.leaves <= day < trip.returns { is_in_note(result, day, it.label) }
-    }
-  }
-
-  // A day names just the pots that the plan has for it, once each, and no day is without one.
-  claim every visit in result {
-    not visit.pots.is_empty()
-      and visit.pots == plan.filter(it => it.care.visits.has(visit.day)).map(it => it.label)
-  }
-
-  // The days are in order, and none comes twice.
-  claim every at in 1..result.size { result[at - 1].day < result[at].day }
-
-  var visits = List<Visit>()
-  for day in trip.leaves..trip.returns {
-    pots = plan.filter_map(it => if it.care.visits.has(day) { some(it.label) } else { none })
-    if not pots.is_empty() { visits.push(Visit { day, pots }) }
-  }
-
-  visits
-}
-
-pub spec fn is_in_note(note: [Visit], day: Int, label: Str) -> Bool {
-  any visit in note { visit.day == day and visit.pots.has(label) }
-}
-
-// Whether the note can say so. It can't while a pot has no plan, or needs a sitter and gets no
-// visit.
-pub fn others_need_nothing(plan: [NamedCare]) -> Bool {
-  claim result == every it in plan {
-    not it.care.needs_dates_checked and (it.care.visits.size > 0 or it.care.dry.size == 0)
-  }
-
-  not plan.any(
-    it => it.care.needs_dates_checked or (it.care.needs_sitter() and it.care.visits.is_empty())
-  )
-}
-
-// A name as the note first spells it, and every pot that it fits.
-pub data SharedName { key label: Text, pots: List<Pot> }
-
-// A sitter can't tell pots apart by capitals, or by a double space, which the page shows as one.
-fn as_read(label: Str) -> Text { unicode.name_key(label.words().list().join(" ")) }
-
-// The names in the note that fit several pots, including pots that need no sitter or have no plan.
-pub fn shared_names(note: [Visit], all: [Forecast]) -> List<SharedName> {
-  // No name in the note fits two pots without a warning.
-  claim every visit in note {
-    every label in visit.pots { is_clear_or_warned(label, all, result) }
-  }
-
-  // A warning has just the pots that its name fits, and there are several.
-  claim every warning in result {
-    warning.pots.size > 1 and warning.pots == pots_called(warning.label, all)
-  }
-
-  // No name has two warnings.
-  claim every at in 0..result.size {
-    every earlier in 0..at { as_read(result[earlier].label) != as_read(result[at].label) }
-  }
-
-  named = all.map(it => (as_read(label_of(it)), it.pot))
-  labels = Set.of(note.flat_map(visit => visit.pots))
-  var warnings = List<SharedName>()
-  for label in labels {
-    invariant every done in labels { _rest.has(done) or is_clear_or_warned(done, all, warnings) }
-    invariant every it in warnings { it.pots.size > 1 and it.pots == pots_called(it.label, all) }
-
-    name = as_read(label)
-    pots = named.filter(it => it.0 == name).map(it => it.1)
-    proof names_find_their_pots(label, all, named)
-    if pots.size > 1 and not warnings.any(it => as_read(it.label) == name) {
-      warnings.push(SharedName { label, pots })
-    }
-  }
-
-  warnings
-}
-
-spec fn pots_called(label: Str, all: [Forecast]) -> [Pot] {
-  all.filter(it => as_read(label_of(it)) == as_read(label)).map(it => it.pot)
-}
-
-spec fn is_clear_or_warned(label: Str, all: [Forecast], warnings: [SharedName]) -> Bool {
-  pots_called(label, all).size < 2 or any it in warnings { as_read(it.label) == as_read(label) }
-}
-
-proof fn names_find_their_pots(label: Str, all: [Forecast], named: [(Text, Pot)]) {
-  require named.size == all.size
-  require every at in 0..all.size {
-    named[at].0 == as_read(label_of(all[at])) and named[at].1 == all[at].pot
-  }
-
-  claim named.filter(it => it.0 == as_read(label)).map(it => it.1) == pots_called(label, all)
-
-  if all.size > 0 {
-    names_find_their_pots(label, all[..all.size - 1], named[..all.size - 1])
-  }
 }

@@ -2,7 +2,9 @@
 import icons { Icon }
 import widgets/toasts
 import ../rules/diary { Trip }
-import ../rules/trip { NamedCare, SharedName, Visit }
+import ../rules/note { Visit }
+import ../rules/shared_names { SharedName, shared_names }
+import ../rules/trip { NamedCare }
 import ../store
 import ../words
 import ./pot_link { PotLink }
@@ -10,9 +12,9 @@ import ./pot_link { PotLink }
 const opening = "Please feel the soil of these pots, and water each one unless it's still wet."
 
 pub view SitterNote(plan: [NamedCare], dates: Trip, on.open: Int) {
-  live visits = trip.visits_for(plan, dates)
-  live shared_names = trip.shared_names(@visits, store.forecasts)
-  live closing: Text = if trip.others_need_nothing(plan) {
+  live visits = note.visits_for(plan, dates)
+  live shared = shared_names(@visits, store.forecasts)
+  live closing: Text = if note.others_need_nothing(plan) {
     "The others need nothing. Thank you!"
   } else {
     "Thank you!"
@@ -24,7 +26,7 @@ pub view SitterNote(plan: [NamedCare], dates: Trip, on.open: Int) {
       if dates.plan is :fixed(_) { ", and plan the trip again." } else { "." }
     </p>
   }
-  for name in @shared_names { <NameWarning name={name} on.open={on.open(value)}/> }
+  for name in @shared { <NameWarning name={name} on.open={on.open(value)}/> }
   if not @visits.is_empty() {
     <section class="panel note">
       <h2>"Note for the sitter"</h2>
