@@ -13,7 +13,7 @@ import ./rules/welcome
 import ./store
 import ./views/drying_times { DryingTimes }
 import ./views/pot_sheet { PotSheet }
-import ./views/round { Round }
+import ./views/todays_list { TodaysList }
 import ./views/settings { Settings }
 import ./views/shelves { Shelves }
 import ./views/trip_planner { TripPlanner }
@@ -69,7 +69,7 @@ view Page() {
           :shelves => <div class="with-sidebar">
             <div class="stack" tabindex="-1">
               for list in store.welcomes { <WelcomeBack list={list}/> }
-              <Round on.open={@open_pot = value}/>
+              <TodaysList on.open={@open_pot = value}/>
             </div>
             <div class="stack"><Shelves on.open={@open_pot = value}/></div>
           </div>

@@ -49,7 +49,7 @@ test "the list has the plan's waterings by day, and those that stay ticked are r
   expect tab.texts(css(".welcome legend"))
     == ["Sat, Jan 1, as you left", "Wed, Jan 5", "Sat, Jan 8", "Wed, Jan 12"]
   expect listed(tab) == 6 and six_waterings.all(it => tab.is_checked(it))
-  expect tab.bounding_box(css(".welcome")).y < tab.bounding_box(css(".round")).y
+  expect tab.bounding_box(css(".welcome")).y < tab.bounding_box(css(".todays-list")).y
 
   before = ranges(tab)
   record_all_but_the_last(tab)

@@ -65,7 +65,7 @@ pub data UnderWay { leaves: Day }
 
 // Plans a trip in this settled diary, or forgets the one that's planned. If its owner has agreed to
 // drop a trip that's under way, `agreed` is that one's day of leaving.
-pub fn change_trip(edit home: Diary, next: Trip?, agreed: Day?, today: Day) {
+pub fn plan_or_forget(edit home: Diary, next: Trip?, agreed: Day?, today: Day) {
   claim fails
     == (old home.trip is some(was)
       and was.leaves < today < was.returns

@@ -31,7 +31,7 @@ pub fn Trip.waters(self, pot_id: Int, day: Day) -> Bool {
 
 // Whether the plan's watering on this day counts as not made. The owner's own always counts, since
 // she may feel the soil earlier on the day that she leaves.
-pub fn Trip.skipped_visit(self, pot: Pot, day: Day) -> Bool {
+pub fn Trip.is_unmade_visit(self, pot: Pot, day: Day) -> Bool {
   day > @leaves and pot.was_left_on(day)
 }
 

@@ -5,9 +5,9 @@ import ./pot { Event }
 // A pot that's found damp the day before it's found dry and watered, so many times over.
 fn timed(kind: Kind, start: Int, days: Int, times: Int, id: Int = 1) -> Pot {
   var events: List<(Int, Event)> = [(0, :watered)]
-  for round in 1..=times {
-    events.push((round * days - 1, :checked(:damp, false)))
-    events.push((round * days, :checked(:dry, true)))
+  for drying in 1..=times {
+    events.push((drying * days - 1, :checked(:damp, false)))
+    events.push((drying * days, :checked(:dry, true)))
   }
 
   pot_with(kind, start, events, id: id)

@@ -46,11 +46,11 @@ pub fn diary_until(today: Day) -> Diary {
 fn move_in(edit home: Diary, resident: Resident, room_id: Int, today: Day) {
   id = home.add_pot(resident.label, room_id, resident.planting())
   days = resident.waterings(today)
-  for round, day in days {
-    if round == 0 {
+  for drying, day in days {
+    if drying == 0 {
       _ = home.record(id, day, :watered)
     } else {
-      record_drying(edit home, id, days[round - 1], day, round)
+      record_drying(edit home, id, days[drying - 1], day, drying)
     }
   }
 
@@ -62,14 +62,14 @@ fn move_in(edit home: Diary, resident: Resident, room_id: Int, today: Day) {
   }
 }
 
-// She checks early in some rounds, and always waters once the soil is dry.
-fn record_drying(edit home: Diary, id: Int, watered: Day, dry: Day, round: Int) {
+// She checks early in some dryings, and always waters once the soil is dry.
+fn record_drying(edit home: Diary, id: Int, watered: Day, dry: Day, drying: Int) {
   days = dry - watered
-  if days >= 4 and round % 3 == 1 {
+  if days >= 4 and drying % 3 == 1 {
     _ = home.record(id, watered + days / 3, :checked(:wet, false))
   }
 
-  if days >= 2 and round % 4 != 0 {
+  if days >= 2 and drying % 4 != 0 {
     _ = home.record(id, dry - 1 - days / 10, :checked(:damp, false))
   }
 

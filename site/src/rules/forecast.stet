@@ -73,7 +73,7 @@ pub fn Forecast.need(self, today: Int) -> Need {
 }
 
 // Today's pots, with the most urgent first.
-pub fn todays_round(all: [Forecast], today: Int) -> List<Forecast> {
+pub fn todays_list(all: [Forecast], today: Int) -> List<Forecast> {
   claim is_permutation(result, all.filter(it => it.need(today) != :nothing))
 
   claim every at in 1..result.size {

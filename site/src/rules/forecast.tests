@@ -1,7 +1,7 @@
 import ./fixtures { add, home_with, january, plain, roomy }
 import ./pot { Event }
 
-test "today's round has the pots that may be dry, with the most urgent first" {
+test "today's list has the pots that may be dry, with the most urgent first" {
   var home = Diary()
   _ = add(edit home, :cactus, [(0, :watered)])
   _ = add(edit home, :orchid, [])
@@ -11,14 +11,13 @@ test "today's round has the pots that may be dry, with the most urgent first" {
   _ = add(edit home, :ivy, [(10, :checked(:dry, false))])
 
   (all, today) = (forecasts(home), january + 10)
-  expect todays_round(all, today).map(it => "{it.pot.planting.kind.name} {it.need(today).name}")
-    == [
-      "ivy found_dry",
-      "basil likely_dry",
-      "mint likely_dry",
-      "boston_fern maybe_dry",
-      "orchid first_check",
-    ]
+  expect todays_list(all, today).map(it => "{it.pot.planting.kind.name} {it.need(today).name}") == [
+    "ivy found_dry",
+    "basil likely_dry",
+    "mint likely_dry",
+    "boston_fern maybe_dry",
+    "orchid first_check",
+  ]
   expect all.map(it => it.moisture(today)) == [75, none, 25, 0, 0, 0]
 }
 

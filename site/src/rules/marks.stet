@@ -113,7 +113,7 @@ fn waters_between(trip: Trip, pot: Pot, watered: Day, checked: Day, all: [Trip])
   }
 
   for day in max(watered + 1, trip.leaves)..min(checked, trip.returns) {
-    if not trip.waters(pot.id, day) or trip.skipped_visit(pot, day) { continue }
+    if not trip.waters(pot.id, day) or trip.is_unmade_visit(pot, day) { continue }
     if not is_answered_for(all, pot.id, day, watered) { return true }
   }
 

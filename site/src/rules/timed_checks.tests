@@ -1,7 +1,7 @@
 import ./fixtures { home_with, january }
 
 // A proof would pass if no diary could meet its conditions, so this shows one that does.
-test "an ordinary round of checks is timed, and narrows the range from both ends" {
+test "an ordinary run of checks is timed, and narrows the range from both ends" {
   var (home, id) = home_with(:boston_fern, [(0, :watered)])
   expect forecasts(home)[0].estimate.winter == Hours { least: 115, most: 268 }
 

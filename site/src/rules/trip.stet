@@ -4,9 +4,9 @@ import ./diary { Trip }
 import ./evidence { Check, Evidence }
 import ./forecast { Forecast }
 import ./pot { Pot }
-import ./rounds {
-  Soil, are_harmless, are_on_due_days, are_rounds, comes_every_day, is_never_dry_unsaid, rounds_for,
-  watered_on,
+import ./visits {
+  Soil, are_harmless, are_on_due_days, are_visits_and_waits, comes_every_day, is_never_dry_unsaid,
+  visits_and_waits, watered_on,
 }
 import ./schedule
 import ./seasons { Day }
@@ -44,7 +44,9 @@ pub fn care_for(forecast: Forecast, trip: Trip, today: Day) -> Care {
   }
 
   spec first_chance = max(today, trip.leaves + 1)
-  claim are_rounds(result.visits, result.dry, start, first_chance, trip, forecast.estimate)
+  claim are_visits_and_waits(
+    result.visits, result.dry, start, first_chance, trip, forecast.estimate,
+  )
   claim are_harmless(result.visits, start, first_chance, trip, forecast.estimate)
   claim is_never_dry_unsaid(result.visits, result.dry, start.due, trip.returns, forecast.estimate)
   claim if comes_every_day(trip) {
@@ -96,7 +98,7 @@ pub fn care_for(forecast: Forecast, trip: Trip, today: Day) -> Care {
     and today <= trip.leaves
     and not soil.is_wet(trip.leaves, forecast.estimate)
   left = if water_first { watered_on(trip.leaves, forecast.estimate) } else { soil }
-  (visits, dry) = rounds_for(left, max(today, trip.leaves + 1), trip, forecast.estimate)
+  (visits, dry) = visits_and_waits(left, max(today, trip.leaves + 1), trip, forecast.estimate)
   Care { pot_id: forecast.pot.id, water_first, visits, dry }
 }
 
@@ -152,7 +154,7 @@ fn care_after(made: Care, forecast: Forecast, trip: Trip, today: Day) -> Care {
   spec new_visits = result.visits[made.visits.size..]
   spec new_dry = result.dry[made.dry.size..]
   spec start = soil_given(made.last_watering(trip.leaves), forecast, today)
-  claim are_rounds(new_visits, new_dry, start, today, trip, forecast.estimate)
+  claim are_visits_and_waits(new_visits, new_dry, start, today, trip, forecast.estimate)
   claim are_harmless(new_visits, start, today, trip, forecast.estimate)
   claim is_never_dry_unsaid(new_visits, new_dry, start.due, trip.returns, forecast.estimate)
   claim if comes_every_day(trip) {
@@ -160,7 +162,7 @@ fn care_after(made: Care, forecast: Forecast, trip: Trip, today: Day) -> Care {
   }
 
   soil = soil_given(made.last_watering(trip.leaves), forecast, today)
-  (visits, dry) = rounds_for(soil, today, trip, forecast.estimate)
+  (visits, dry) = visits_and_waits(soil, today, trip, forecast.estimate)
   Care { ..made, visits: made.visits + visits, dry: made.dry + dry, needs_dates_checked: false }
 }
 

@@ -53,7 +53,7 @@ test "an overdue pot is watered on leaving, however much slower the season has b
   // It's found wet all winter, and dry within days in summer.
   _ = home.record(id, january - 200, :watered)
   for day in january..january + 12 { _ = home.record(id, day, :checked(:wet, false)) }
-  for round in 0..6 { _ = home.record(id, july + round * 4, :checked(:dry, true)) }
+  for drying in 0..6 { _ = home.record(id, july + drying * 4, :checked(:dry, true)) }
 
   (cactus, leaves) = (forecast.forecasts(home)[0], july + 150)
   expect cactus.need(leaves) == :likely_dry

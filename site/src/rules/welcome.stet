@@ -53,8 +53,8 @@ pub fn obstacle_on(day: Day, pot: Pot) -> Obstacle? {
 
 pub data Watering { pot_id: Int, day: Day }
 
-// A visit that was skipped starts unticked, and one with an obstacle can't be ticked.
-pub data Offer { key watering: Watering, label: Text, was_skipped: Bool, obstacle: Obstacle? }
+// A visit that counts as not made starts unticked, and one with an obstacle can't be ticked.
+pub data Offer { key watering: Watering, label: Text, is_unmade: Bool, obstacle: Obstacle? }
 
 pub data DayOffers { key day: Day, offers: List<Offer> }
 
@@ -85,14 +85,14 @@ fn offers_on(day: Day, plan: [NamedCare], trip: Trip) -> List<Offer> {
   claim every it in result {
     any named in plan {
       named.pot.id == it.watering.pot_id
-        and it.was_skipped == (day > trip.leaves and named.pot.was_left_on(day))
+        and it.is_unmade == (day > trip.leaves and named.pot.was_left_on(day))
     }
   }
 
   plan.filter_map(it => if it.care.waters_on(day, trip.leaves) {
     watering = Watering { pot_id: it.pot.id, day }
-    was_skipped = trip.skipped_visit(it.pot, day)
-    some(Offer { watering, label: it.label, was_skipped, obstacle: obstacle_on(day, it.pot) })
+    is_unmade = trip.is_unmade_visit(it.pot, day)
+    some(Offer { watering, label: it.label, is_unmade, obstacle: obstacle_on(day, it.pot) })
   } else {
     none
   })

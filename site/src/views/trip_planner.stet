@@ -73,17 +73,17 @@ view TripForm(saved: Trip?) {
     @sitter_days = every_day.filter(it => if it == day { is_ticked } else { @sitter_days.has(it) })
   }
 
-  fn save() {
+  fn submit() {
     @problem = none
     dates = trip_between(@leaves, @returns, today.day) catch refusal {
       @problem = refusal.message
       return
     }
 
-    set_trip(Trip { ..dates, sitter_days: @sitter_days })
+    ask_and_save(Trip { ..dates, sitter_days: @sitter_days })
   }
 
-  <form class="panel" on.submit={save()} on.input={@problem = none}>
+  <form class="panel" on.submit={submit()} on.input={@problem = none}>
     <h2>"Going away?"</h2>
     <div class="field-pair">
       <label>"Leaving" <input type="date" value={edit @leaves}/></label>
@@ -109,16 +109,18 @@ view TripForm(saved: Trip?) {
     <div class="row">
       <button id="plan-trip" class="primary">"Plan the trip"</button>
       if saved is not none {
-        <button type="button" class="ghost" on.click={set_trip(none)}>"Forget it"</button>
+        <button type="button" class="ghost" on.click={ask_and_save(none)}>"Forget it"</button>
       }
     </div>
   </form>
 }
 
-action set_trip(dates: Trip?) {
+// Saves the trip, or forgets it if there are no dates. This asks first if that would drop a trip
+// that's under way.
+action ask_and_save(dates: Trip?) {
   skip if running
 
-  change_trip(dates, agreed: none) catch under_way {
+  save_trip(dates, agreed: none) catch under_way {
     is_agreed = await dialog.confirm(
       "Drop the trip that you're on?",
       detail: "This trip's waterings will be lost. If you're home, “I'm back” keeps them.",
@@ -129,7 +131,7 @@ action set_trip(dates: Trip?) {
     if not is_agreed { return }
 
     // Another tab may have begun some other trip meanwhile, and the yes wasn't for that one.
-    change_trip(dates, agreed: under_way.leaves) catch _ {
+    save_trip(dates, agreed: under_way.leaves) catch _ {
       toasts.show("The trip has just changed, so nothing was dropped.", kind: :error)
     }
   }
@@ -137,10 +139,10 @@ action set_trip(dates: Trip?) {
   if dates is not none { Window.focus("plan-trip") }
 }
 
-fn change_trip(dates: Trip?, agreed: Day?) {
+fn save_trip(dates: Trip?, agreed: Day?) {
   today.refresh()
   now = today.day
-  store.change(home => away.change_trip(edit home, dates, agreed, now))
+  store.change(home => away.plan_or_forget(edit home, dates, agreed, now))
 }
 
 fn trip_between(first: time.Date?, last: time.Date?, now: Day) -> Trip {

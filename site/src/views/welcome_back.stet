@@ -13,7 +13,7 @@ table reason(obstacle: Obstacle) -> Str {
 
 fn reasons_for(offer: Offer) -> List<Text> {
   var reasons = List<Text>()
-  if offer.was_skipped { reasons.push("It was checked and left on that day.") }
+  if offer.is_unmade { reasons.push("It was checked and left on that day.") }
   if offer.obstacle is some(obstacle) { reasons.push(reason(obstacle)) }
   reasons
 }
@@ -27,16 +27,14 @@ pub view WelcomeBack(list: Welcome) {
     welcome.offers_for(trip.with_names(list.trip.plan.cares(), store.forecasts), list.trip)
 
   fn is_ticked(offer: Offer) -> Bool {
-    offer.obstacle is none and offer.was_skipped == @changed.has(line_of(offer))
+    offer.obstacle is none and offer.is_unmade == @changed.has(line_of(offer))
   }
 
-  fn line_of(offer: Offer) -> (Size, Watering, Bool) {
-    (list.at, offer.watering, offer.was_skipped)
-  }
+  fn line_of(offer: Offer) -> (Size, Watering, Bool) { (list.at, offer.watering, offer.is_unmade) }
 
   fn tick(offer: Offer, is_wanted: Bool) {
     line = line_of(offer)
-    if is_wanted == offer.was_skipped {
+    if is_wanted == offer.is_unmade {
       _ = @changed.add(line)
     } else {
       _ = @changed.swap_remove(line)

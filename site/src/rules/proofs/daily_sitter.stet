@@ -1,5 +1,5 @@
 // The steps behind the claim that a sitter who can come every day comes on the due days.
-part of rounds
+part of visits
 
 proof fn a_daily_sitter_comes_on_the_due_day(
   visit: Int,
@@ -21,7 +21,7 @@ proof fn a_daily_sitter_comes_on_due_days(
   trip: Trip,
   estimate: Estimate,
 ) {
-  require first >= 0 and are_rounds(visits, dry, start, first, trip, estimate)
+  require first >= 0 and are_visits_and_waits(visits, dry, start, first, trip, estimate)
   claim if comes_every_day(trip) {
     are_on_due_days(visits, max(start.due, first), trip.returns, estimate)
   }

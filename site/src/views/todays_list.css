@@ -1,4 +1,4 @@
-.round { gap: 0.7rem; }
+.todays-list { gap: 0.7rem; }
 header { display: flex; align-items: center; gap: 0.9rem; margin-bottom: 0.4rem; }
 h2 { font-size: 1.5rem; }
 hgroup p { font-size: 0.85rem; line-height: 1.35; }

@@ -22,7 +22,8 @@ test "today's list has the most urgent pot first, and empties as they're checked
   expect tab.texts(css(".later li")) == ["Sun, Jan 2 Fern", "Tue, Jan 4 Basil"]
 
   wait(48h)
-  expect tab.texts(css(".round h2")) == ["Mon, Jan 3"] and tab.texts(css(".due strong")) == ["Fern"]
+  expect tab.texts(css(".todays-list h2")) == ["Mon, Jan 3"]
+    and tab.texts(css(".due strong")) == ["Fern"]
 }
 
 test "a pot with an entry in the future is last on today's list, until that's deleted" {

@@ -2,7 +2,7 @@
 import icons { Icon }
 import ../art/plant { Plant }
 import ../art/window { Outlook }
-import ../rules/forecast { Forecast, coming_up, todays_round }
+import ../rules/forecast { Forecast, coming_up, todays_list }
 import ../rules/seasons { Quarter }
 import ../store
 import ../today
@@ -15,12 +15,12 @@ table season_note(quarter: Quarter) -> Str {
   :winter => "It's winter, when soil dries slowest."
 }
 
-pub view Round(on.open: Int) {
-  live due = todays_round(store.forecasts, today.day)
+pub view TodaysList(on.open: Int) {
+  live due = todays_list(store.forecasts, today.day)
   live later = coming_up(store.forecasts, today.day)
   live quarter = seasons.quarter_of(today.day, store.home.hemisphere)
 
-  <section class="round panel" aria-label="Today">
+  <section class="todays-list panel" aria-label="Today">
     <header>
       <Outlook quarter={@quarter}/>
       <hgroup><h2>{words.short_date(today.day)}</h2><p>{season_note(@quarter)}</p></hgroup>

@@ -49,14 +49,14 @@ pub fn Soil.is_wet(self, day: Day, estimate: Estimate) -> Bool {
 }
 
 // A pot's visits from a first day on, and the stretches for which it waits.
-pub fn rounds_for(
+pub fn visits_and_waits(
   start: Soil,
   first: Int,
   trip: Trip,
   estimate: Estimate,
 ) -> (List<Day>, List<DryStretch>) {
   require first >= 0
-  claim are_rounds(result.0, result.1, start, first, trip, estimate)
+  claim are_visits_and_waits(result.0, result.1, start, first, trip, estimate)
   claim are_harmless(result.0, start, first, trip, estimate)
   claim is_never_dry_unsaid(result.0, result.1, start.due, trip.returns, estimate)
   claim (result.0.is_empty() and result.1.is_empty()) == (start.due >= trip.returns)
@@ -70,10 +70,10 @@ pub fn rounds_for(
     invariant from == chance_for(visits.size, visits, first) and from >= first
     invariant every at in 0..visits.size {
       visits[at] < trip.returns
-        and is_round(at, visits[at], visits, dry, start, first, trip, estimate)
+        and is_visit_or_wait(at, visits[at], visits, dry, start, first, trip, estimate)
     }
 
-    // The rounds so far account for every day until the pot is next due.
+    // The visits and waits so far account for every day until the pot is next due.
     invariant is_never_dry_unsaid(visits, dry, start.due, soil.due, estimate)
 
     visit = next_visit(soil, from, trip, estimate)
@@ -121,7 +121,7 @@ spec fn will_do(day: Int, soil: Soil, trip: Trip, estimate: Estimate) -> Bool {
 
 // Each time that the pot would fall due before the day back, it has its next visit or else waits,
 // and it has no other visits. The dry stretches are just its waits past a due day.
-pub spec fn are_rounds(
+pub spec fn are_visits_and_waits(
   visits: [Day],
   dry: [DryStretch],
   start: Soil,
@@ -131,10 +131,10 @@ pub spec fn are_rounds(
 ) -> Bool {
   (every at in 0..visits.size {
     visits[at] < trip.returns
-      and is_round(at, visits[at], visits, dry, start, first, trip, estimate)
+      and is_visit_or_wait(at, visits[at], visits, dry, start, first, trip, estimate)
   })
     and (soil_before(visits.size, visits, start, estimate).due >= trip.returns
-      or is_round(visits.size, trip.returns, visits, dry, start, first, trip, estimate))
+      or is_visit_or_wait(visits.size, trip.returns, visits, dry, start, first, trip, estimate))
     and every it in dry {
       any at in 0..=visits.size {
         it.from == soil_before(at, visits, start, estimate).due
@@ -144,7 +144,7 @@ pub spec fn are_rounds(
 }
 
 // After this many visits the pot would fall due, and it's next watered on `until`.
-spec fn is_round(
+spec fn is_visit_or_wait(
   at: Int,
   until: Day,
   visits: [Day],
