@@ -13,20 +13,24 @@ import ./words
 
 pub data Problem { message: Text }
 
-// The day that a date field means, as long as it isn't in the future.
-pub fn past_day(date: time.Date?) -> Day {
-  today.refresh()
+// An entry is for today, or for whatever a date field holds.
+pub type When = today | on(time.Date?)
+
+fn day_for(when: When, now: Day) -> Day {
+  :on(date) = when else return now
   chosen = date else fail Problem { message: "Choose a date." }
-  if chosen.day_number() > today.day { fail Problem { message: "That date hasn't come yet." } }
+  if chosen.day_number() > now { fail Problem { message: "That date hasn't come yet." } }
   Day.of(chosen.day_number()) else fail Problem { message: "That date is too long ago." }
 }
 
-pub fn record(pot_id: Int, day: Day, events: [Event]) {
-  now = today.day
+pub fn record(pot_id: Int, when: When, events: [Event]) {
+  now = today.read()
+  day = day_for(when, now)
   shown = store.forecast_of(pot_id)
   away_since = if shown is some(it) { marks.away_since(it, store.home, now) } else { none }
-  added = store.change(
-    home => entering.record(edit home, pot_id, day, events, away_since, now)
+  added = store.change_on(
+    now,
+    home => entering.record(edit home, pot_id, day, events, away_since, now),
   ) catch error {
     fail Problem {
       message: match error {
@@ -40,7 +44,7 @@ pub fn record(pot_id: Int, day: Day, events: [Event]) {
   forecast = store.forecast_of(pot_id) else return
   var notice = "{forecast.pot.name}: {words.happening(events[0]).lower_ascii()}."
   if forecast.next_watering is some(due) {
-    notice.add(" Next watering {words.relative(max(due, today.day), today.day)}.")
+    notice.add(" Next watering {words.relative(max(due, now), now)}.")
   }
 
   offer_undo(notice, :entries(pot_id, added))
@@ -75,9 +79,8 @@ fn way_around_a_clash(refused: Event) -> Str {
 
 // Ends a “Welcome back” list, unless this returns false. Skipping it is an answer with no ticks.
 pub fn answer(list: Welcome, ticked: [Watering]) -> Bool {
-  today.refresh()
-  now = today.day
-  written = store.change(home => welcome.answer(edit home, list, ticked, now)) catch _ {
+  now = today.read()
+  written = store.change_on(now, home => welcome.answer(edit home, list, ticked, now)) catch _ {
     toasts.show("That list has just changed, so nothing was recorded.", kind: :error)
     return false
   }

@@ -5,6 +5,7 @@ import ./rules/away
 import ./rules/diary { Diary }
 import ./rules/example
 import ./rules/forecast { Forecast }
+import ./rules/seasons { Day }
 import ./rules/welcome
 import ./today
 
@@ -23,7 +24,14 @@ pub live has_save_failed = @slot.has_failed
 
 pub fn forecast_of(pot_id: Int) -> Forecast? { @forecasts.first_where(it => it.pot.id == pot_id) }
 
+// Makes a change that doesn't itself need the date.
 pub fn change<R: Owned, E>(make_change: pure fn(edit Diary) -> R fails E) -> R fails E {
+  change_on(today.read(), make_change)
+}
+
+// Makes a change that goes by the date, which its caller has just had from today.read.
+pub fn change_on<R: Owned, E>(now: Day, make_change: pure fn(edit Diary) -> R fails E) -> R
+    fails E {
   // A diary that can't be read may be the only copy, so the change goes to one that isn't kept.
   if @is_unreadable {
     var unkept = copy @home
@@ -31,8 +39,6 @@ pub fn change<R: Owned, E>(make_change: pure fn(edit Diary) -> R fails E) -> R f
   }
 
   // Once its owner has left, a trip's plan is fixed before anything can change it.
-  today.refresh()
-  now = today.day
   @slot.change(diary => {
     away.settle(edit diary, now)
     make_change(edit diary)

@@ -5,6 +5,7 @@ import ./rules/seasons { Day }
 // Midnight falls on a quarter of an hour in every time zone.
 const quarter_hour_ms = 15m.ms()
 
+// This is the date that the screen goes by. A change to the diary goes by `read`.
 pub var day = read_clock()
 
 fn read_clock() -> Day {
@@ -12,8 +13,14 @@ fn read_clock() -> Day {
   Day.of(date.day_number()) else panic("the device's date is before 1970")
 }
 
-// A timer can run late on a device that has slept, so call this before dating anything.
-pub fn refresh() { @day = read_clock() }
+fn refresh() { @day = read_clock() }
+
+// A timer can run late on a device that has slept, so each change to the diary reads the clock
+// afresh, and just once. That reading counts for all of the change, and the screen catches up.
+pub fn read() -> Day {
+  refresh()
+  @day
+}
 
 task follow_the_clock {
   loop {

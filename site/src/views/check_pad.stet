@@ -1,7 +1,7 @@
 // Six buttons, which say in one tap how the soil felt and whether it was watered.
 import icons { Icon }
 import time
-import ../recording
+import ../recording { When }
 import ../rules/pot { Event, Feel }
 import ../today
 
@@ -17,11 +17,8 @@ pub view CheckPad(pot_id: Int, on.done) {
   var problem: Text? = none
 
   fn record(happened: Event) {
-    today.refresh()
-    {
-      day = if @is_backdating { recording.past_day(@date) } else { today.day }
-      recording.record(pot_id, day, [happened])
-    } catch refusal {
+    when: When = if @is_backdating { :on(@date) } else { :today }
+    recording.record(pot_id, when, [happened]) catch refusal {
       @problem = refusal.message
       return
     }

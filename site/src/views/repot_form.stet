@@ -16,7 +16,7 @@ pub view RepotForm(pot: Pot, on.close) {
   fn save() {
     var events: List<Event> = [:repotted(pot.planting.container, @container)]
     if @was_watered { events.push(:watered) }
-    recording.record(pot.id, recording.past_day(@date), events) catch refusal {
+    recording.record(pot.id, :on(@date), events) catch refusal {
       @problem = refusal.message
       return
     }

@@ -28,9 +28,8 @@ pub view TripPlanner(on.open: Int, on.back) {
   }
 
   fn come_back() {
-    today.refresh()
-    now = today.day
-    store.change(home => away.come_back(edit home, now))
+    now = today.read()
+    store.change_on(now, home => away.come_back(edit home, now))
     on.back()
   }
 
@@ -140,9 +139,8 @@ action ask_and_save(dates: Trip?) {
 }
 
 fn save_trip(dates: Trip?, agreed: Day?) {
-  today.refresh()
-  now = today.day
-  store.change(home => away.plan_or_forget(edit home, dates, agreed, now))
+  now = today.read()
+  store.change_on(now, home => away.plan_or_forget(edit home, dates, agreed, now))
 }
 
 fn trip_between(first: time.Date?, last: time.Date?, now: Day) -> Trip {
