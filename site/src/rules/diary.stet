@@ -180,9 +180,7 @@ pub fn Diary.set_answered(edit self, at: Size, is_answered: Bool) {
 pub fn Diary.rewound(self, today: Day, earlier: Day) -> Diary {
   var past = copy self
   for edit pot in past.pots {
-    if pot.entries.last() is some(latest) and latest.day <= today {
-      pot.undo(pot.entries.filter(it => it.day > earlier))
-    }
+    if not pot.has_entry_after(today) { pot.undo(pot.entries.filter(it => it.day > earlier)) }
   }
 
   past

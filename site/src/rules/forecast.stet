@@ -66,7 +66,7 @@ fn forecast_for(diary: Diary, at: Int, shelf: [Study]) -> Forecast {
 pub type Need = found_dry | likely_dry | maybe_dry | first_check | check_dates | nothing
 
 pub fn Forecast.need(self, today: Int) -> Need {
-  if @pot.entries.last() is some(latest) and latest.day > today { return :check_dates }
+  if @pot.has_entry_after(today) { return :check_dates }
   (some(check), some(watering)) = (@next_check, @next_watering) else return :first_check
   if @study.evidence.checked?.feel == :dry { return :found_dry }
   if watering <= today { :likely_dry } else if check <= today { :maybe_dry } else { :nothing }

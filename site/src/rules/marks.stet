@@ -72,7 +72,7 @@ fn may_lack_a_watering(forecast: Forecast, trip: Trip, today: Day) -> Bool {
 
   fell_due = forecast.next_watering is some(due) and due < trip.returns
   today >= trip.returns
-    and (forecast.pot.entries.last()?.day else 0) <= trip.leaves
+    and not forecast.pot.has_entry_after(trip.leaves)
     and (fell_due
       or trip.plan.cares().any(it => it.pot_id == forecast.pot.id and not it.visits.is_empty()))
 }

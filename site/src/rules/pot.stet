@@ -133,6 +133,7 @@ pub fn Pot.record(edit self, entry: Entry) {
   @entries.push(entry)
 }
 
+// Given today, this says whether the pot has an entry in the future.
 pub fn Pot.has_entry_after(self, day: Day) -> Bool {
   claim result == @entries.any(it => it.day > day)
 

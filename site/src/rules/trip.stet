@@ -25,7 +25,7 @@ pub fn plan_for(all: [Forecast], trip: Trip, today: Day) -> List<Care> {
     }
   }
 
-  all.map(it => if it.need(today) == :check_dates {
+  all.map(it => if it.pot.has_entry_after(today) {
     Care { pot_id: it.pot.id, needs_dates_checked: true }
   } else {
     care_for(it, trip, today)
@@ -124,7 +124,7 @@ pub fn plan_again(earlier: [Care], all: [Forecast], trip: Trip, today: Day) -> L
 
   all.map(it => {
     made = made_before(today, it.pot, earlier)
-    if it.need(today) == :check_dates {
+    if it.pot.has_entry_after(today) {
       Care { ..made, needs_dates_checked: true }
     } else {
       care_after(made, it, trip, today)

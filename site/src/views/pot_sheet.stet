@@ -29,7 +29,7 @@ pub view PotSheet(forecast: Forecast, on.close) {
           <Icon name={icons.x}/>
         </button>
       </header>
-      if forecast.need(today.day) == :check_dates and @pot.entries.last() is some(latest) {
+      if @pot.has_entry_after(today.day) and @pot.entries.last() is some(latest) {
         <p class="alert warning">
           "Its latest entry is dated {words.date_with_year(latest.day)}. Delete the entries that are in the future, or correct the clock."
         </p>
