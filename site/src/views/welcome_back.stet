@@ -18,28 +18,28 @@ fn reasons_for(offer: Offer) -> List<Text> {
   reasons
 }
 
-// The ticks that have been changed, each with its list's position and how it started. They're kept
-// here so that a look at another screen can't put them back.
-var changed = Set<(Size, Watering, Bool)>()
+// A line of the list for the trip at this position. A visit that turns out to be unmade counts as a
+// new line, so it starts unticked whatever was chosen before.
+data Line { list_at: Size, watering: Watering, is_unmade: Bool }
+
+// Whether the owner wants a line ticked, for each one that she has pressed. This is kept here so
+// that a look at another screen can't put them back.
+var choices = Map<Line, Bool>()
 
 pub view WelcomeBack(list: Welcome) {
   live days =
     welcome.offers_for(trip.with_names(list.trip.plan.cares(), store.forecasts), list.trip)
 
+  fn line_of(offer: Offer) -> Line {
+    Line { list_at: list.at, watering: offer.watering, is_unmade: offer.is_unmade }
+  }
+
   fn is_ticked(offer: Offer) -> Bool {
-    offer.obstacle is none and offer.is_unmade == @changed.has(line_of(offer))
+    starts_ticked = not offer.is_unmade
+    offer.obstacle is none and (@choices.get(line_of(offer)) else starts_ticked)
   }
 
-  fn line_of(offer: Offer) -> (Size, Watering, Bool) { (list.at, offer.watering, offer.is_unmade) }
-
-  fn tick(offer: Offer, is_wanted: Bool) {
-    line = line_of(offer)
-    if is_wanted == offer.is_unmade {
-      _ = @changed.add(line)
-    } else {
-      _ = @changed.swap_remove(line)
-    }
-  }
+  fn tick(offer: Offer, is_wanted: Bool) { @choices[line_of(offer)] = is_wanted }
 
   fn record() {
     ticked = @days.flat_map(it => it.offers).filter(it => is_ticked(it))
@@ -47,7 +47,7 @@ pub view WelcomeBack(list: Welcome) {
   }
 
   fn answer(ticked: [Watering]) {
-    if recording.answer(list, ticked) { @changed.retain(it => it.0 != list.at) }
+    if recording.answer(list, ticked) { @choices.retain((line, _) => line.list_at != list.at) }
   }
 
   <section class="panel welcome" aria-label="Welcome back">
