@@ -8,7 +8,7 @@ import ./estimate { Study }
 import ./evidence { gather }
 import ./forecast { Forecast, forecasts, is_forecast_of, studies }
 import ./guide { Climate }
-import ./lemmas
+import ./proofs/lemmas
 import ./pot { Entry, Event, Insertion, Pot }
 import ./seasons { Day, Hemisphere, Season }
 import ./trip

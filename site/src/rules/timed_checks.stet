@@ -4,12 +4,12 @@ import ./estimate { Hours, Study, first_guess, hours_in }
 import ./evidence { Clue, gather }
 import ./forecast { Forecast, forecasts, is_forecast_of, studies }
 import ./guide { Climate, GuideHours }
-import ./lemmas { gather_one_more }
+import ./proofs/lemmas { gather_one_more }
 import ./narrowing { Bounds, Limit, Scale, as_expected, narrow }
 import ./pot { Entry, Pot }
 import ./seasons { Hemisphere, Season }
 
-part proofs/timed_checks
+part proofs/moving_ranges
 
 // A check that's timed from a watering moves its pot's range for that season toward what was felt.
 pub proof fn a_pot_learns_from_its_own_checks(

@@ -1,14 +1,15 @@
-// Steps for promises.stet and timed_checks.stet. Most follow a wet check through each stage of a
-// forecast, and show that no stage can turn it into a shorter time. None of this is ever run.
-import ./diary { Diary }
-import ./estimate { Estimate, Findings, Hours, Study }
-import ./evidence { Check, Clue, Evidence, gather }
-import ./forecast { Forecast, is_forecast_of, studies }
-import ./guide { Climate, Planting }
-import ./narrowing { Bounds, Limit, narrow }
-import ./pot { Entry, Pot }
-import ./schedule { Chore }
-import ./seasons { Day, Hemisphere, Percent, Season }
+// Steps that promises.stet and timed_checks.stet draw on. Most follow a wet check through each
+// stage of a forecast, and show that no stage can turn it into a shorter time. None of this is ever
+// run.
+import ../diary { Diary }
+import ../estimate { Estimate, Findings, Hours, Study }
+import ../evidence { Check, Clue, Evidence, gather }
+import ../forecast { Forecast, is_forecast_of, studies }
+import ../guide { Climate, Planting }
+import ../narrowing { Bounds, Limit, narrow }
+import ../pot { Entry, Pot }
+import ../schedule { Chore }
+import ../seasons { Day, Hemisphere, Percent, Season }
 
 // No List holds more than this, though a slice in a proof may.
 pub const max_list_size = 1 << 48

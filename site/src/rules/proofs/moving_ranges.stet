@@ -1,4 +1,5 @@
-// These steps follow a timed check through each stage of a forecast.
+// The steps behind the rule that a timed check moves its range. They follow the check through each
+// stage of a forecast.
 part of timed_checks
 
 // From entries to a limit
