@@ -75,10 +75,8 @@ pub proof fn a_marked_check_changes_no_range(
   spec to = forecasts(after)[other]
   claim from.estimate == to.estimate
 
-  // Neither range is shorter than the other.
-  a_marked_check_leaves_the_findings(before, after, felt, check)
-  lemmas.forecast_is_no_shorter(before, after, other, studies(before), studies(after), from, to)
-  lemmas.forecast_is_no_shorter(after, before, other, studies(after), studies(before), to, from)
+  a_marked_check_is_no_clue(before.pots[felt], after.pots[felt], check)
+  the_same_clues_give_the_same_range(before, after, other)
 }
 
 // Wet or damp soil changes no pot's range, if its pot already has a check that day.
@@ -99,7 +97,7 @@ pub proof fn a_repeated_check_changes_no_range(
   claim from.estimate == to.estimate
 
   a_repeated_check_is_no_clue(before.pots[felt], after.pots[felt], check)
-  the_same_clues_give_the_same_range(before, after, felt, other)
+  the_same_clues_give_the_same_range(before, after, other)
 }
 
 // Nor does a forgotten “Wet, left it” or “Damp, left it”. If it's marked, entering.stet sees to
@@ -124,7 +122,7 @@ pub proof fn a_repeated_forgotten_check_changes_no_range(
   claim from.estimate == to.estimate
 
   a_repeated_forgotten_check_is_no_clue(before.pots[felt], after.pots[felt], check)
-  the_same_clues_give_the_same_range(before, after, felt, other)
+  the_same_clues_give_the_same_range(before, after, other)
 }
 
 // Checking a pot without watering it leaves every pot's last watering date alone. That goes for the
@@ -147,7 +145,7 @@ pub proof fn a_check_is_not_a_watering(
 
   lemmas.a_forecast_reads_its_pot(before, other, from)
   lemmas.a_forecast_reads_its_pot(after, other, to)
-  lemmas.a_check_keeps_the_watering(before.pots[felt], after.pots[felt], check)
+  lemmas.a_check_keeps_the_watering(after.pots[felt].entries, before.pots[felt].entries.size)
 }
 
 // So does a forgotten check.
@@ -169,7 +167,7 @@ pub proof fn a_forgotten_check_is_not_a_watering(
 
   lemmas.a_forecast_reads_its_pot(before, other, from)
   lemmas.a_forecast_reads_its_pot(after, other, to)
-  lemmas.any_check_keeps_the_watering(check.entries, check.at)
+  lemmas.a_check_keeps_the_watering(check.entries, check.at)
 }
 
 // If a forecast counts from a watering, that's the one that's shown as the last.
@@ -386,10 +384,11 @@ pub proof fn recorded_waterings_change_no_range(before: Diary, after: Diary, oth
   spec to = forecasts(after)[other]
   claim from.estimate == to.estimate
 
-  // Neither range is shorter than the other.
-  waterings_leave_the_findings(before, after)
-  lemmas.forecast_is_no_shorter(before, after, other, studies(before), studies(after), from, to)
-  lemmas.forecast_is_no_shorter(after, before, other, studies(after), studies(before), to, from)
+  prove every at in 0..before.pots.size { has_the_same_clues(before.pots[at], after.pots[at]) } by {
+    waterings_are_no_clues(after.pots[at].entries, before.pots[at].entries.size)
+  }
+
+  the_same_clues_give_the_same_range(before, after, other)
 }
 
 // Undo puts every pot back as it was. For a repotting, that's provided that it names the container

@@ -42,26 +42,39 @@ proof fn old_soil_leaves_the_shelf_alone(home: Diary, trimmed: Diary, at: Size, 
   a_study_forgets_old_soil(home.pots[at], trimmed.pots[at], repotting, home.hemisphere)
 }
 
-// Marked checks
+// The same clues. Each promise that no range changes shows that its entries are no clues, and ends
+// with this step.
 
-proof fn a_marked_check_is_no_clue(from: Pot, to: Pot, check: Entry, hemisphere: Hemisphere) {
-  require check.event is :checked(_, _) and check.is_after_trip
-  require to.entries == from.entries + [check] and to.id == from.id and to.planting == from.planting
-
-  spec was = estimate.study_of(from, hemisphere)
-  spec now = estimate.study_of(to, hemisphere)
-  claim lemmas.study_grows(was, now) and lemmas.study_grows(now, was)
-
-  lemmas.gather_one_more(to.entries)
+spec fn has_the_same_clues(from: Pot, to: Pot) -> Bool {
+  to.id == from.id
+    and to.room_id == from.room_id
+    and to.planting == from.planting
+    and gather(to.entries).clues == gather(from.entries).clues
 }
 
-proof fn a_marked_check_leaves_the_findings(before: Diary, after: Diary, felt: Size, check: Entry) {
-  require diary.gains_entry(before, after, felt, check)
-  require check.event is :checked(_, _) and check.is_after_trip
-  claim lemmas.shelf_grows(studies(before), studies(after))
-  claim lemmas.shelf_grows(studies(after), studies(before))
+proof fn the_same_clues_give_the_same_range(before: Diary, after: Diary, other: Size) {
+  require after.rooms == before.rooms and after.hemisphere == before.hemisphere
+  require after.pots.size == before.pots.size and other < before.pots.size
+  require every at in 0..before.pots.size { has_the_same_clues(before.pots[at], after.pots[at]) }
+  require forecasts(before) returns _ and forecasts(after) returns _
 
-  a_marked_check_is_no_clue(before.pots[felt], after.pots[felt], check, before.hemisphere)
+  spec from = forecasts(before)[other]
+  spec to = forecasts(after)[other]
+  claim from.estimate == to.estimate
+
+  // Neither range is shorter than the other.
+  lemmas.forecast_is_no_shorter(before, after, other, studies(before), studies(after), from, to)
+  lemmas.forecast_is_no_shorter(after, before, other, studies(after), studies(before), to, from)
+}
+
+// Marked checks
+
+proof fn a_marked_check_is_no_clue(from: Pot, to: Pot, check: Entry) {
+  require check.event is :checked(_, _) and check.is_after_trip
+  require to.entries == from.entries + [check]
+  claim gather(to.entries).clues == gather(from.entries).clues
+
+  lemmas.gather_one_more(to.entries)
 }
 
 // Repeated checks
@@ -103,20 +116,6 @@ proof fn a_repeated_forgotten_check_is_no_clue(from: Pot, to: Pot, check: Insert
   gather_forgets_a_repeated_check(to.entries, check.at)
 }
 
-proof fn the_same_clues_give_the_same_range(before: Diary, after: Diary, felt: Size, other: Size) {
-  require differs_only_in_entries(before, after, felt) and other < before.pots.size
-  require forecasts(before) returns _ and forecasts(after) returns _
-  require gather(after.pots[felt].entries).clues == gather(before.pots[felt].entries).clues
-
-  spec from = forecasts(before)[other]
-  spec to = forecasts(after)[other]
-  claim from.estimate == to.estimate
-
-  // Neither range is shorter than the other.
-  lemmas.forecast_is_no_shorter(before, after, other, studies(before), studies(after), from, to)
-  lemmas.forecast_is_no_shorter(after, before, other, studies(after), studies(before), to, from)
-}
-
 // A trip's waterings
 
 proof fn waterings_are_no_clues(entries: [Entry], kept: Size) {
@@ -127,30 +126,6 @@ proof fn waterings_are_no_clues(entries: [Entry], kept: Size) {
   if kept < entries.size {
     lemmas.gather_one_more(entries)
     waterings_are_no_clues(entries[..entries.size - 1], kept)
-  }
-}
-
-proof fn waterings_leave_a_study(from: Pot, to: Pot, hemisphere: Hemisphere) {
-  require welcome.is_only_watered(from, to)
-
-  spec was = estimate.study_of(from, hemisphere)
-  spec now = estimate.study_of(to, hemisphere)
-  claim lemmas.study_grows(was, now) and lemmas.study_grows(now, was)
-
-  waterings_are_no_clues(to.entries, from.entries.size)
-}
-
-proof fn waterings_leave_the_findings(before: Diary, after: Diary) {
-  require welcome.gains_only_waterings(before, after)
-  claim lemmas.shelf_grows(studies(before), studies(after))
-  claim lemmas.shelf_grows(studies(after), studies(before))
-
-  prove every at in 0..before.pots.size {
-    was = estimate.study_of(before.pots[at], before.hemisphere)
-    now = estimate.study_of(after.pots[at], before.hemisphere)
-    lemmas.study_grows(was, now) and lemmas.study_grows(now, was)
-  } by {
-    waterings_leave_a_study(before.pots[at], after.pots[at], before.hemisphere)
   }
 }
 
@@ -170,18 +145,6 @@ proof fn an_entry_changes_one_study(
   claim has_same_relatives(studies(before)[other], studies(before), studies(after))
 }
 
-proof fn loans_are_the_same(study: Study, season: Season, shelf: [Study], changed: [Study]) {
-  require has_same_relatives(study, shelf, changed)
-  claim shelf.count(it => it.loan(study, season) is not none)
-    == changed.count(it => it.loan(study, season) is not none)
-  claim shelf.sum(it => it.loan(study, season) else 0)
-    == changed.sum(it => it.loan(study, season) else 0)
-
-  if shelf.size > 0 {
-    loans_are_the_same(study, season, shelf[..shelf.size - 1], changed[..shelf.size - 1])
-  }
-}
-
 // From studies to a forecast
 
 proof fn hours_are_the_same(
@@ -195,7 +158,7 @@ proof fn hours_are_the_same(
   claim estimate.hours_in(study, season, climate, shelf)
     == estimate.hours_in(study, season, climate, changed)
 
-  loans_are_the_same(study, season, shelf, changed)
+  lemmas.loans_add_up_alike(study, study, season, shelf, changed)
   prove estimate.first_guess(study, season, shelf) == estimate.first_guess(study, season, changed)
 }
 

@@ -74,16 +74,8 @@ pub proof fn evidence_has_a_fresh_watering(entries: [Entry], watering: Size, day
   }
 }
 
-pub proof fn a_check_keeps_the_watering(from: Pot, to: Pot, check: Entry) {
-  require check.event is :checked(_, false) and to.entries == from.entries + [check]
-  claim to.last_watered() == from.last_watered()
-  claim gather(to.entries).watered == gather(from.entries).watered
-
-  gather_one_more(to.entries)
-}
-
 // The check at this position needn't be the last entry.
-pub proof fn any_check_keeps_the_watering(entries: [Entry], at: Size) {
+pub proof fn a_check_keeps_the_watering(entries: [Entry], at: Size) {
   require entries.get(at)?.event is some(:checked(_, false)) and entries.size <= max_list_size
 
   spec others = entries[..at] + entries[at + 1..]
@@ -92,9 +84,7 @@ pub proof fn any_check_keeps_the_watering(entries: [Entry], at: Size) {
     == others.last_where(it => it.event.is_watering())
 
   gather_one_more(entries)
-  if at + 1 < entries.size {
-    any_check_keeps_the_watering(entries[..entries.size - 1], at)
-  }
+  if at + 1 < entries.size { a_check_keeps_the_watering(entries[..entries.size - 1], at) }
 }
 
 pub proof fn evidence_has_the_last_watering(entries: [Entry]) {
@@ -224,6 +214,25 @@ proof fn loans_grow(from: Study, to: Study, season: Season, shelf: [Study], grow
 
   if shelf.size > 0 {
     loans_grow(from, to, season, shelf[..shelf.size - 1], grown[..shelf.size - 1])
+  }
+}
+
+pub proof fn loans_add_up_alike(
+  from: Study,
+  to: Study,
+  season: Season,
+  shelf: [Study],
+  changed: [Study],
+) {
+  require shelf.size == changed.size
+  require every at in 0..shelf.size { shelf[at].loan(from, season) == changed[at].loan(to, season) }
+  claim shelf.count(it => it.loan(from, season) is not none)
+    == changed.count(it => it.loan(to, season) is not none)
+  claim shelf.sum(it => it.loan(from, season) else 0)
+    == changed.sum(it => it.loan(to, season) else 0)
+
+  if shelf.size > 0 {
+    loans_add_up_alike(from, to, season, shelf[..shelf.size - 1], changed[..shelf.size - 1])
   }
 }
 

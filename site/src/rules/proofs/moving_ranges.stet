@@ -196,32 +196,13 @@ proof fn borrowing_only_fades(
     <= max(first_guess(shelf[at], season, shelf), as_expected)
 
   (from, to) = (shelf[at], changed[at])
-  loans_add_up_alike(from, to, season, shelf, changed)
+  lemmas.loans_add_up_alike(from, to, season, shelf, changed)
   an_average_fades(
     max(0, estimate.enough_dryings - from.findings(season).dryings),
     max(0, estimate.enough_dryings - to.findings(season).dryings),
     shelf.count(it => it.loan(from, season) is not none),
     shelf.sum(it => it.loan(from, season) else 0),
   )
-}
-
-proof fn loans_add_up_alike(
-  from: Study,
-  to: Study,
-  season: Season,
-  shelf: [Study],
-  changed: [Study],
-) {
-  require shelf.size == changed.size
-  require every at in 0..shelf.size { shelf[at].loan(from, season) == changed[at].loan(to, season) }
-  claim shelf.count(it => it.loan(from, season) is not none)
-    == changed.count(it => it.loan(to, season) is not none)
-  claim shelf.sum(it => it.loan(from, season) else 0)
-    == changed.sum(it => it.loan(to, season) else 0)
-
-  if shelf.size > 0 {
-    loans_add_up_alike(from, to, season, shelf[..shelf.size - 1], changed[..shelf.size - 1])
-  }
 }
 
 proof fn an_average_fades(weight: Int, less: Int, lenders: Int, lent: Int) {
