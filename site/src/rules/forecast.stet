@@ -66,6 +66,9 @@ fn forecast_for(diary: Diary, at: Int, shelf: [Study]) -> Forecast {
 pub type Need = found_dry | likely_dry | maybe_dry | first_check | check_dates | nothing
 
 pub fn Forecast.need(self, today: Int) -> Need {
+  claim never panics
+  claim terminates
+
   if @pot.has_entry_after(today) { return :check_dates }
   (some(check), some(watering)) = (@next_check, @next_watering) else return :first_check
   if @study.evidence.checked?.feel == :dry { return :found_dry }
