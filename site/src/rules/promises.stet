@@ -1,6 +1,7 @@
-// The rules that run all the way from a diary's entries to its forecasts. One more is in
-// timed_checks.stet. Those about a wet or a marked check are for one that goes at the end, and
-// entering.stet holds a forgotten one to them.
+// The rules that run all the way from a diary's entries to its forecasts. The brief's three come
+// first, and then those on learning, dates, trips and Undo. One more is in timed_checks.stet, and
+// the proofs' steps are in proofs/. Those about a wet or a marked check are for one that goes at
+// the end, and entering.stet holds a forgotten one to them.
 import ./away
 import ./diary { Diary, Trip }
 import ./entering
@@ -15,6 +16,8 @@ import ./trip
 import ./welcome
 
 part proofs/independence
+
+// The brief's first rule: wet soil
 
 // Finding the soil still wet never brings the next watering forward. That goes for the pot that was
 // felt, whether or not it was then watered, and for every other pot, which may borrow from it.
@@ -38,92 +41,7 @@ pub proof fn wet_soil_never_brings_a_watering_forward(
   lemmas.forecast_is_no_sooner(before, after, other, wet, studies(before), studies(after), from, to)
 }
 
-// Wet or damp soil never shortens either end of any pot's range, in either season.
-pub proof fn moist_soil_never_shortens_a_range(
-  before: Diary,
-  after: Diary,
-  felt: Size,
-  check: Entry,
-  other: Size,
-) {
-  require diary.gains_entry(before, after, felt, check) and check.event is :checked(:wet | :damp, _)
-  require forecasts(before) returns _ and forecasts(after) returns _
-  require other < before.pots.size
-
-  spec from = forecasts(before)[other]
-  spec to = forecasts(after)[other]
-  claim lemmas.estimate_grows(from.estimate, to.estimate)
-
-  lemmas.a_moist_check_grows_the_shelf(before, after, felt, check)
-  lemmas.forecast_is_no_shorter(before, after, other, studies(before), studies(after), from, to)
-}
-
-// A check that's untimed because of a trip changes no pot's range, in either season.
-pub proof fn a_marked_check_changes_no_range(
-  before: Diary,
-  after: Diary,
-  felt: Size,
-  check: Entry,
-  other: Size,
-) {
-  require diary.gains_entry(before, after, felt, check)
-  require check.event is :checked(_, _) and check.is_after_trip
-  require forecasts(before) returns _ and forecasts(after) returns _
-  require other < before.pots.size
-
-  spec from = forecasts(before)[other]
-  spec to = forecasts(after)[other]
-  claim from.estimate == to.estimate
-
-  a_marked_check_is_no_clue(before.pots[felt], after.pots[felt], check)
-  the_same_clues_give_the_same_range(before, after, other)
-}
-
-// Wet or damp soil changes no pot's range, if its pot already has a check that day.
-pub proof fn a_repeated_check_changes_no_range(
-  before: Diary,
-  after: Diary,
-  felt: Size,
-  check: Entry,
-  other: Size,
-) {
-  require diary.gains_entry(before, after, felt, check) and check.event is :checked(:wet | :damp, _)
-  require lemmas.has_check_on(before.pots[felt].entries, check.day)
-  require forecasts(before) returns _ and forecasts(after) returns _
-  require other < before.pots.size
-
-  spec from = forecasts(before)[other]
-  spec to = forecasts(after)[other]
-  claim from.estimate == to.estimate
-
-  a_repeated_check_is_no_clue(before.pots[felt], after.pots[felt], check)
-  the_same_clues_give_the_same_range(before, after, other)
-}
-
-// Nor does a forgotten “Wet, left it” or “Damp, left it”. If it's marked, entering.stet sees to
-// that.
-pub proof fn a_repeated_forgotten_check_changes_no_range(
-  before: Diary,
-  after: Diary,
-  felt: Size,
-  check: Insertion,
-  other: Size,
-) {
-  require felt < before.pots.size and before.pot_position(before.pots[felt].id) == felt
-  require diary.gains_insertion(before, after, before.pots[felt].id, check)
-  require pot.is_in_its_place(check) and not check.entry().is_after_trip
-  require check.entry().event is :checked(:wet | :damp, false)
-  require lemmas.has_check_on(before.pots[felt].entries, check.entry().day)
-  require forecasts(before) returns _ and forecasts(after) returns _
-  require other < before.pots.size
-
-  spec from = forecasts(before)[other]
-  spec to = forecasts(after)[other]
-  claim from.estimate == to.estimate
-
-  a_repeated_forgotten_check_is_no_clue(before.pots[felt], after.pots[felt], check)
-  the_same_clues_give_the_same_range(before, after, other)
-}
+// The brief's second rule: the last watering date
 
 // Checking a pot without watering it leaves every pot's last watering date alone. That goes for the
 // date that's shown, and for the one that its forecast counts from.
@@ -180,6 +98,8 @@ pub proof fn a_forecast_counts_from_the_last_watering(home: Diary, at: Size) {
   lemmas.evidence_has_the_last_watering(home.pots[at].entries)
 }
 
+// The brief's third rule: a repotting. That the old entries stay is the diary's own claim.
+
 // After a repotting, all that a pot's forecast and its loans are made from is just as it would be
 // for a new pot with no entries.
 pub proof fn a_repotting_starts_afresh(pot: Pot, hemisphere: Hemisphere) {
@@ -228,6 +148,74 @@ spec fn differs_only_in_entries(home: Diary, changed: Diary, at: Size) -> Bool {
     }
 }
 
+// Learning
+
+// Wet or damp soil never shortens either end of any pot's range, in either season.
+pub proof fn moist_soil_never_shortens_a_range(
+  before: Diary,
+  after: Diary,
+  felt: Size,
+  check: Entry,
+  other: Size,
+) {
+  require diary.gains_entry(before, after, felt, check) and check.event is :checked(:wet | :damp, _)
+  require forecasts(before) returns _ and forecasts(after) returns _
+  require other < before.pots.size
+
+  spec from = forecasts(before)[other]
+  spec to = forecasts(after)[other]
+  claim lemmas.estimate_grows(from.estimate, to.estimate)
+
+  lemmas.a_moist_check_grows_the_shelf(before, after, felt, check)
+  lemmas.forecast_is_no_shorter(before, after, other, studies(before), studies(after), from, to)
+}
+
+// Wet or damp soil changes no pot's range, if its pot already has a check that day.
+pub proof fn a_repeated_check_changes_no_range(
+  before: Diary,
+  after: Diary,
+  felt: Size,
+  check: Entry,
+  other: Size,
+) {
+  require diary.gains_entry(before, after, felt, check) and check.event is :checked(:wet | :damp, _)
+  require lemmas.has_check_on(before.pots[felt].entries, check.day)
+  require forecasts(before) returns _ and forecasts(after) returns _
+  require other < before.pots.size
+
+  spec from = forecasts(before)[other]
+  spec to = forecasts(after)[other]
+  claim from.estimate == to.estimate
+
+  a_repeated_check_is_no_clue(before.pots[felt], after.pots[felt], check)
+  the_same_clues_give_the_same_range(before, after, other)
+}
+
+// Nor does a forgotten “Wet, left it” or “Damp, left it”. If it's marked, entering.stet sees to
+// that.
+pub proof fn a_repeated_forgotten_check_changes_no_range(
+  before: Diary,
+  after: Diary,
+  felt: Size,
+  check: Insertion,
+  other: Size,
+) {
+  require felt < before.pots.size and before.pot_position(before.pots[felt].id) == felt
+  require diary.gains_insertion(before, after, before.pots[felt].id, check)
+  require pot.is_in_its_place(check) and not check.entry().is_after_trip
+  require check.entry().event is :checked(:wet | :damp, false)
+  require lemmas.has_check_on(before.pots[felt].entries, check.entry().day)
+  require forecasts(before) returns _ and forecasts(after) returns _
+  require other < before.pots.size
+
+  spec from = forecasts(before)[other]
+  spec to = forecasts(after)[other]
+  claim from.estimate == to.estimate
+
+  a_repeated_forgotten_check_is_no_clue(before.pots[felt], after.pots[felt], check)
+  the_same_clues_give_the_same_range(before, after, other)
+}
+
 // No entry of any kind changes the forecast for a plant of another family.
 pub proof fn an_entry_leaves_other_families_alone(
   before: Diary,
@@ -269,6 +257,8 @@ pub proof fn a_forgotten_entry_leaves_other_families_alone(
   forecast_is_the_same(before, after, other, studies(before), studies(after), from, to)
 }
 
+// Dates
+
 // However wrong its estimate may be, a pot isn't due for water on a day when it was last found
 // moist or watered, and is due on the day that it's left dry.
 pub proof fn a_finger_overrules_the_estimate(home: Diary, at: Size, latest: Entry) {
@@ -303,6 +293,8 @@ pub proof fn a_check_comes_before_a_watering(home: Diary, at: Size) {
   lemmas.evidence_ends_with_the_latest(home.pots[at].entries, made.study.evidence)
   lemmas.dates_are_in_order(made)
 }
+
+// A trip's plan
 
 // The owner isn't told to water a pot as she leaves, if its latest entry is of that day and says
 // that it was wet or was watered.
@@ -375,6 +367,29 @@ pub proof fn a_plan_stays_once_she_has_left(home: Diary, changed: Diary, today: 
     and away.plan_on(later, now, forecasts(changed)) == away.plan_on(today, was, forecasts(home))
 }
 
+// Coming home
+
+// A check that's untimed because of a trip changes no pot's range, in either season.
+pub proof fn a_marked_check_changes_no_range(
+  before: Diary,
+  after: Diary,
+  felt: Size,
+  check: Entry,
+  other: Size,
+) {
+  require diary.gains_entry(before, after, felt, check)
+  require check.event is :checked(_, _) and check.is_after_trip
+  require forecasts(before) returns _ and forecasts(after) returns _
+  require other < before.pots.size
+
+  spec from = forecasts(before)[other]
+  spec to = forecasts(after)[other]
+  claim from.estimate == to.estimate
+
+  a_marked_check_is_no_clue(before.pots[felt], after.pots[felt], check)
+  the_same_clues_give_the_same_range(before, after, other)
+}
+
 // Recording a trip's waterings changes no pot's range, in either season.
 pub proof fn recorded_waterings_change_no_range(before: Diary, after: Diary, other: Size) {
   require welcome.gains_only_waterings(before, after) and other < before.pots.size
@@ -390,6 +405,8 @@ pub proof fn recorded_waterings_change_no_range(before: Diary, after: Diary, oth
 
   the_same_clues_give_the_same_range(before, after, other)
 }
+
+// Undo
 
 // Undo puts every pot back as it was. For a repotting, that's provided that it names the container
 // that the plant was in. A claim can't edit a diary, so this is a function, but nothing calls it.
