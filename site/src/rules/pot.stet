@@ -134,7 +134,7 @@ pub fn Pot.record(edit self, entry: Entry) {
 }
 
 // Given today, this says whether the pot has an entry in the future.
-pub fn Pot.has_entry_after(self, day: Day) -> Bool {
+pub fn Pot.has_entry_after(self, day: Int) -> Bool {
   claim result == @entries.any(it => it.day > day)
 
   @entries.last() is some(latest) and latest.day > day

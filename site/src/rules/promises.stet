@@ -9,8 +9,8 @@ import ./estimate { Study }
 import ./evidence { gather }
 import ./forecast { Forecast, forecasts, is_forecast_of, studies }
 import ./guide { Climate }
-import ./proofs/lemmas
 import ./pot { Entry, Event, Insertion, Pot }
+import ./proofs/lemmas
 import ./seasons { Day, Hemisphere, Season }
 import ./trip
 import ./welcome
