@@ -1,5 +1,5 @@
 import json
-import test_tabs { BrowserTab, css, open_tab }
+import test_tabs { css, open_tab }
 import ./scenes { check, labels, learned_home, open_pot, open_with, restore, small_home }
 
 with test_tabs

@@ -1,11 +1,10 @@
 // The plan and the note, once the owner has left.
 import json
 import test_tabs { BrowserTab, css, wait }
-import ./rules/diary { Diary }
-import ./rules/guide { Container }
+import ./rules/fixtures { roomy }
 import ./scenes {
   add, away_until, back_up_and_restore, check, four_pots, group, new_year, note, open_with,
-  plan_with, reopen_after, twice_a_week, waits,
+  plan_with, reopen_after, saved, twice_a_week, waits, watered,
 }
 
 with test_tabs
@@ -69,9 +68,9 @@ test "the plan takes in the whole day of leaving, in a page that's left open ove
   tab = open_with(four_pots())
   plan_with(tab, [:wednesday, :saturday])
   tab.click("Shelves")
-  check(tab, "Fern", "Watered without feeling it")
+  check(tab, "Fern", watered)
   wait(16h)
-  check(tab, "Basil", "Watered without feeling it")
+  check(tab, "Basil", watered)
   expect note_now(tab) == [
     "Wed, Jan 5: Basil (Hall)",
     "Sat, Jan 8: Basil (Hall), Fern (Hall)",
@@ -83,7 +82,7 @@ test "a removed pot drops out, and a new one has no plan but can share a name" {
   tab = away_until(3)
   check(tab, "Basil", "Remove")
   tab.click("Remove it")
-  var home = json.decode<Diary>(tab.stored(:local, "diary") else "")
+  var home = saved(tab)
   add(edit home, "Fern", :basil, [])
   tab.store(:local, "diary", json.encode(home))
   tab.click("Trip")
@@ -135,7 +134,6 @@ test "a pot whose entry was in the future on leaving has no plan once that date 
 test "a trip in an old diary has every day ticked, and is planned as the diary was left" {
   var home = four_pots()
   (basil, fern) = (home.pots[0], home.pots[1])
-  roomy = Container { size: :large, material: :plastic }
   _ = home.record(basil.id, new_year + 2, :repotted(basil.planting.container, roomy))
   _ = home.record(fern.id, new_year + 3, :checked(:dry, true))
   _ = home.record(home.pots[3].id, new_year + 366, :watered)

@@ -1,6 +1,6 @@
 import json
 import test_tabs { css, open_tab, role, wait }
-import ./scenes { check, dates, labels, new_year, open_pot, open_with, small_home }
+import ./scenes { check, dates, labels, new_year, open_pot, open_with, small_home, watered }
 
 with test_tabs
 
@@ -45,7 +45,7 @@ test "a pot that's left dry needs water until it gets some" {
   tab = open_with(small_home())
   check(tab, "Basil", "Dry, left it")
   expect labels(tab)[1] == "Needs water"
-  check(tab, "Basil", "Watered without feeling it")
+  check(tab, "Basil", watered)
   open_pot(tab, "Basil")
   expect dates(tab) == ["Sat, Jan 1 today", "Tue, Jan 4 in 3 days", "Thu, Jan 6 in 5 days"]
 }
@@ -91,12 +91,12 @@ test "an entry can be dated on another day, up to today" {
     ("1960-01-01", "too long ago"),
   ] {
     tab.type("Date", date)
-    tab.click("Watered without feeling it")
+    tab.click(watered)
     expect tab.has_text(role(:alert), problem)
   }
 
   tab.type("Date", "2027-12-30")
-  tab.click("Watered without feeling it")
+  tab.click(watered)
   expect labels(tab)[1] == "Water in 3 days"
 }
 
@@ -118,8 +118,8 @@ test "a pot that's dragged to a humid room takes a quarter longer" {
 
 test "the page says so if the saved diary can't be read" {
   tab = open_with(small_home())
-  saved = tab.stored(:local, "diary") else ""
-  tab.store(:local, "diary", saved.replace(`"room_id":1`, `"room_id":99`))
+  text = tab.stored(:local, "diary") else ""
+  tab.store(:local, "diary", text.replace(`"room_id":1`, `"room_id":99`))
   tab.reload()
   expect tab.has_text(role(:alert), "couldn't be read")
 }

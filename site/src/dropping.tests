@@ -2,7 +2,7 @@
 import json
 import test_tabs { BrowserTab, css, open_tab, wait }
 import ./scenes {
-  basil_left_until, has_reminder, home_with, labels, note, open_with, plan, reopen_after, saved,
+  basil_left_until, has_reminder, labels, new_year, note, plan, reopen_after, saved, small_home,
 }
 
 with test_tabs
@@ -31,7 +31,7 @@ test "dropping a trip that's under way asks first, and declining changes nothing
   expect tab.texts(css(".welcome legend")) == ["Thu, Jan 6", "Tue, Jan 11"]
 }
 
-test "agreeing forgets the trip or replaces it, and leaves no list" {
+test "agreeing to drop a trip that's under way forgets or replaces it, and leaves no list" {
   is_forgetting = each(false, true)
   var tab = basil_left_until(14)
   press(tab, is_forgetting)
@@ -42,23 +42,23 @@ test "agreeing forgets the trip or replaces it, and leaves no list" {
   expect not tab.is_visible("Welcome back")
 }
 
-test "nothing asks on the day of leaving" {
+test "a trip is dropped without asking on its day of leaving" {
   tab = basil_left_until(1)
   before = saved(tab)
   press(tab, each(false, true))
   expect not is_asking(tab) and saved(tab).trip != before.trip
 }
 
-test "nothing asks when the trip is planned again with its own day of leaving" {
+test "a trip is planned again without asking if it keeps its day of leaving" {
   tab = basil_left_until(14)
   plan(tab, "2028-01-01", "2028-01-18")
   expect not is_asking(tab) and note(tab).last() == "Sun, Jan 16: Basil (Hall)"
 }
 
-test "a tab that hasn't heard of the trip asks too" {
+test "a tab that hasn't heard of a trip that's under way still asks before replacing it" {
   tab = basil_left_until(14)
   away = saved(tab)
-  tab.store(:local, "diary", json.encode(scenes.small_home()))
+  tab.store(:local, "diary", json.encode(small_home()))
   tab.click("Trip")
   tab.store(:local, "diary", json.encode(away), is_heard: false)
   plan(tab, "2028-02-05", "2028-02-12")
@@ -73,12 +73,12 @@ test "a yes doesn't drop some other trip that another tab has begun meanwhile" {
   other.click("Drop it")
   tab.click("Drop it")
   expect tab.is_visible("The trip has just changed, so nothing was dropped.")
-  expect saved(tab).trip?.leaves == scenes.new_year + 9
+  expect saved(tab).trip?.leaves == new_year + 9
 }
 
 test "a trip is under way once midnight passes, on a Trip screen that's left open" {
-  tab = open_with(home_with("Basil", :basil, [(0, :watered)]))
-  plan(tab, "2028-01-01", "2028-01-15")
+  tab = basil_left_until(1)
+  tab.click("Trip")
   expect not tab.is_visible("I'm back")
   wait(16h)
   tab.click("Forget it")

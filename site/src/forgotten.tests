@@ -1,10 +1,10 @@
 // Entries that are dated before a pot's latest one.
-import test_tabs { BrowserTab, css, open_tab, role }
+import test_tabs { BrowserTab, open_tab, role }
 import ./rules/diary { Diary }
 import ./rules/pot { Event }
 import ./scenes {
-  add, back_up_and_restore, check, check_on, home_with, marks, open_with, outlook, plan, read_panel,
-  reopen_after, saved, watered, winter_range,
+  add, back_up_and_restore, basil_left_until, check, check_on, home_with, marks, open_with, outlook,
+  read_panel, saved, watered, winter_range,
 }
 
 with test_tabs
@@ -51,7 +51,7 @@ test "a forgotten check is timed from the watering before it" {
   expect outlook(tab, "Fern") == ["Jan 1", "7–10 days", "Jan 10"]
 }
 
-test "it's still timed if the pot has since moved to another kind of room" {
+test "a forgotten check is still timed if the pot has since moved to another kind of room" {
   var home = dried_today()
   home.move_pot(home.pots[0].id, home.add_room("Bathroom", :humid))
   tab = open_with(home)
@@ -70,9 +70,7 @@ test "a forgotten watering goes after that day's check" {
 }
 
 test "a forgotten check before a marked one is marked, and a watering takes no mark away" {
-  var tab = open_with(home_with("Basil", :basil, [(0, :watered)]))
-  plan(tab, "2028-01-01", "2028-01-15")
-  tab = reopen_after(tab, 14)
+  tab = basil_left_until(15)
   check(tab, "Basil", "Wet, left it")
   expect marks(tab, "Basil") == [false, true] and winter_range(tab, "Basil") == "3–7 days"
   check_on(tab, "Basil", "2028-01-10", "Damp, left it")

@@ -1,10 +1,9 @@
 // What happens once a trip is over.
 import json
 import test_tabs { BrowserTab, css, open_tab }
-import ./rules/diary { Diary }
 import ./scenes {
-  add, away_until, check, check_on, has_reminder, marks, open_pot, open_with, plan, plan_with,
-  read_panel, reopen_after, restore, winter_range,
+  add, away_until, check, check_on, has_reminder, home_with, marks, open_pot, open_with, plan,
+  plan_with, ranges, read_panel, reopen_after, restore, saved, watered, winter_range,
 }
 
 with test_tabs
@@ -12,9 +11,7 @@ with test_tabs
 // It's January 1, and she's leaving until the 13th. The basil is due on the 6th, and the cactus on
 // the 21st.
 fn leave_home() -> BrowserTab {
-  var home = Diary()
-  _ = home.add_room("Hall", :ordinary)
-  add(edit home, "Basil", :basil, [(0, :watered)])
+  var home = home_with("Basil", :basil, [(0, :watered)])
   add(edit home, "Spike", :cactus, [(-20, :watered)])
   tab = open_with(home)
   plan(tab, "2028-01-01", "2028-01-13")
@@ -101,7 +98,7 @@ test "an untimed check still moves the dates, and a pot with no reminder is time
 }
 
 test "a check is timed from the sitter's last watering, once that's recorded" {
-  (answer, is_marked) = each(("Watered without feeling it", false), ("Dry, watered it", true))
+  (answer, is_marked) = each((watered, false), ("Dry, watered it", true))
   tab = reopen_after(leave_home(), 13)
   check_on(tab, "Basil", "2028-01-11", answer)
   expect not has_reminder(tab, "Basil")
@@ -110,8 +107,8 @@ test "a check is timed from the sitter's last watering, once that's recorded" {
   expect marks(tab, "Basil") == [false, is_marked, false]
 }
 
-test "a panel that's open goes by what another tab has recorded meanwhile" {
-  (answer, is_marked) = each(("Watered without feeling it", false), ("Damp, left it", true))
+test "a check in an open panel is marked by what another tab has recorded meanwhile" {
+  (answer, is_marked) = each((watered, false), ("Damp, left it", true))
   tab = come_home()
   open_pot(tab, "Basil")
   check_on(open_tab("/"), "Basil", "2028-01-11", answer)
@@ -135,18 +132,15 @@ test "whatever is felt under the reminder or after it, no pot's ranges change" {
   tab = come_home()
 
   // The mint would borrow whatever the basil learned.
-  var home = json.decode<Diary>(tab.stored(:local, "diary") else "")
+  var home = saved(tab)
   add(edit home, "Mint", :mint, [])
   for first in ["Wet", "Damp", "Dry"] {
     for (date, second) in [("2028-01-02", "Wet"), ("2028-01-09", "Damp"), ("2028-01-13", "Dry")] {
       tab.store(:local, "diary", json.encode(home))
-      tab.click("Drying times")
-      ranges = tab.texts(css(".range"))
-      tab.click("Shelves")
+      before = ranges(tab)
       check_on(tab, "Basil", date, "{first}, left it")
       check(tab, "Basil", "{second}, watered it")
-      tab.click("Drying times")
-      expect ranges.size == 6 and tab.texts(css(".range")) == ranges
+      expect before.size == 6 and ranges(tab) == before
     }
   }
 }

@@ -118,7 +118,7 @@ test "a wet check counts once a day, however often it's recorded" {
   expect saved(tab).pots[0].entries.size == 4
 }
 
-test "it counts once a day in a saved diary too, and the next day's is timed" {
+test "a wet check counts once a day in a saved diary, and the next day's is timed" {
   wet = Event.checked(:wet, false)
   var tab = open_with(home_with("Basil", :basil, [(-12, :watered), (0, wet), (0, wet), (0, wet)]))
   expect winter_range(tab, "Basil") == "4–11 days"

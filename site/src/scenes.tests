@@ -2,7 +2,8 @@
 import json
 import test_tabs { BrowserTab, css, open_blank_tab, open_tab, wait }
 import ./rules/diary { Diary }
-import ./rules/guide { Container, Kind, Planting }
+import ./rules/fixtures { plain }
+import ./rules/guide { Kind, Planting }
 import ./rules/pot { Event }
 import ./rules/weekdays { Weekday }
 
@@ -13,9 +14,8 @@ pub const watered = "Watered without feeling it"
 
 // Adds a plant in a medium plastic pot. Its events are dated in days from the new year.
 pub fn add(edit home: Diary, name: Str, kind: Kind, events: [(Int, Event)]) {
-  planting = Planting { kind, container: Container { size: :medium, material: :plastic } }
-  id = home.add_pot(name, home.rooms[0].id, planting)
-  for (days, event) in events { _ = home.record(id, new_year + days, event) }
+  id = home.add_pot(name, home.rooms[0].id, Planting { kind, container: plain })
+  fixtures.enter(edit home, id, events, start: new_year)
 }
 
 pub fn home_with(name: Str, kind: Kind, events: [(Int, Event)]) -> Diary {
@@ -101,9 +101,7 @@ pub fn waits(tab: BrowserTab) -> List<Text> { tab.texts(css(".sat .wait")) }
 
 // The basil takes 5 days, the fern 8, the pothos 14 and the cactus 40.
 pub fn four_pots() -> Diary {
-  var home = Diary()
-  _ = home.add_room("Hall", :ordinary)
-  add(edit home, "Basil", :basil, [(0, :watered)])
+  var home = home_with("Basil", :basil, [(0, :watered)])
   add(edit home, "Fern", :boston_fern, [(-2, :watered)])
   add(edit home, "Pothos", :pothos, [(-10, :watered)])
   add(edit home, "Spike", :cactus, [(-10, :watered)])
@@ -171,6 +169,14 @@ pub fn has_reminder(tab: BrowserTab, name: Str) -> Bool {
 
 pub fn winter_range(tab: BrowserTab, name: Str) -> Text {
   read_panel(tab, name, ".season strong")[1]
+}
+
+// Every pot's two ranges, as Drying times gives them.
+pub fn ranges(tab: BrowserTab) -> List<Text> {
+  tab.click("Drying times")
+  found = tab.texts(css(".range"))
+  tab.click("Shelves")
+  found
 }
 
 // A pot's last watering, its winter range and its next watering.

@@ -1,14 +1,13 @@
 // Planning around the days on which the sitter can come.
 import test_tabs { BrowserTab, css }
-import ./rules/diary { Diary }
 import ./rules/weekdays { Weekday }
 import ./scenes {
-  add, four_pots, new_year, group, note, open_with, plan, plan_with, twice_a_week, waits,
+  add, four_pots, group, home_with, new_year, note, open_with, plan, plan_with, twice_a_week, waits,
 }
 
 with test_tabs
 
-test "every day starts ticked, so each pot is visited on its due day" {
+test "every sitter's day starts ticked, so each pot is visited on its due day" {
   tab = open_with(four_pots())
   plan(tab, "2028-01-01", "2028-01-15")
   expect Weekday.all.all(day => tab.is_checked(day.label))
@@ -86,9 +85,7 @@ fn closing(tab: BrowserTab) -> Text {
 }
 
 test "the note doesn't say that the others need nothing while a pot gets no visit" {
-  var home = Diary()
-  _ = home.add_room("Hall", :ordinary)
-  add(edit home, "Basil", :basil, [(0, :watered)])
+  var home = home_with("Basil", :basil, [(0, :watered)])
   add(edit home, "Fern", :boston_fern, [(-2, :watered)])
   tab = open_with(home)
   plan_with(tab, [:monday], returns: "2028-01-10")
@@ -99,7 +96,7 @@ test "the note doesn't say that the others need nothing while a pot gets no visi
   expect closing(tab) == "The others need nothing. Thank you!"
 }
 
-test "nor while a pot has no plan, but it does if a pot only waits for its visit" {
+test "the note says that the others need nothing once every pot has a plan, even if one has to wait" {
   var home = four_pots()
   _ = home.record(home.pots[3].id, new_year + 366, :watered)
   tab = open_with(home)

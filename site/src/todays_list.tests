@@ -1,6 +1,5 @@
 import test_tabs { css, wait }
-import ./rules/diary { Diary }
-import ./scenes { add, labels, open_with, small_home }
+import ./scenes { add, home_with, labels, open_with, small_home }
 
 with test_tabs
 
@@ -27,9 +26,7 @@ test "today's list has the most urgent pot first, and empties as they're checked
 }
 
 test "a pot with an entry in the future is last on today's list, until that's deleted" {
-  var home = Diary()
-  _ = home.add_room("Hall", :ordinary)
-  add(edit home, "Basil", :basil, [(-7, :watered), (366, :watered)])
+  var home = home_with("Basil", :basil, [(-7, :watered), (366, :watered)])
   add(edit home, "Fern", :boston_fern, [])
   tab = open_with(home)
   expect tab.texts(css(".due strong")) == ["Fern", "Basil"]
@@ -49,10 +46,7 @@ test "a pot with an entry in the future is last on today's list, until that's de
 }
 
 test "an entry that's dated tomorrow is an ordinary one once that day comes" {
-  var home = Diary()
-  _ = home.add_room("Hall", :ordinary)
-  add(edit home, "Basil", :basil, [(1, :watered)])
-  tab = open_with(home)
+  tab = open_with(home_with("Basil", :basil, [(1, :watered)]))
   expect labels(tab) == ["Check its dates"] and tab.texts(css(".due strong")) == ["Basil"]
   wait(24h)
   expect labels(tab) == ["Water in 5 days"] and tab.is_visible("No pots to check today.")

@@ -4,8 +4,8 @@ import unicode
 import ./rules/diary { Diary, Trip }
 import ./rules/guide { Kind }
 import ./scenes {
-  add, check, dates, group, home_with, new_year, open_pot, open_with, plan, reopen_after,
-  small_home,
+  add, check, check_on, dates, group, has_reminder, home_with, new_year, note, open_with, plan,
+  reopen_after, small_home, watered,
 }
 
 with test_tabs
@@ -33,7 +33,7 @@ test "the sitter's note has each visit, and can be copied" {
     "Mon, Jan 10: Fern (Hall)",
     "Wed, Jan 12: Basil (Hall)",
   ]
-  expect tab.texts(css(".note li")) == visits
+  expect note(tab) == visits
   tab.click("Copy the note")
   expect (tab.copied() else "").lines()[2..5] == visits.map(line => line[..])
 }
@@ -45,7 +45,7 @@ test "pots that share a day share a line of the note, each with its own room" {
   tab = open_with(home)
   wait(24h)
   plan(tab, "2028-01-02", "2028-01-08")
-  expect tab.texts(css(".note li")) == ["Fri, Jan 7: Basil (Hall), Pesto (Kitchen)"]
+  expect note(tab) == ["Fri, Jan 7: Basil (Hall), Pesto (Kitchen)"]
 }
 
 test "a pot that's found wet on leaving is left to the sitter, and the plan then stays" {
@@ -57,7 +57,7 @@ test "a pot that's found wet on leaving is left to the sitter, and the plan then
 
   // She has gone without recording a watering of the basil, which is taken to have had it.
   wait(48h)
-  expect tab.texts(css(".note li")) == ["Tue, Jan 4: Fern (Hall)"]
+  expect note(tab) == ["Tue, Jan 4: Fern (Hall)"]
   expect group(tab, "Will last") == ["Basil"]
 }
 
@@ -76,7 +76,7 @@ test "a note that's written ahead allows for a watering that's due before leavin
   plan(tab, "2028-01-06", "2028-01-13")
 
   // The fern is due on the 3rd. So it will be too wet to water on the 6th, and dry on the 11th.
-  expect tab.texts(css(".note li")) == ["Tue, Jan 11: Fern (Hall), Basil (Hall)"]
+  expect note(tab) == ["Tue, Jan 11: Fern (Hall), Basil (Hall)"]
 }
 
 test "dates that make no trip are explained" {
@@ -106,17 +106,12 @@ test "a trip goes when it's forgotten, or when it's over" {
 
 test "on the day back, a pot asks for the sitter's watering until that's recorded" {
   tab = open_with(small_home())
-  check(tab, "Basil", "Watered without feeling it")
+  check(tab, "Basil", watered)
   plan(tab, "2028-01-01", "2028-01-13")
   wait(24h * 12)
-  tab.click("Shelves")
-  open_pot(tab, "Basil")
-  expect tab.has_text(css(".pot-sheet"), "while you were away")
-  tab.click("It was another day")
-  tab.type("Date", "2028-01-11")
-  tab.click("Watered without feeling it")
-  open_pot(tab, "Basil")
-  expect not tab.has_text(css(".pot-sheet"), "while you were away")
+  expect has_reminder(tab, "Basil")
+  check_on(tab, "Basil", "2028-01-11", watered)
+  expect not has_reminder(tab, "Basil")
 }
 
 test "after any trip, the pots that ask for a watering are those that had a sitter" {
@@ -128,19 +123,12 @@ test "after any trip, the pots that ask for a watering are those that had a sitt
   plan(tab, "2028-01-01", "2028-01-{returns.zero_pad(2)}")
   sat = group(tab, "Need a sitter")
   wait(24h * (returns - 1 + days_since))
-  tab.click("Shelves")
-  for pot in home.pots {
-    open_pot(tab, pot.name)
-    expect tab.has_text(css(".pot-sheet"), "while you were away") == sat.has(pot.name)
-    tab.click("Close")
-  }
+  for pot in home.pots { expect has_reminder(tab, pot.name) == sat.has(pot.name) }
 }
 
 // The first was watered today, and the second is due on January 6.
 fn two_ferns() -> Diary {
-  var home = Diary()
-  _ = home.add_room("Hall", :ordinary)
-  add(edit home, "Boston fern", :boston_fern, [(0, :watered)])
+  var home = home_with("Boston fern", :boston_fern, [(0, :watered)])
   add(edit home, "Boston fern", :boston_fern, [(-3, :watered)])
   home
 }
@@ -154,15 +142,15 @@ fn warning(pots: Int, name: Str) -> Text {
 test "the Trip screen warns of a name in the note that fits two pots" {
   tab = open_with(two_ferns())
   plan(tab, "2028-01-01", "2028-01-08")
-  expect tab.texts(css(".note li")) == ["Thu, Jan 6: Boston fern (Hall)"]
+  expect note(tab) == ["Thu, Jan 6: Boston fern (Hall)"]
   expect warnings(tab) == [warning(2, "Boston fern (Hall)")]
   expect tab.bounding_box(css(".shared-name")).y < tab.bounding_box(css(".note")).y
   tab.click("Copy the note")
   expect (tab.copied() else "").lines().size == 5
 
-  for at, watered in ["Sat, Jan 1 today", "Wed, Dec 29 3 days ago"] {
+  for at, last_watered in ["Sat, Jan 1 today", "Wed, Dec 29 3 days ago"] {
     tab.click(css(".shared-name .pot-link:nth-child({at + 1})"))
-    expect dates(tab)[0] == watered
+    expect dates(tab)[0] == last_watered
     tab.click("Close")
   }
 
@@ -170,7 +158,7 @@ test "the Trip screen warns of a name in the note that fits two pots" {
   expect tab.is_visible("No pots need a sitter") and warnings(tab) == []
 }
 
-test "the warning stays until the sitter could tell the names apart" {
+test "the warning about a shared name stays until the sitter could tell the names apart" {
   set_time_limit(120s)
   var home = two_ferns()
   home.move_pot(home.pots[0].id, home.add_room("Hall", :ordinary), before: home.pots[1].id)
@@ -185,7 +173,7 @@ test "the warning stays until the sitter could tell the names apart" {
     tab.click("Close")
   }
 
-  expect warnings(tab) == [] and tab.texts(css(".note li")) == ["Thu, Jan 6: Boston fern (Hall)"]
+  expect warnings(tab) == [] and note(tab) == ["Thu, Jan 6: Boston fern (Hall)"]
 }
 
 test "each name in the note has a warning just if it fits several pots" {

@@ -4,9 +4,9 @@ import test_tabs { BrowserTab, css, role }
 import ./rules/care { Care }
 import ./rules/diary { Diary, Trip }
 import ./scenes {
-  back_up_and_restore, first_visit, second_visit, group, outlook, basil_left_until, check, check_on,
-  has_reminder, home_with, marks, new_year, note, open_with, plan, saved, waits, reopen_after,
-  watered, winter_range,
+  back_up_and_restore, basil_left_until, check, check_on, first_visit, group, has_reminder,
+  home_with, marks, new_year, note, open_with, outlook, plan, reopen_after, saved, second_visit,
+  waits, watered, winter_range,
 }
 
 with test_tabs
@@ -101,7 +101,7 @@ test "a visit that left the pot alone stays in the note, and starts unticked in 
   expect waterings(tab) == if was_made { [1, 6, 11] } else { [1, 11] }
 }
 
-test "such a visit marks no check, and a later entry still bars it" {
+test "a visit that left the pot alone marks no check, and a later entry still bars it in the list" {
   var tab = basil_left_until(6)
   check(tab, "Basil", "Wet, left it")
   tab = reopen_after(tab, 2)

@@ -2,9 +2,9 @@
 import json
 import test_tabs { BrowserTab, css, open_tab }
 import ./scenes {
-  away_until, back_up_and_restore, basil_left_until, check, first_visit, home_with, outlook,
-  second_visit, four_pots, has_reminder, labels, marks, open_with, plan, plan_with, read_panel,
-  reopen_after, saved, winter_range,
+  away_until, back_up_and_restore, basil_left_until, check, first_visit, four_pots, has_reminder,
+  home_with, labels, marks, open_with, outlook, plan, plan_with, ranges, read_panel, reopen_after,
+  saved, second_visit, winter_range,
 }
 import ./rules/pot
 
@@ -25,13 +25,6 @@ fn entry_counts(tab: BrowserTab) -> List<Int> { saved(tab).pots.map(it => it.ent
 
 fn reminders(tab: BrowserTab) -> List<Text> {
   four_pots().pots.map(it => it.name).filter(name => has_reminder(tab, name))
-}
-
-fn ranges(tab: BrowserTab) -> List<Text> {
-  tab.click("Drying times")
-  found = tab.texts(css(".range"))
-  tab.click("Shelves")
-  found
 }
 
 fn record_all_but_the_last(tab: BrowserTab) {
@@ -106,7 +99,7 @@ test "an early return lists the waterings so far, and Skip ends the list for goo
   expect has_reminder(tab, "Fern")
 }
 
-test "the list survives a backup" {
+test "a “Welcome back” list survives a backup" {
   tab = away_until(15)
   back_up_and_restore(tab)
   expect listed(tab) == 6
@@ -145,7 +138,7 @@ test "a tab that hasn't heard of another's answer or entry records nothing" {
   expect tab.stored(:local, "diary") == after
 }
 
-test "a pot that's left dry or repotted after its watering is watered on leaving, but not twice in the diary" {
+test "a second watering on the day of leaving is planned for dry or new soil, but can't be ticked" {
   var tab = open_with(home_with("Fern", :boston_fern, [(0, :watered)]))
   plan(tab, "2028-01-01", "2028-01-15")
   expect tab.texts(css(".sat small")) == ["Sitter: Sun, Jan 9"]

@@ -80,7 +80,7 @@ test "an entry of the same day is only in the way if it's a watering or a repott
     == [:later_entry, obstacle, none, none]
 }
 
-test "a check that left the pot makes that day's visit an unmade one, but not the watering on leaving" {
+test "a visit is unmade if the pot was checked and left that day, but the watering on leaving isn't" {
   var home = home_on(14)
   (basil, left) = (home.pots[0].id, Event.checked(each(pot.Feel.wet, :damp, :dry), false))
   enter(edit home, basil, [(0, left), (5, left), (10, left), (10, :watered)])
