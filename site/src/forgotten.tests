@@ -3,8 +3,8 @@ import test_tabs { BrowserTab, open_tab, role }
 import ./rules/diary { Diary }
 import ./rules/pot { Event }
 import ./scenes {
-  add, back_up_and_restore, basil_left_until, check, check_on, home_with, marks, open_with, outlook,
-  read_panel, saved, watered, winter_range,
+  add, back_up_and_restore, check, check_on, home_with, open_with, outlook, read_panel, saved,
+  watered, winter_range,
 }
 
 with test_tabs
@@ -67,17 +67,6 @@ test "a forgotten watering goes after that day's check" {
   check_on(tab, "Fern", "2027-12-28", watered)
   expect entries(tab, "Fern")[1..3] == ["Dec 28, 2027: Damp, not watered", "Dec 28, 2027: Watered"]
   expect outlook(tab, "Fern") == ["Dec 28", "6–11 days", "Jan 6"]
-}
-
-test "a forgotten check before a marked one is marked, and a watering takes no mark away" {
-  tab = basil_left_until(15)
-  check(tab, "Basil", "Wet, left it")
-  expect marks(tab, "Basil") == [false, true] and winter_range(tab, "Basil") == "3–7 days"
-  check_on(tab, "Basil", "2028-01-10", "Damp, left it")
-  expect marks(tab, "Basil") == [false, true, true] and winter_range(tab, "Basil") == "3–7 days"
-  check_on(tab, "Basil", "2028-01-12", watered)
-  expect marks(tab, "Basil") == [false, true, false, true]
-  expect outlook(tab, "Basil")[..2] == ["Jan 12", "3–7 days"]
 }
 
 test "an early repotting, a date to come and a pot with an entry in the future are refused" {

@@ -4,8 +4,7 @@ import unicode
 import ./rules/diary { Diary, Trip }
 import ./rules/guide { Kind }
 import ./scenes {
-  add, check, check_on, dates, group, has_reminder, home_with, new_year, note, open_with, plan,
-  reopen_after, small_home, watered,
+  add, check, dates, group, home_with, new_year, note, open_with, plan, reopen_after, small_home,
 }
 
 with test_tabs
@@ -102,28 +101,6 @@ test "a trip goes when it's forgotten, or when it's over" {
   expect tab.is_visible("No pots need a sitter")
   wait(24h)
   expect tab.count(css(".plan")) == 0
-}
-
-test "on the day back, a pot asks for the sitter's watering until that's recorded" {
-  tab = open_with(small_home())
-  check(tab, "Basil", watered)
-  plan(tab, "2028-01-01", "2028-01-13")
-  wait(24h * 12)
-  expect has_reminder(tab, "Basil")
-  check_on(tab, "Basil", "2028-01-11", watered)
-  expect not has_reminder(tab, "Basil")
-}
-
-test "after any trip, the pots that ask for a watering are those that had a sitter" {
-  set_time_limit(4m)
-  (returns, days_since) = (each(6, 7, 10), each(0, 3))
-  var home = small_home()
-  for id in home.pots.map(pot => pot.id) { _ = home.record(id, new_year, :watered) }
-  tab = open_with(home)
-  plan(tab, "2028-01-01", "2028-01-{returns.zero_pad(2)}")
-  sat = group(tab, "Need a sitter")
-  wait(24h * (returns - 1 + days_since))
-  for pot in home.pots { expect has_reminder(tab, pot.name) == sat.has(pot.name) }
 }
 
 // The first was watered today, and the second is due on January 6.

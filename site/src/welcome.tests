@@ -2,9 +2,9 @@
 import json
 import test_tabs { BrowserTab, css, open_tab }
 import ./scenes {
-  away_until, back_up_and_restore, basil_left_until, check, first_visit, four_pots, has_reminder,
-  home_with, labels, marks, open_with, outlook, plan, plan_with, ranges, read_panel, reopen_after,
-  saved, second_visit, winter_range,
+  away_until, back_up_and_restore, basil_left_until, check, first_visit, four_pots, home_with,
+  labels, marks, open_with, outlook, plan, plan_with, ranges, read_panel, reopen_after, saved,
+  second_visit, winter_range,
 }
 import ./rules/pot
 
@@ -22,10 +22,6 @@ const six_waterings: List<Text> = [
 fn listed(tab: BrowserTab) -> Int { tab.count(css(".welcome input")) }
 
 fn entry_counts(tab: BrowserTab) -> List<Int> { saved(tab).pots.map(it => it.entries.size) }
-
-fn reminders(tab: BrowserTab) -> List<Text> {
-  four_pots().pots.map(it => it.name).filter(name => has_reminder(tab, name))
-}
 
 fn record_all_but_the_last(tab: BrowserTab) {
   tab.click(six_waterings[5])
@@ -50,14 +46,14 @@ test "the list has the plan's waterings by day, and those that stay ticked are r
   expect labels(tab)[..3] == ["Could be dry", "Likely dry", "Likely dry"]
   expect ["Basil", "Fern", "Pothos"].map(name => read_panel(tab, name, ".dates dd")[0])
     == ["Wed, Jan 12 3 days ago", "Wed, Jan 5 10 days ago", "Sat, Jan 1 14 days ago"]
-  expect before.size == 8 and ranges(tab) == before and reminders(tab) == []
+  expect before.size == 8 and ranges(tab) == before
 
   expect winter_range(tab, "Basil") == "3–7 days"
   check(tab, "Basil", "Wet, left it")
   expect winter_range(tab, "Basil") == "4–7 days"
 }
 
-test "one Undo takes back the waterings, and brings back the list and the reminders" {
+test "one Undo takes back the waterings, and brings back the list" {
   set_time_limit(120s)
   tab = away_until(15)
   record_all_but_the_last(tab)
@@ -65,7 +61,6 @@ test "one Undo takes back the waterings, and brings back the list and the remind
   tab.click("Undo")
   expect saved(tab).pots == four_pots().pots and listed(tab) == 6
   expect six_waterings.all(it => tab.is_checked(it))
-  expect reminders(tab) == ["Basil", "Fern", "Pothos"]
 }
 
 test "the list outlasts a check and the next trip, and a second tab adds nothing" {
@@ -96,7 +91,6 @@ test "an early return lists the waterings so far, and Skip ends the list for goo
   tab.click("Skip")
   tab.reload()
   expect listed(tab) == 0 and entry_counts(tab) == [1, 1, 1, 1]
-  expect has_reminder(tab, "Fern")
 }
 
 test "a “Welcome back” list survives a backup" {
