@@ -1,27 +1,39 @@
+// The sitter's note, and the warnings about its names.
 import json
-import test_tabs { BrowserTab, css, role, wait }
+import test_tabs { BrowserTab, css, wait }
 import unicode
-import ./rules/diary { Diary, Trip }
-import ./rules/guide { Kind }
-import ./scenes {
-  add, check, dates, group, home_with, new_year, note, open_with, plan, reopen_after, small_home,
+import ../rules/diary { Diary, Trip }
+import ../rules/guide { Kind }
+import ../rules/weekdays { every_day }
+import ../scenes {
+  add, dates, four_pots, group, home_with, new_year, note, open_with, plan, plan_with, small_home,
+  waits,
 }
 
 with test_tabs
 
-test "a week away needs a sitter only for the basil" {
-  tab = open_with(small_home())
-  wait(24h)
-  plan(tab, "2028-01-02", "2028-01-09")
-  tab.reload()
-  tab.click("Trip")
-  expect tab.is_visible("1 pot needs a sitter") and group(tab, "Need a sitter") == ["Basil"]
-  expect group(tab, "Will last") == ["Fern"] and group(tab, "Fine") == ["Spike"]
-  expect tab.texts(css(".sat small")) == ["Water it as you leave. Sitter: Fri, Jan 7"]
-
-  // That's five days into seven.
-  expect (tab.attribute(css(".drop:not(.own)"), "style") else "").contains("71%")
+// The note's last line, which has to be the same when it's copied.
+fn closing(tab: BrowserTab) -> Text {
+  shown = tab.texts(css(".note p"))[1]
+  tab.click("Copy the note")
+  expect (tab.copied() else "").ends_with("\n\n{shown}")
+  shown
 }
+
+// The first was watered today, and the second is due on January 6.
+fn two_ferns() -> Diary {
+  var home = home_with("Boston fern", :boston_fern, [(0, :watered)])
+  add(edit home, "Boston fern", :boston_fern, [(-3, :watered)])
+  home
+}
+
+fn warnings(tab: BrowserTab) -> List<Text> { tab.texts(css(".shared-name p")) }
+
+fn warning(pots: Int, name: Str) -> Text {
+  "{pots} pots are called {name}. Rename them so that the sitter can tell them apart."
+}
+
+// Its visits
 
 test "the sitter's note has each visit, and can be copied" {
   tab = open_with(small_home())
@@ -47,29 +59,6 @@ test "pots that share a day share a line of the note, each with its own room" {
   expect note(tab) == ["Fri, Jan 7: Basil (Hall), Pesto (Kitchen)"]
 }
 
-test "a pot that's found wet on leaving is left to the sitter, and the plan then stays" {
-  tab = open_with(small_home())
-  check(tab, "Fern", "Wet, left it")
-  plan(tab, "2028-01-01", "2028-01-06")
-  expect group(tab, "Need a sitter") == ["Fern"] and group(tab, "Will last") == ["Basil"]
-  expect tab.texts(css(".sat small")) == ["Sitter: Tue, Jan 4"]
-
-  // She has gone without recording a watering of the basil, which is taken to have had it.
-  wait(48h)
-  expect note(tab) == ["Tue, Jan 4: Fern (Hall)"]
-  expect group(tab, "Will last") == ["Basil"]
-}
-
-test "a pot that's found damp after its watering isn't watered again on leaving" {
-  var tab = open_with(home_with("Fern", :boston_fern, [(-8, :watered)]))
-  check(tab, "Fern", "Dry, watered it")
-  check(tab, "Fern", "Damp, left it")
-  plan(tab, "2028-01-01", "2028-01-15")
-  expect tab.texts(css(".sat small")) == ["Sitter: Sat, Jan 8"]
-  tab = reopen_after(tab, 14)
-  expect tab.texts(css(".welcome legend")) == ["Sat, Jan 8"]
-}
-
 test "a note that's written ahead allows for a watering that's due before leaving" {
   tab = open_with(small_home())
   plan(tab, "2028-01-06", "2028-01-13")
@@ -78,43 +67,36 @@ test "a note that's written ahead allows for a watering that's due before leavin
   expect note(tab) == ["Tue, Jan 11: Fern (Hall), Basil (Hall)"]
 }
 
-test "dates that make no trip are explained" {
-  tab = open_with(small_home())
-  for (leaves, returns, problem) in [
-    ("", "2028-01-09", "both dates"),
-    ("2028-01-09", "2028-01-09", "after the day you leave"),
-    ("2027-12-20", "2028-01-01", "already over"),
-    ("2028-01-02", "2028-05-02", "up to 120 days"),
-    ("1928-01-02", "2028-01-09", "Check the year"),
-  ] {
-    plan(tab, leaves, returns)
-    expect tab.has_text(role(:alert), problem) and tab.count(css(".plan")) == 0
-  }
+// Its last line
+
+test "the note doesn't say that the others need nothing while a pot gets no visit" {
+  var home = home_with("Basil", :basil, [(0, :watered)])
+  add(edit home, "Fern", :boston_fern, [(-2, :watered)])
+  tab = open_with(home)
+  plan_with(tab, [:monday], returns: "2028-01-10")
+  expect tab.texts(css(".sat small"))[0] == "No visit" and group(tab, "Need a sitter")[0] == "Basil"
+  expect note(tab) == ["Mon, Jan 3: Fern (Hall)"] and closing(tab) == "Thank you!"
+
+  plan_with(tab, every_day, returns: "2028-01-10")
+  expect closing(tab) == "The others need nothing. Thank you!"
 }
 
-test "a trip goes when it's forgotten, or when it's over" {
-  tab = open_with(small_home())
-  plan(tab, "2028-01-01", "2028-01-02")
-  tab.click("Forget it")
-  expect tab.count(css(".plan")) == 0
-  plan(tab, "2028-01-01", "2028-01-02")
-  expect tab.is_visible("No pots need a sitter")
-  wait(24h)
-  expect tab.count(css(".plan")) == 0
+test "the note says that the others need nothing once every pot has a plan, even if one has to wait" {
+  var home = four_pots()
+  _ = home.record(home.pots[3].id, new_year + 366, :watered)
+  tab = open_with(home)
+  plan_with(tab, [:monday])
+  expect group(tab, "Check its dates") == ["Spike"] and closing(tab) == "Thank you!"
+
+  tab.click(css("section[aria-label='Check its dates'] button"))
+  tab.click("Delete Jan 1, 2029: Watered")
+  tab.click("Delete it")
+  tab.click("Close")
+  expect waits(tab) == ["Dry for up to 4 days"]
+  expect closing(tab) == "The others need nothing. Thank you!"
 }
 
-// The first was watered today, and the second is due on January 6.
-fn two_ferns() -> Diary {
-  var home = home_with("Boston fern", :boston_fern, [(0, :watered)])
-  add(edit home, "Boston fern", :boston_fern, [(-3, :watered)])
-  home
-}
-
-fn warnings(tab: BrowserTab) -> List<Text> { tab.texts(css(".shared-name p")) }
-
-fn warning(pots: Int, name: Str) -> Text {
-  "{pots} pots are called {name}. Rename them so that the sitter can tell them apart."
-}
+// Pots with one name
 
 test "the Trip screen warns of a name in the note that fits two pots" {
   tab = open_with(two_ferns())
