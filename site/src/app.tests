@@ -1,5 +1,5 @@
 import json
-import test_tabs { css, open_tab }
+import test_tabs { css, open_tab, role, wait }
 import ./scenes { check, labels, learned_home, open_pot, open_with, restore, small_home }
 
 with test_tabs
@@ -89,6 +89,25 @@ test "a file that isn't a sound backup changes nothing" {
 
 // A later version of the page might have saved this, with a kind of plant that this one lacks.
 fn unreadable_diary() -> Text { json.encode(small_home()).replace(`"cactus"`, `"yucca"`) }
+
+test "the page says so if the saved diary can't be read" {
+  tab = open_with(small_home())
+  text = tab.stored(:local, "diary") else ""
+  tab.store(:local, "diary", text.replace(`"room_id":1`, `"room_id":99`))
+  tab.reload()
+  expect tab.has_text(role(:alert), "couldn't be read")
+}
+
+test "the page keeps saying so when it can't save" {
+  tab = open_with(small_home())
+  tab.set_storage_full(true)
+  check(tab, "Basil", "Dry, watered it")
+  wait(1m)
+  expect tab.has_text(css("main .alert"), "couldn't save")
+
+  // The entry is still on the page, so a backup would have it.
+  expect labels(tab)[1] == "Water in 5 days"
+}
 
 test "the backup of a diary that can't be read is that diary, and not the example" {
   tab = open_with(small_home())

@@ -116,28 +116,9 @@ test "a pot that's dragged to a humid room takes a quarter longer" {
   expect tab.texts(css("[aria-label=Bathroom] .tag small")) == ["Water in 40 days"]
 }
 
-test "the page says so if the saved diary can't be read" {
-  tab = open_with(small_home())
-  text = tab.stored(:local, "diary") else ""
-  tab.store(:local, "diary", text.replace(`"room_id":1`, `"room_id":99`))
-  tab.reload()
-  expect tab.has_text(role(:alert), "couldn't be read")
-}
-
 test "an entry is dated by the reader's own calendar" {
   tab = open_with(small_home(), zone: "Pacific/Honolulu")
   check(tab, "Spike", "Dry, watered it")
   open_pot(tab, "Spike")
   expect dates(tab)[0] == "Fri, Dec 31 today"
-}
-
-test "the page keeps saying so when it can't save" {
-  tab = open_with(small_home())
-  tab.set_storage_full(true)
-  check(tab, "Basil", "Dry, watered it")
-  wait(1m)
-  expect tab.has_text(css("main .alert"), "couldn't save")
-
-  // The entry is still on the page, so a backup would have it.
-  expect labels(tab)[1] == "Water in 5 days"
 }

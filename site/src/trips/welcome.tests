@@ -1,12 +1,12 @@
-// The list that's offered once a trip is over.
+// The “Welcome back” list that's offered once a trip is over.
 import json
 import test_tabs { BrowserTab, css, open_tab }
-import ./scenes {
-  away_until, back_up_and_restore, basil_left_until, check, first_visit, four_pots, home_with,
-  labels, marks, open_with, outlook, plan, plan_with, ranges, read_panel, reopen_after, saved,
-  second_visit, winter_range,
+import ../rules/pot { Details }
+import ../scenes {
+  away_until, back_up_and_restore, basil_left_until, check, check_on, first_visit, four_pots,
+  home_with, labels, marks, new_year, note, open_with, outlook, plan, plan_with, ranges, read_panel,
+  reopen_after, saved, second_visit, winter_range,
 }
-import ./rules/pot
 
 with test_tabs
 
@@ -29,6 +29,12 @@ fn record_all_but_the_last(tab: BrowserTab) {
   tab.click("Shelves")
   tab.click("Record these")
 }
+
+fn waterings(tab: BrowserTab) -> List<Int> {
+  saved(tab).pots[0].entries.filter(it => it.event.is_watering()).map(it => it.day - new_year + 1)
+}
+
+// The list and its answer
 
 test "the list has the plan's waterings by day, and those that stay ticked are recorded" {
   set_time_limit(120s)
@@ -103,10 +109,7 @@ test "the plan and the list fit a phone, even with a long name" {
   set_time_limit(120s)
   var home = four_pots()
   basil = home.pots[0]
-  home.describe_pot(basil.id, basil.details(), pot.Details {
-    ..basil.details(),
-    name: "B".repeat(60),
-  })
+  home.describe_pot(basil.id, basil.details(), Details { ..basil.details(), name: "B".repeat(60) })
 
   var tab = open_with(home)
   plan_with(tab, [:monday])
@@ -130,6 +133,36 @@ test "a tab that hasn't heard of another's answer or entry records nothing" {
   tab.click("Record these")
   expect tab.is_visible("That list has just changed, so nothing was recorded.")
   expect tab.stored(:local, "diary") == after
+}
+
+// Its ticks
+
+test "a visit that left the pot alone stays in the note, and starts unticked in the list" {
+  set_time_limit(120s)
+  var tab = basil_left_until(6)
+  check(tab, "Basil", "Wet, left it")
+  expect marks(tab, "Basil") == [false, false] and winter_range(tab, "Basil") == "4–7 days"
+  tab.click("Trip")
+  expect note(tab) == [first_visit, second_visit]
+
+  tab = reopen_after(tab, 9)
+  for _ in 0..2 {
+    expect not tab.is_checked(first_visit) and tab.is_checked(second_visit)
+    expect tab.texts(css(".reason")) == ["It was checked and left on that day."]
+    tab.reload()
+  }
+
+  was_made = each(false, true)
+  if was_made { tab.click(first_visit) }
+  tab.click("Record these")
+  expect waterings(tab) == if was_made { [1, 6, 11] } else { [1, 11] }
+}
+
+test "a check that's added while the list shows unticks its visit, whatever was pressed before" {
+  tab = basil_left_until(15)
+  for _ in 0..each(1, 2) { tab.click(first_visit) }
+  check_on(tab, "Basil", "2028-01-06", "Damp, left it")
+  expect not tab.is_checked(first_visit) and tab.is_checked(second_visit)
 }
 
 test "a second watering on the day of leaving is planned for dry or new soil, but can't be ticked" {
