@@ -1,6 +1,8 @@
 import json
-import test_tabs { css, open_tab, role, wait }
-import ./scenes { check, labels, learned_home, open_pot, open_with, restore, small_home }
+import test_tabs { css, open_blank_tab, open_tab, role, wait }
+import ./scenes {
+  check, labels, learned_home, new_year, open_pot, open_with, read_panel, restore, small_home,
+}
 
 with test_tabs
 
@@ -22,6 +24,27 @@ test "a first visit shows the example, until someone starts their own" {
   expect tab.is_visible("There are no plants yet.")
   tab.click("Trip")
   expect tab.is_visible("There are no plants to look after yet.")
+}
+
+test "README.md's example runs as shown, in January and in July" {
+  (days_later, date, next_check, water_due) =
+    each((7, "Sat, Jan 8", 3, 5), (190, "Sun, Jul 9", 2, 3))
+  tab = open_blank_tab()
+  wait(24h * (new_year + days_later) + 9h - (Clock.now() - Moment.epoch()))
+  tab.visit("/")
+  expect tab.texts(css(".todays-list h2")) == [Text(date)]
+  tab.click("Start my own")
+  tab.click("Empty it")
+  tab.click("Add a plant to Living room")
+  tab.type("Kind of plant", "Basil")
+  tab.click("Save")
+  expect tab.texts(css(".season strong")) == ["2–4 days", "3–7 days"]
+
+  tab.click("Dry, watered it")
+  expect tab.is_visible("Basil: dry, watered. Next watering in {water_due} days.")
+  expect labels(tab) == ["Water in {water_due} days"]
+  expect read_panel(tab, "Basil", ".dates small")
+    == ["today", "in {next_check} days", "in {water_due} days"]
 }
 
 test "the example's banner can go without its plants" {
