@@ -77,8 +77,8 @@ pub fn record(
     }
   }
 
-  is_check = events.any(it => it is :checked(_, _))
-  mark: Mark = if is_check { marks.for_check(home, pot_id, day, away_since) } else { :unmarked }
+  has_a_check = events.any(it => it is :checked(_, _))
+  mark: Mark = if has_a_check { marks.for_check(home, pot_id, day, away_since) } else { :unmarked }
   if events is [event]
       and event is not :repotted(_, _)
       and home.has_entry_after(pot_id, day)

@@ -74,6 +74,8 @@ view TripForm(saved: Trip?) {
 
   fn submit() {
     @problem = none
+
+    // The form is checked against the date on the screen, and save_trip then reads the clock.
     dates = trip_between(@leaves, @returns, today.day) catch refusal {
       @problem = refusal.message
       return
