@@ -68,6 +68,8 @@ pub fn visits_and_waits(
   while soil.due < trip.returns {
     invariant soil == soil_before(visits.size, visits, start, estimate)
     invariant from == chance_for(visits.size, visits, first) and from >= first
+
+    // Each visit so far is the one that its pot was next due for.
     invariant every at in 0..visits.size {
       visits[at] < trip.returns
         and is_visit_or_wait(at, visits[at], visits, dry, start, first, trip, estimate)
